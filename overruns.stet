@@ -1,10 +1,38 @@
 // Chooses a plan that stays cheapest when up to a stated number of its estimates go wrong.
+//
+// You give an estimate for each element, and a solver. The solver is passed a cost for each
+// element, in the order of the estimates, and returns the positions of the elements in a cheapest
+// plan. It has to choose among the same plans on every call. If it fails, as it might when there's
+// no plan at all, its failure is passed on to you.
 
 pub module
 
+must only panic explicitly
+
 import ./plan
+import ./search
 
 pub type Overrun = plan.Overrun
 pub type Estimate = plan.Estimate
 pub type Plan = plan.Plan
 pub type BadPlan = plan.BadPlan
+pub type Choice = search.Choice
+
+// Returns the plan whose cost is lowest when up to `allowed` of its estimates go wrong.
+pub fn choose<E>(
+  estimates: [Estimate],
+  allowed: Size,
+  solve: fn([Int]) -> List<Int> fails E,
+) -> Choice fails BadPlan | E {
+  search.best_choices(estimates, [allowed], solve)[0]
+}
+
+// Returns a choice for each level of caution from 0 to `max_allowed`, at that position in the list.
+// The levels share the solver's answers, so this takes fewer calls than a `choose` for each.
+pub fn choose_up_to<E>(
+  estimates: [Estimate],
+  max_allowed: Size,
+  solve: fn([Int]) -> List<Int> fails E,
+) -> List<Choice> fails BadPlan | E {
+  search.best_choices(estimates, List.filled_by(max_allowed + 1, allowed => Size(allowed)), solve)
+}

@@ -1,0 +1,114 @@
+// A solver for plans that are listed in advance. In a tie, it returns the first.
+fn cheapest(plans: [List<Int>], costs: [Int]) -> List<Int> {
+  plans.min_by(elements => elements.sum(element => i128(costs[element]))) else panic("no plans")
+}
+
+fn estimates_of(costs: [(Int, Int)]) -> List<Estimate> {
+  costs.map(((usual, overrun)) => Estimate { usual, overrun })
+}
+
+// One risky element, three that each risk less, or one that's dear and safe.
+const offers = estimates_of([(10, 20), (4, 7), (4, 7), (4, 7), (28, 0)])
+const bundles: List<List<Int>> = [[0], [3, 1, 2], [4]]
+
+test "more caution leads from the cheapest plan to the safest" {
+  choices = choose_up_to(offers, 4, costs => cheapest(bundles, costs))
+  expect choices.map(choice => (choice.allowed, choice.plan.elements, choice.worst_cost))
+    == [(0, [0], 10), (1, [3, 1, 2], 19), (2, [3, 1, 2], 26), (3, [4], 28), (4, [4], 28)]
+}
+
+test "one level can be chosen by itself, however high it is" {
+  expect choose(offers, 2, costs => cheapest(bundles, costs)).worst_cost == 26
+  expect choose(offers, 1 << 56, costs => cheapest(bundles, costs)).worst_cost == 28
+}
+
+test "the plan that ignores overruns stays unless another is better" {
+  tied = estimates_of([(5, 0), (1, 4)])
+  expect choose(tied, 1, costs => cheapest([[0], [1]], costs)).plan.elements == [1]
+}
+
+test "with no elements, the plan is empty" {
+  expect choose_up_to([], 1, _ => []).map(choice => choice.worst_cost) == [0, 0]
+}
+
+test "costs may reach both ends of an Int" {
+  most = Int.max_value()
+  extremes = estimates_of([(Int.min_value(), most), (0, most), (-2, 0), (most, 0)])
+  choices = choose_up_to(extremes, 3, costs => cheapest([[0], [1], [2], [3]], costs))
+  expect choices.map(choice => choice.worst_cost) == [Int.min_value(), -2, -2, -2]
+}
+
+data NoPlan {}
+
+test "the solver's failure is passed on, whichever call it comes from" {
+  failing_call = each(1, 2)
+  var calls = 0
+  expect choose(offers, 1, costs => {
+    calls += 1
+    if calls == failing_call { fail NoPlan {} }
+    cheapest(bundles, costs)
+  }) fails NoPlan {}
+
+  expect calls == failing_call
+}
+
+test "an answer that isn't a plan is refused" {
+  expect choose(offers, 1, _ => [5]) fails BadPlan.unknown_element(5)
+  expect choose(offers, 1, costs => if costs[0] == 10 {
+    [0]
+  } else {
+    [1, 1]
+  }) fails BadPlan.repeated_element(1)
+}
+
+// The model takes the dearest of the overruns that are left, `allowed` times.
+fn model_worst_cost(estimates: [Estimate], elements: [Int], allowed: Int) -> Int {
+  var cost = elements.sum(element => estimates[element].usual)
+  var left = elements.map(element => estimates[element].overrun)
+  for _ in 0..allowed {
+    if left.find_max_by(overrun => overrun) is some(at) { cost += left.remove(at) }
+  }
+
+  cost
+}
+
+fn expect_best_of(estimates: [Estimate], plans: [List<Int>]) {
+  choices = choose_up_to(estimates, estimates.size + 1, costs => cheapest(plans, costs))
+  expect choices.size == estimates.size + 2
+  for allowed, listed in choices {
+    best = plans.map(elements => model_worst_cost(estimates, elements, allowed)).min()
+    for choice in [listed, choose(estimates, allowed, costs => cheapest(plans, costs))] {
+      expect choice.allowed == allowed and choice.worst_cost == best
+      expect plans.has(choice.plan.elements)
+      expect choice.worst_cost == model_worst_cost(estimates, choice.plan.elements, allowed)
+    }
+  }
+}
+
+// Each bit of a mask says whether the plan has one of eight elements.
+fn plan_of(mask: u8) -> List<Int> {
+  [0, 1, 2, 3, 4, 5, 6, 7].filter(element => (mask >> element) & 1 == 1)
+}
+
+test "no listed plan beats the choice" (costs: [(i8, u8); 8], first: u8, others: List<u8>) {
+  estimates = estimates_of(costs.map(((usual, overrun)) => (Int(usual), Int(overrun))))
+  expect_best_of(estimates, [plan_of(first)] + others.map(plan_of))
+}
+
+test "even a solver that ignores its costs can't break the other rules" (
+  costs: [(i8, u8); 8],
+  answers: [u8; 5],
+) {
+  estimates = estimates_of(costs.map(((usual, overrun)) => (Int(usual), Int(overrun))))
+  var calls = 0
+  choices = choose_up_to(estimates, 9, _ => {
+    calls += 1
+    plan_of(answers[(calls - 1) % 5])
+  })
+
+  expect choices.map(choice => choice.worst_cost).is_sorted()
+  for allowed, choice in choices {
+    expect choice.worst_cost == model_worst_cost(estimates, choice.plan.elements, allowed)
+    expect choice.worst_cost <= model_worst_cost(estimates, plan_of(answers[0]), allowed)
+  }
+}
