@@ -2,6 +2,8 @@
 
 must only panic explicitly
 
+import ./largest { in_order, largest_total }
+
 pub type Overrun = Int where it >= 0
 
 // An element costs `usual` if all goes well, and up to `overrun` more if it doesn't. A gain is a
@@ -30,6 +32,10 @@ pub type Plan {
   // The worst cost with no overrun, with one, with two, and so on until every element has overrun.
   worst_costs: List<Int>,
 } where worst_costs.size == overruns.size + 1, elements.size == overruns.size
+  claim every overrun in @overruns { overrun >= 0 }
+  claim every allowed, cost in @worst_costs {
+    cost == @usual_cost + largest_total(@overruns, allowed)
+  }
 
 // Each element has one of the `count` estimates, and none is there twice.
 pub spec fn is_plan(count: Int, elements: [Int]) -> Bool {
@@ -38,8 +44,38 @@ pub spec fn is_plan(count: Int, elements: [Int]) -> Bool {
   }
 }
 
+// The elements' usual costs plus their largest overruns, up to the allowed number.
+pub spec fn worst_case(estimates: [Estimate], elements: [Int], allowed: Int) -> Int {
+  usual_total(estimates, elements) + largest_total(overruns_of(estimates, elements), allowed)
+}
+
+pub spec fn usual_total(estimates: [Estimate], elements: [Int]) -> Int {
+  elements.sum(element => estimates.get(element)?.usual else 0)
+}
+
+pub spec fn overruns_of(estimates: [Estimate], elements: [Int]) -> [Int] {
+  elements.map(element => estimates.get(element)?.overrun else 0)
+}
+
+// The elements' total fits in an Int, both as usual and if they all overrun.
+pub spec fn fits(estimates: [Estimate], elements: [Int]) -> Bool {
+  usual = usual_total(estimates, elements)
+  Int.min_value() <= usual and usual + overruns_of(estimates, elements).sum() <= Int.max_value()
+}
+
+pub spec fn Plan.is_priced_by(self, estimates: [Estimate]) -> Bool {
+  is_plan(estimates.size, @elements)
+    and @usual_cost == usual_total(estimates, @elements)
+    and @overruns == overruns_of(estimates, @elements)
+}
+
 // Prices some elements, which keep their order.
 pub fn Plan.new(estimates: [Estimate], take elements: List<Int>) -> Plan fails BadPlan {
+  claim succeeds == (is_plan(estimates.size, old elements) and fits(estimates, old elements))
+  claim if succeeds {
+    result.elements == old elements and result.is_priced_by(estimates)
+  }
+
   check_elements(estimates.size, elements)
   usual_cost =
     Int.of(elements.sum(element => i128(estimates[element].usual))) else fail :cost_out_of_range
@@ -63,10 +99,25 @@ fn check_elements(count: Size, elements: [Int]) fails BadPlan {
 }
 
 fn running_worst_costs(usual_cost: Int, overruns: [Int]) -> List<Int> fails BadPlan {
+  proved require every overrun in overruns { overrun >= 0 }
+  claim succeeds == (usual_cost + overruns.sum() <= Int.max_value())
+  claim if succeeds {
+    result.size == overruns.size + 1
+      and every allowed, total in result { total == usual_cost + largest_total(overruns, allowed) }
+  }
+
   ascending = overruns.sorted()
+  prove ascending == in_order(overruns)
   var costs: List<Int> = [usual_cost], cost = usual_cost
-  for overrun in reverse ascending {
+  for at, overrun in reverse ascending {
+    invariant cost == usual_cost + ascending[at..].sum() and costs.size == ascending.size - at + 1
+    invariant every allowed, total in costs {
+      total == usual_cost + largest_total(overruns, allowed)
+    }
+
     cost = cost.checked_add(overrun) else fail :cost_out_of_range
+    prove cost == usual_cost + ascending[at..].sum()
+    prove largest_total(overruns, costs.size) == ascending[at..].sum()
     costs.push(cost)
   }
 
@@ -74,7 +125,11 @@ fn running_worst_costs(usual_cost: Int, overruns: [Int]) -> List<Int> fails BadP
 }
 
 // The most that the plan can cost if up to `allowed` of its estimates go wrong.
-pub fn Plan.worst_cost(self, allowed: Size) -> Int { @worst_costs[min(allowed, @overruns.size)] }
+pub fn Plan.worst_cost(self, allowed: Size) -> Int {
+  claim result == @usual_cost + largest_total(@overruns, allowed)
+
+  @worst_costs[min(allowed, @overruns.size)]
+}
 
 // The elements that overrun in that worst case, largest overrun first. It leaves out those that
 // can't overrun, and ties keep the plan's order.
