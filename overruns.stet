@@ -10,7 +10,7 @@ pub module
 must only panic explicitly
 
 import ./plan
-import ./search
+import ./search { usual_costs }
 
 pub type Overrun = plan.Overrun
 pub type Estimate = plan.Estimate
@@ -24,6 +24,13 @@ pub fn choose<E>(
   allowed: Size,
   solve: fn([Int]) -> List<Int> fails E,
 ) -> Choice fails BadPlan | E {
+  claim if succeeds { result.allowed == allowed and result.is_priced_by(estimates) }
+
+  // It's never worse than the plan that ignores overruns.
+  claim if succeeds {
+    solve(usual_costs(estimates)) returns usual and result.is_no_worse_than(estimates, usual)
+  }
+
   search.best_choices(estimates, [allowed], solve)[0]
 }
 
@@ -34,5 +41,24 @@ pub fn choose_up_to<E>(
   max_allowed: Size,
   solve: fn([Int]) -> List<Int> fails E,
 ) -> List<Choice> fails BadPlan | E {
+  claim if succeeds {
+    result.size == max_allowed + 1 and every allowed, choice in result {
+      choice.allowed == allowed and choice.is_priced_by(estimates)
+    }
+  }
+
+  // Allowing more overruns never lowers the worst cost.
+  claim if succeeds {
+    every more in 0..result.size {
+      every fewer in 0..more { result[fewer].worst_cost <= result[more].worst_cost }
+    }
+  }
+
+  // No choice is worse than the plan that ignores overruns.
+  claim if succeeds {
+    solve(usual_costs(estimates)) returns usual
+      and every choice in result { choice.is_no_worse_than(estimates, usual) }
+  }
+
   search.best_choices(estimates, List.filled_by(max_allowed + 1, allowed => Size(allowed)), solve)
 }

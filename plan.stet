@@ -49,6 +49,11 @@ pub spec fn worst_case(estimates: [Estimate], elements: [Int], allowed: Int) -> 
   usual_total(estimates, elements) + largest_total(overruns_of(estimates, elements), allowed)
 }
 
+// What the elements add up to at these costs.
+pub spec fn total_at(costs: [Int], elements: [Int]) -> Int {
+  elements.sum(element => costs.get(element) else 0)
+}
+
 pub spec fn usual_total(estimates: [Estimate], elements: [Int]) -> Int {
   elements.sum(element => estimates.get(element)?.usual else 0)
 }

@@ -1,7 +1,7 @@
 // This file is only here for its proofs. It has no "pub module" line, so the package's users can't
 // import it.
 import ./largest { excess, next_largest }
-import ./plan { Estimate, Plan, overruns_of, usual_total }
+import ./plan { Estimate, Plan, overruns_of, total_at, usual_total }
 
 // Whatever the elements really cost, if none is beyond its overrun and no more than `allowed` are
 // above their usual cost, then the bill is within the plan's worst cost.
@@ -14,17 +14,13 @@ pub proof fn the_bill_is_never_higher(
   require plan.is_priced_by(estimates), actual.size == estimates.size
   require every at, estimate in estimates { actual[at] <= estimate.usual + estimate.overrun }
   require late_count(estimates, plan.elements, actual) <= allowed
-  claim bill(plan.elements, actual) <= plan.worst_cost(allowed)
+  claim total_at(actual, plan.elements) <= plan.worst_cost(allowed)
 
   threshold = next_largest(plan.overruns, allowed)
   largest.next_largest_is_one_of_them(plan.overruns, allowed)
   largest.range_bounds_from_below(plan.overruns, allowed, threshold, threshold + 1)
   bill_at_threshold(estimates, plan.elements, actual, threshold)
   prove late_count(estimates, plan.elements, actual) * threshold <= allowed * threshold
-}
-
-spec fn bill(elements: [Int], actual: [Int]) -> Int {
-  elements.sum(element => actual.get(element) else 0)
 }
 
 spec fn late_count(estimates: [Estimate], elements: [Int], actual: [Int]) -> Int {
@@ -34,7 +30,7 @@ spec fn late_count(estimates: [Estimate], elements: [Int], actual: [Int]) -> Int
 proof fn bill_at_threshold(estimates: [Estimate], elements: [Int], actual: [Int], threshold: Int) {
   require threshold >= 0, actual.size == estimates.size
   require every at, estimate in estimates { actual[at] <= estimate.usual + estimate.overrun }
-  claim bill(elements, actual)
+  claim total_at(actual, elements)
     <= usual_total(estimates, elements)
       + late_count(estimates, elements, actual) * threshold
       + excess(overruns_of(estimates, elements), threshold, threshold + 1)

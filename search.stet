@@ -5,16 +5,20 @@
 
 must only panic explicitly
 
-import ./plan { BadPlan, Estimate, Plan }
+import ./largest { excess, largest_total, next_largest }
+import ./plan {
+  BadPlan, Estimate, Plan, fits, is_plan, overruns_of, total_at, usual_total, worst_case,
+}
 import ./thresholds { Range }
+
+part proofs/search
 
 // The plan for one level of caution, and the most that it costs if up to `allowed` of its estimates
 // go wrong. Levels that have the same plan share it.
 pub data Choice { allowed: Size, plan: Frozen<Plan>, worst_cost: Int }
 
-// A range that's waiting its turn. It starts where the one before it ends. The plan is the solver's
-// answer for a wider range around it.
-data Pending { high: Int, plan: Frozen<Plan> }
+// A range that's waiting its turn, with the solver's answer for a wider range around it.
+data Pending { range: Range, plan: Frozen<Plan> }
 
 // Returns a choice for each of `levels`, in their order.
 pub fn best_choices<E>(
@@ -22,38 +26,74 @@ pub fn best_choices<E>(
   levels: [Size],
   solve: fn([Int]) -> List<Int> fails E,
 ) -> List<Choice> fails BadPlan | E {
-  var costs = estimates.map(estimate => estimate.usual)
+  claim if succeeds { are_priced(estimates, levels, result) }
+  claim if succeeds { rise_with_caution(result) }
+  claim if succeeds {
+    solve(usual_costs(estimates)) returns usual
+      and every choice in result { choice.is_no_worse_than(estimates, usual) }
+  }
+
+  var costs = usual_costs(estimates)
   usual_plan = Frozen.of(Plan(estimates, solve(costs)))
   var choices = levels.map(allowed => Choice(usual_plan, allowed))
 
+  // This is a stack, with the lowest range on top.
+  var pending = List<Pending>()
   candidates = thresholds.all_of(estimates)
-  var low = 0
-  var pending: List<Pending> = [Pending { high: candidates[candidates.size - 1], plan: usual_plan }]
+  if thresholds.span(candidates) is some(range) {
+    pending.push(Pending { range, plan: usual_plan })
+  }
 
-  // No plan's usual cost is below the usual plan's, so that bounds all of the remaining thresholds.
-  while not rules_out(choices, low, usual_plan.usual_cost) {
-    next = pending.pop() else panic("the usual plan rules out the largest overrun")
-    range = Range { low, high: next.high }
+  spec top = pending.first()?.range.high else 0
+  spec var low = 0
+  prove every estimate in estimates { estimate.overrun <= top }
+  proof first_choices_rise(choices, usual_plan)
+
+  while pending.pop() is some(next) {
+    invariant costs.size == estimates.size
+    invariant are_priced(estimates, levels, choices)
+    invariant rise_with_caution(choices)
+    invariant match_or_beat(choices, usual_plan)
+    invariant every waiting in pending {
+      waiting.plan.is_priced_by(estimates) and match_or_beat(choices, waiting.plan)
+    }
+
+    invariant 0 <= low <= top and reach(pending, low, top)
+
+    range = next.range
     var plan = next.plan
+
+    // No plan's usual cost is below the usual plan's, so that bounds this range and all above it.
+    if rules_out(choices, range.low, usual_plan.usual_cost) { break }
 
     // The solver's answer can't cost more than a plan that's already known. So if that one is too
     // cheap to rule the range out, the call would be wasted.
-    if rules_out(choices, low, range.cost_of(plan)) {
+    if rules_out(choices, range.low, range.cost_of(plan)) {
       range.write_costs(estimates, edit costs)
       plan = Frozen.of(Plan(estimates, solve(costs)))
+      spec before = choices
       offer(edit choices, plan)
-      if rules_out(choices, low, range.cost_of(plan)) {
-        low = range.high
+      proof offering_keeps_the_rules(estimates, levels, before, plan, choices)
+      if rules_out(choices, range.low, range.cost_of(plan)) {
+        spec low = range.high
         continue
       }
     }
 
-    middle = range.split_point(candidates, plan) else panic("a single threshold's bound is exact")
-    pending.push(Pending { high: range.high, plan })
-    pending.push(Pending { high: middle, plan })
+    proof single_threshold_is_ruled_out(estimates, choices, plan, range.low, range.high)
+    (lower, upper) = range.split(candidates, plan) else panic("a single threshold's bound is exact")
+    pending.push(Pending { range: upper, plan })
+    pending.push(Pending { range: lower, plan })
   }
 
   choices
+}
+
+pub fn usual_costs(estimates: [Estimate]) -> List<Int> {
+  claim result.size == estimates.size
+  claim every at, cost in result { cost == estimates[at].usual }
+
+  estimates.map(estimate => estimate.usual)
 }
 
 fn Choice.new(plan: Frozen<Plan>, allowed: Size) -> Choice {
@@ -62,6 +102,8 @@ fn Choice.new(plan: Frozen<Plan>, allowed: Size) -> Choice {
 
 // Gives the plan to each level at which it's better. In a tie, the earlier plan stays.
 fn offer(edit choices: [Choice], plan: Frozen<Plan>) {
+  claim is_offered(old choices, plan, choices)
+
   for edit choice in choices {
     if plan.worst_cost(choice.allowed) < choice.worst_cost { choice = Choice(plan, choice.allowed) }
   }
@@ -69,5 +111,31 @@ fn offer(edit choices: [Choice], plan: Frozen<Plan>) {
 
 // Whether no level can gain from a range that starts at `low`, if no plan costs under `cost` there.
 fn rules_out(choices: [Choice], low: Int, cost: i128) -> Bool {
+  claim result == cannot_gain(choices, low, cost)
+
   choices.all(choice => choice.worst_cost - i128(choice.allowed) * low <= cost)
+}
+
+// The worst cost is exactly the plan's usual cost plus its largest overruns, up to the allowed
+// number.
+pub spec fn Choice.is_priced_by(self, estimates: [Estimate]) -> Bool {
+  @plan.is_priced_by(estimates) and @worst_cost == worst_case(estimates, @plan.elements, @allowed)
+}
+
+pub spec fn Choice.is_no_worse_than(self, estimates: [Estimate], rival: [Int]) -> Bool {
+  @worst_cost <= worst_case(estimates, rival, @allowed)
+}
+
+pub spec fn are_priced(estimates: [Estimate], levels: [Size], choices: [Choice]) -> Bool {
+  choices.size == levels.size and every at, choice in choices {
+    choice.allowed == levels[at] and choice.is_priced_by(estimates)
+  }
+}
+
+pub spec fn rise_with_caution(choices: [Choice]) -> Bool {
+  every bold in choices {
+    every wary in choices {
+      if bold.allowed <= wary.allowed { bold.worst_cost <= wary.worst_cost }
+    }
+  }
 }

@@ -11,6 +11,7 @@
 
 must only panic explicitly
 
+import ./largest { excess }
 import ./plan { Estimate, Plan }
 
 // The thresholds from `low` up to, but not including, `high`.
@@ -25,17 +26,30 @@ fn Range.surcharge(self, overrun: Int) -> Int {
 // Writes the costs that the solver is given for this range.
 pub fn Range.write_costs(self, estimates: [Estimate], edit costs: [Int]) {
   require costs.size == estimates.size
+  claim @has_costs(estimates, costs)
 
   for at, estimate in estimates { costs[at] = estimate.usual + @surcharge(estimate.overrun) }
 }
 
+pub spec fn Range.has_costs(self, estimates: [Estimate], costs: [Int]) -> Bool {
+  costs.size == estimates.size and every at, estimate in estimates {
+    costs[at]
+      == estimate.usual + if estimate.overrun >= @high { estimate.overrun - @low } else { 0 }
+  }
+}
+
 // The plan's total at those costs.
 pub fn Range.cost_of(self, plan: Plan) -> i128 {
+  claim result == plan.usual_cost + excess(plan.overruns, @low, @high)
+
   plan.usual_cost + plan.overruns.sum(overrun => i128(@surcharge(overrun)))
 }
 
 // Returns 0 and each different overrun, in ascending order.
 pub fn all_of(estimates: [Estimate]) -> List<Int> {
+  claim result.is_sorted() and result.has(0)
+  claim every estimate in estimates { result.has(estimate.overrun) }
+
   var thresholds: List<Int> = estimates.map(estimate => estimate.overrun)
   thresholds.push(0)
   thresholds.sort_by_int(threshold => threshold)
@@ -43,12 +57,29 @@ pub fn all_of(estimates: [Estimate]) -> List<Int> {
   thresholds
 }
 
-// Picks a threshold strictly inside the range, if there is one.
+// The range from 0 to the largest of the thresholds, or none if that would be empty.
+pub fn span(thresholds: [Int]) -> Range? {
+  proved require thresholds.is_sorted()
+  claim if result is some(range) { range.low == 0 }
+  claim every threshold in thresholds { threshold <= (result?.high else 0) }
+
+  high = try thresholds.last()
+  if high > 0 { Range { low: 0, high } } else { none }
+}
+
+// Cuts the range in two at a threshold that's strictly inside it, if there is one.
 //
 // A bound is loose only because of its plan's overruns inside the range, so one of those is the
-// best place to split. But it has to be in the middle half, or the splits could peel off one
-// threshold at a time, with a call of the solver for each.
-pub fn Range.split_point(self, thresholds: [Int], plan: Plan) -> Int? {
+// best place to cut. But it has to be in the middle half, or the cuts could peel off one threshold
+// at a time, with a call of the solver for each.
+pub fn Range.split(self, thresholds: [Int], plan: Plan) -> (Range, Range)? {
+  proved require thresholds.is_sorted()
+  claim if result is some((lower, upper)) {
+    lower.low == @low and lower.high == upper.low and upper.high == @high
+  } else {
+    every threshold in thresholds { threshold <= @low or threshold >= @high }
+  }
+
   above = thresholds[thresholds.partition_point(threshold => threshold <= @low)..]
   inside = above[..above.partition_point(threshold => threshold < @high)]
   if inside.is_empty() { return none }
@@ -59,5 +90,6 @@ pub fn Range.split_point(self, thresholds: [Int], plan: Plan) -> Int? {
     inside[quarter] <= overrun <= inside[inside.size - 1 - quarter]
   })
 
-  central.min_by(overrun => (i128(overrun) - middle).abs()) else middle
+  cut = central.min_by(overrun => (i128(overrun) - middle).abs()) else middle
+  (Range { low: @low, high: cut }, Range { low: cut, high: @high })
 }
