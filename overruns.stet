@@ -9,8 +9,8 @@ pub module
 
 must only panic explicitly
 
-import ./plan
-import ./search { usual_costs }
+import ./plan { total_at }
+import ./search { are_possible, usual_costs }
 
 pub type Overrun = plan.Overrun
 pub type Estimate = plan.Estimate
@@ -29,6 +29,24 @@ pub fn choose<E>(
   // It's never worse than the plan that ignores overruns.
   claim if succeeds {
     solve(usual_costs(estimates)) returns usual and result.is_no_worse_than(estimates, usual)
+  }
+
+  // If the solver is exact, no plan is better.
+  claim every rival: List<Int> {
+    if succeeds and every given: List<Int> {
+      if are_possible(estimates, given) and solve(given) returns answer {
+        total_at(given, answer) <= total_at(given, rival)
+      }
+    } {
+      result.is_no_worse_than(estimates, rival)
+    }
+  }
+
+  // The plan is one that the solver returned.
+  claim if succeeds {
+    any given: List<Int> {
+      solve(given) returns answer and answer == result.plan.elements
+    }
   }
 
   search.best_choices(estimates, [allowed], solve)[0]
@@ -58,6 +76,26 @@ pub fn choose_up_to<E>(
   claim if succeeds {
     solve(usual_costs(estimates)) returns usual
       and every choice in result { choice.is_no_worse_than(estimates, usual) }
+  }
+
+  // If the solver is exact, no plan is better at any level.
+  claim every rival: List<Int> {
+    if succeeds and every given: List<Int> {
+      if are_possible(estimates, given) and solve(given) returns answer {
+        total_at(given, answer) <= total_at(given, rival)
+      }
+    } {
+      every choice in result { choice.is_no_worse_than(estimates, rival) }
+    }
+  }
+
+  // Each plan is one that the solver returned.
+  claim if succeeds {
+    every choice in result {
+      any given: List<Int> {
+        solve(given) returns answer and answer == choice.plan.elements
+      }
+    }
   }
 
   search.best_choices(estimates, List.filled_by(max_allowed + 1, allowed => Size(allowed)), solve)

@@ -51,7 +51,7 @@ pub spec fn worst_case(estimates: [Estimate], elements: [Int], allowed: Int) -> 
 
 // What the elements add up to at these costs.
 pub spec fn total_at(costs: [Int], elements: [Int]) -> Int {
-  elements.sum(element => costs.get(element) else 0)
+  elements.sum(element => if 0 <= element < costs.size { costs[element] } else { 0 })
 }
 
 pub spec fn usual_total(estimates: [Estimate], elements: [Int]) -> Int {

@@ -33,9 +33,29 @@ pub fn best_choices<E>(
       and every choice in result { choice.is_no_worse_than(estimates, usual) }
   }
 
+  claim every rival: List<Int> {
+    if succeeds and every given: List<Int> {
+      if are_possible(estimates, given) and solve(given) returns answer {
+        total_at(given, answer) <= total_at(given, rival)
+      }
+    } {
+      every choice in result { choice.is_no_worse_than(estimates, rival) }
+    }
+  }
+
+  claim if succeeds {
+    every choice in result {
+      any given: List<Int> {
+        solve(given) returns answer and answer == choice.plan.elements
+      }
+    }
+  }
+
   var costs = usual_costs(estimates)
   usual_plan = Frozen.of(Plan(estimates, solve(costs)))
   var choices = levels.map(allowed => Choice(usual_plan, allowed))
+  proof first_choices_rise(choices, usual_plan)
+  proof nothing_is_below_zero(estimates, choices)
 
   // This is a stack, with the lowest range on top.
   var pending = List<Pending>()
@@ -47,18 +67,31 @@ pub fn best_choices<E>(
   spec top = pending.first()?.range.high else 0
   spec var low = 0
   prove every estimate in estimates { estimate.overrun <= top }
-  proof first_choices_rise(choices, usual_plan)
 
   while pending.pop() is some(next) {
     invariant costs.size == estimates.size
-    invariant are_priced(estimates, levels, choices)
-    invariant rise_with_caution(choices)
+    invariant are_priced(estimates, levels, choices) and rise_with_caution(choices)
     invariant match_or_beat(choices, usual_plan)
     invariant every waiting in pending {
       waiting.plan.is_priced_by(estimates) and match_or_beat(choices, waiting.plan)
     }
 
     invariant 0 <= low <= top and reach(pending, low, top)
+    invariant every choice in choices {
+      any given: List<Int> {
+        solve(given) returns answer and answer == choice.plan.elements
+      }
+    }
+
+    invariant every rival: List<Int> {
+      if (every given: List<Int> {
+        if are_possible(estimates, given) and solve(given) returns answer {
+          total_at(given, answer) <= total_at(given, rival)
+        }
+      }) {
+        is_beaten_below(estimates, choices, rival, low)
+      }
+    }
 
     range = next.range
     var plan = next.plan
@@ -74,7 +107,9 @@ pub fn best_choices<E>(
       spec before = choices
       offer(edit choices, plan)
       proof offering_keeps_the_rules(estimates, levels, before, plan, choices)
+      proof offering_keeps_rivals_beaten(estimates, before, plan, choices, low)
       if rules_out(choices, range.low, range.cost_of(plan)) {
+        proof skipping_a_range_is_safe(estimates, choices, range, costs, plan)
         spec low = range.high
         continue
       }
@@ -86,6 +121,8 @@ pub fn best_choices<E>(
     pending.push(Pending { range: lower, plan })
   }
 
+  proof top_is_ruled_out(estimates, choices, usual_plan, low)
+  proof skipping_the_rest_is_safe(estimates, choices, low, usual_costs(estimates), usual_plan)
   choices
 }
 
@@ -137,5 +174,12 @@ pub spec fn rise_with_caution(choices: [Choice]) -> Bool {
     every wary in choices {
       if bold.allowed <= wary.allowed { bold.worst_cost <= wary.worst_cost }
     }
+  }
+}
+
+// Each element's cost is between its usual cost and that plus its overrun.
+pub spec fn are_possible(estimates: [Estimate], costs: [Int]) -> Bool {
+  costs.size == estimates.size and every at, estimate in estimates {
+    estimate.usual <= costs[at] <= estimate.usual + estimate.overrun
   }
 }

@@ -88,3 +88,172 @@ proof fn single_threshold_is_ruled_out(
     }
   }
 }
+
+proof fn top_is_ruled_out(estimates: [Estimate], choices: [Choice], plan: Plan, low: Int) {
+  require plan.is_priced_by(estimates), match_or_beat(choices, plan), 0 <= low
+  claim if (every estimate in estimates { estimate.overrun <= low }) {
+    cannot_gain(choices, low, plan.usual_cost)
+  }
+
+  if (every estimate in estimates { estimate.overrun <= low }) {
+    single_threshold_is_ruled_out(estimates, choices, plan, low, low + 1)
+    prove every overrun in plan.overruns { overrun <= low }
+    prove excess(plan.overruns, low, low + 1) == 0
+  }
+}
+
+// The rival has been matched or beaten at each level where its threshold is below `low`.
+spec fn is_beaten_below(estimates: [Estimate], choices: [Choice], rival: [Int], low: Int) -> Bool {
+  every choice in choices {
+    if next_largest(overruns_of(estimates, rival), choice.allowed) < low {
+      choice.is_no_worse_than(estimates, rival)
+    }
+  }
+}
+
+proof fn total_in_range(estimates: [Estimate], range: Range, costs: [Int], elements: [Int]) {
+  require range.has_costs(estimates, costs)
+  claim total_at(costs, elements)
+    == usual_total(estimates, elements)
+      + excess(overruns_of(estimates, elements), range.low, range.high)
+
+  if elements.size > 0 {
+    total_in_range(estimates, range, costs, elements[..elements.size - 1])
+  }
+}
+
+proof fn total_as_usual(estimates: [Estimate], costs: [Int], elements: [Int]) {
+  require costs.size == estimates.size, every at, cost in costs { cost == estimates[at].usual }
+  claim total_at(costs, elements) == usual_total(estimates, elements)
+
+  if elements.size > 0 {
+    total_as_usual(estimates, costs, elements[..elements.size - 1])
+  }
+}
+
+proof fn range_beats_rival(
+  estimates: [Estimate],
+  choices: [Choice],
+  range: Range,
+  costs: [Int],
+  plan: Plan,
+  rival: [Int],
+) {
+  require range.has_costs(estimates, costs), plan.is_priced_by(estimates)
+  require cannot_gain(
+    choices,
+    range.low,
+    plan.usual_cost + excess(plan.overruns, range.low, range.high),
+  )
+  require total_at(costs, plan.elements) <= total_at(costs, rival)
+  require is_beaten_below(estimates, choices, rival, range.low)
+  claim is_beaten_below(estimates, choices, rival, range.high)
+
+  total_in_range(estimates, range, costs, plan.elements)
+  total_in_range(estimates, range, costs, rival)
+  overruns = overruns_of(estimates, rival)
+  prove every choice in choices {
+    if range.low <= next_largest(overruns, choice.allowed) < range.high {
+      choice.is_no_worse_than(estimates, rival)
+    }
+  } by {
+    largest.range_bounds_from_below(overruns, choice.allowed, range.low, range.high)
+  }
+}
+
+proof fn rest_beats_rival(
+  estimates: [Estimate],
+  choices: [Choice],
+  low: Int,
+  usual_cost: Int,
+  rival: [Int],
+) {
+  require low >= 0,
+    cannot_gain(choices, low, usual_cost),
+    usual_cost <= usual_total(estimates, rival)
+  require is_beaten_below(estimates, choices, rival, low)
+  claim every choice in choices { choice.is_no_worse_than(estimates, rival) }
+
+  overruns = overruns_of(estimates, rival)
+  prove every choice in choices {
+    if low <= next_largest(overruns, choice.allowed) { choice.is_no_worse_than(estimates, rival) }
+  } by {
+    high = next_largest(overruns, choice.allowed) + 1
+    largest.range_bounds_from_below(overruns, choice.allowed, low, high)
+    prove excess(overruns, low, high) >= 0
+  }
+}
+
+proof fn nothing_is_below_zero(estimates: [Estimate], choices: [Choice]) {
+  claim every rival: List<Int> { is_beaten_below(estimates, choices, rival, 0) }
+
+  prove every rival: List<Int> {
+    every choice in choices {
+      next_largest(overruns_of(estimates, rival), choice.allowed) >= 0
+    }
+  } by {
+    largest.next_largest_is_one_of_them(overruns_of(estimates, rival), choice.allowed)
+  }
+}
+
+proof fn offering_keeps_rivals_beaten(
+  estimates: [Estimate],
+  before: [Choice],
+  plan: Frozen<Plan>,
+  after: [Choice],
+  low: Int,
+) {
+  require is_offered(before, plan, after)
+  claim every rival: List<Int> {
+    if is_beaten_below(estimates, before, rival, low) {
+      is_beaten_below(estimates, after, rival, low)
+    }
+  }
+}
+
+proof fn skipping_a_range_is_safe(
+  estimates: [Estimate],
+  choices: [Choice],
+  range: Range,
+  costs: [Int],
+  plan: Plan,
+) {
+  require range.has_costs(estimates, costs), plan.is_priced_by(estimates)
+  require cannot_gain(
+    choices,
+    range.low,
+    plan.usual_cost + excess(plan.overruns, range.low, range.high),
+  )
+  claim are_possible(estimates, costs)
+  claim every rival: List<Int> {
+    if total_at(costs, plan.elements) <= total_at(costs, rival)
+        and is_beaten_below(estimates, choices, rival, range.low) {
+      is_beaten_below(estimates, choices, rival, range.high)
+    }
+  } by {
+    range_beats_rival(estimates, choices, range, costs, plan, rival)
+  }
+}
+
+proof fn skipping_the_rest_is_safe(
+  estimates: [Estimate],
+  choices: [Choice],
+  low: Int,
+  costs: [Int],
+  usual_plan: Plan,
+) {
+  require costs.size == estimates.size, every at, cost in costs { cost == estimates[at].usual }
+  require usual_plan.is_priced_by(estimates), low >= 0
+  require cannot_gain(choices, low, usual_plan.usual_cost)
+  claim are_possible(estimates, costs)
+  claim every rival: List<Int> {
+    if total_at(costs, usual_plan.elements) <= total_at(costs, rival)
+        and is_beaten_below(estimates, choices, rival, low) {
+      every choice in choices { choice.is_no_worse_than(estimates, rival) }
+    }
+  } by {
+    total_as_usual(estimates, costs, usual_plan.elements)
+    total_as_usual(estimates, costs, rival)
+    rest_beats_rival(estimates, choices, low, usual_plan.usual_cost, rival)
+  }
+}
