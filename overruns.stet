@@ -9,7 +9,7 @@ pub module
 
 must only panic explicitly
 
-import ./plan { total_at }
+import ./plan { fits, is_plan, total_at }
 import ./search { are_possible, usual_costs }
 
 pub type Overrun = plan.Overrun
@@ -47,6 +47,15 @@ pub fn choose<E>(
     any given: List<Int> {
       solve(given) returns answer and answer == result.plan.elements
     }
+  }
+
+  // It succeeds as long as the solver returns plans.
+  claim if every given: List<Int> {
+    if are_possible(estimates, given) {
+      solve(given) returns answer and is_plan(estimates.size, answer) and fits(estimates, answer)
+    }
+  } {
+    succeeds
   }
 
   search.best_choices(estimates, [allowed], solve)[0]
@@ -96,6 +105,15 @@ pub fn choose_up_to<E>(
         solve(given) returns answer and answer == choice.plan.elements
       }
     }
+  }
+
+  // It succeeds as long as the solver returns plans.
+  claim if every given: List<Int> {
+    if are_possible(estimates, given) {
+      solve(given) returns answer and is_plan(estimates.size, answer) and fits(estimates, answer)
+    }
+  } {
+    succeeds
   }
 
   search.best_choices(estimates, List.filled_by(max_allowed + 1, allowed => Size(allowed)), solve)

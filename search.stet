@@ -51,7 +51,16 @@ pub fn best_choices<E>(
     }
   }
 
+  claim if every given: List<Int> {
+    if are_possible(estimates, given) {
+      solve(given) returns answer and is_plan(estimates.size, answer) and fits(estimates, answer)
+    }
+  } {
+    succeeds
+  }
+
   var costs = usual_costs(estimates)
+  prove are_possible(estimates, costs)
   usual_plan = Frozen.of(Plan(estimates, solve(costs)))
   var choices = levels.map(allowed => Choice(usual_plan, allowed))
   proof first_choices_rise(choices, usual_plan)
@@ -69,6 +78,7 @@ pub fn best_choices<E>(
   prove every estimate in estimates { estimate.overrun <= top }
 
   while pending.pop() is some(next) {
+    decreases (top - low, (pending.last()?.range.high else low) - low)
     invariant costs.size == estimates.size
     invariant are_priced(estimates, levels, choices) and rise_with_caution(choices)
     invariant match_or_beat(choices, usual_plan)
@@ -103,6 +113,7 @@ pub fn best_choices<E>(
     // cheap to rule the range out, the call would be wasted.
     if rules_out(choices, range.low, range.cost_of(plan)) {
       range.write_costs(estimates, edit costs)
+      prove are_possible(estimates, costs)
       plan = Frozen.of(Plan(estimates, solve(costs)))
       spec before = choices
       offer(edit choices, plan)
@@ -116,6 +127,9 @@ pub fn best_choices<E>(
     }
 
     proof single_threshold_is_ruled_out(estimates, choices, plan, range.low, range.high)
+
+    // There's a threshold to split at, so the panic can't be reached.
+    prove not every threshold in candidates { threshold <= range.low or threshold >= range.high }
     (lower, upper) = range.split(candidates, plan) else panic("a single threshold's bound is exact")
     pending.push(Pending { range: upper, plan })
     pending.push(Pending { range: lower, plan })
