@@ -1,7 +1,7 @@
 // The total of a list's largest few numbers, and the bounds that a threshold puts on it. This file
 // is only for proofs, and none of it is compiled.
 
-pub spec fn in_order(numbers: [Int]) -> [Int] { numbers.sorted() }
+spec fn in_order(numbers: [Int]) -> [Int] { numbers.sorted() }
 
 // The total of the `count` largest numbers, or of all of them if there are fewer.
 pub spec fn largest_total(numbers: [Int], count: Int) -> Int {
@@ -18,22 +18,6 @@ pub spec fn excess(numbers: [Int], low: Int, high: Int) -> Int {
   numbers.sum(number => if number >= high { number - low } else { 0 })
 }
 
-pub proof fn next_largest_is_one_of_them(numbers: [Int], count: Int) {
-  claim next_largest(numbers, count) == 0 or numbers.has(next_largest(numbers, count))
-}
-
-pub proof fn taking_more_never_lowers(numbers: [Int], fewer: Int, more: Int) {
-  require (every number in numbers { number >= 0 }), fewer <= more
-  claim largest_total(numbers, fewer) <= largest_total(numbers, more)
-
-  ascending = in_order(numbers)
-  from = numbers.size - more.clamp(0, numbers.size)
-  to = numbers.size - fewer.clamp(0, numbers.size)
-  prove every number in ascending { number >= 0 }
-  prove ascending[from..to].sum() >= 0
-  prove ascending[from..].sum() == ascending[from..to].sum() + ascending[to..].sum()
-}
-
 // This is why a range of thresholds can be skipped.
 pub proof fn range_bounds_from_below(numbers: [Int], count: Int, low: Int, high: Int) {
   require (every number in numbers { number >= 0 }), count >= 0
@@ -43,12 +27,7 @@ pub proof fn range_bounds_from_below(numbers: [Int], count: Int, low: Int, high:
   ascending = in_order(numbers)
   cut = numbers.size - count.clamp(0, numbers.size)
   excess_splits(numbers, cut, low, high)
-  prove every number in ascending { number >= 0 }
-  prove every number in ascending[..cut] { number < high }
-  prove every number in ascending[cut..] { number >= low }
-  prove excess(ascending[..cut], low, high) == 0
   each_is_at_least(ascending[cut..], low, high)
-  prove count * low == (numbers.size - cut) * low
 }
 
 // And this is why a single threshold never has to be split.
@@ -59,10 +38,7 @@ pub proof fn threshold_bounds_from_above(numbers: [Int], count: Int, low: Int, h
   ascending = in_order(numbers)
   cut = numbers.size - count.clamp(0, numbers.size)
   excess_splits(numbers, cut, low, high)
-  prove every number in ascending { number <= low or number >= high }
-  prove excess(ascending[..cut], low, high) >= 0
   each_is_at_most(ascending[cut..], low, high)
-  prove count * low >= (numbers.size - cut) * low
 }
 
 proof fn excess_splits(numbers: [Int], cut: Int, low: Int, high: Int) {

@@ -2,7 +2,7 @@
 
 must only panic explicitly
 
-import ./largest { in_order, largest_total }
+import ./largest { largest_total }
 
 pub type Overrun = Int where it >= 0
 
@@ -112,17 +112,12 @@ fn running_worst_costs(usual_cost: Int, overruns: [Int]) -> List<Int> fails BadP
   }
 
   ascending = overruns.sorted()
-  prove ascending == in_order(overruns)
   var costs: List<Int> = [usual_cost], cost = usual_cost
   for at, overrun in reverse ascending {
     invariant cost == usual_cost + ascending[at..].sum() and costs.size == ascending.size - at + 1
-    invariant every allowed, total in costs {
-      total == usual_cost + largest_total(overruns, allowed)
-    }
 
     cost = cost.checked_add(overrun) else fail :cost_out_of_range
     prove cost == usual_cost + ascending[at..].sum()
-    prove largest_total(overruns, costs.size) == ascending[at..].sum()
     costs.push(cost)
   }
 

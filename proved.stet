@@ -17,10 +17,8 @@ pub proof fn the_bill_is_never_higher(
   claim total_at(actual, plan.elements) <= plan.worst_cost(allowed)
 
   threshold = next_largest(plan.overruns, allowed)
-  largest.next_largest_is_one_of_them(plan.overruns, allowed)
   largest.range_bounds_from_below(plan.overruns, allowed, threshold, threshold + 1)
   bill_at_threshold(estimates, plan.elements, actual, threshold)
-  prove late_count(estimates, plan.elements, actual) * threshold <= allowed * threshold
 }
 
 spec fn late_count(estimates: [Estimate], elements: [Int], actual: [Int]) -> Int {

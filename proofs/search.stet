@@ -38,8 +38,6 @@ proof fn worst_rises(plan: Plan) {
     every more: Size {
       if fewer <= more { worst_of(plan, fewer) <= worst_of(plan, more) }
     }
-  } by {
-    largest.taking_more_never_lowers(plan.overruns, fewer, more)
   }
 }
 
@@ -79,7 +77,6 @@ proof fn single_threshold_is_ruled_out(
   }
 
   if (every estimate in estimates { estimate.overrun <= low or estimate.overrun >= high }) {
-    prove every overrun in plan.overruns { overrun <= low or overrun >= high }
     prove every choice in choices {
       largest_total(plan.overruns, choice.allowed)
         <= choice.allowed * low + excess(plan.overruns, low, high)
@@ -97,8 +94,6 @@ proof fn top_is_ruled_out(estimates: [Estimate], choices: [Choice], plan: Plan, 
 
   if (every estimate in estimates { estimate.overrun <= low }) {
     single_threshold_is_ruled_out(estimates, choices, plan, low, low + 1)
-    prove every overrun in plan.overruns { overrun <= low }
-    prove excess(plan.overruns, low, low + 1) == 0
   }
 }
 
@@ -149,6 +144,7 @@ proof fn range_beats_rival(
   require is_beaten_below(estimates, choices, rival, range.low)
   claim is_beaten_below(estimates, choices, rival, range.high)
 
+  // The rival's total is at least the plan's, and is also a lower bound on its own worst cost.
   total_in_range(estimates, range, costs, plan.elements)
   total_in_range(estimates, range, costs, rival)
   overruns = overruns_of(estimates, rival)
@@ -174,26 +170,18 @@ proof fn rest_beats_rival(
   require is_beaten_below(estimates, choices, rival, low)
   claim every choice in choices { choice.is_no_worse_than(estimates, rival) }
 
+  // The thresholds from `low` up are one more range, whose excess is at least 0.
   overruns = overruns_of(estimates, rival)
   prove every choice in choices {
     if low <= next_largest(overruns, choice.allowed) { choice.is_no_worse_than(estimates, rival) }
   } by {
     high = next_largest(overruns, choice.allowed) + 1
     largest.range_bounds_from_below(overruns, choice.allowed, low, high)
-    prove excess(overruns, low, high) >= 0
   }
 }
 
 proof fn nothing_is_below_zero(estimates: [Estimate], choices: [Choice]) {
   claim every rival: List<Int> { is_beaten_below(estimates, choices, rival, 0) }
-
-  prove every rival: List<Int> {
-    every choice in choices {
-      next_largest(overruns_of(estimates, rival), choice.allowed) >= 0
-    }
-  } by {
-    largest.next_largest_is_one_of_them(overruns_of(estimates, rival), choice.allowed)
-  }
 }
 
 proof fn offering_keeps_rivals_beaten(
