@@ -58,11 +58,12 @@ pub fn choose<E>(
     succeeds
   }
 
-  search.best_choices(estimates, [allowed], solve)[0]
+  [choice] = search.best_choices(estimates, [allowed], solve) else panic("one level has one choice")
+  choice
 }
 
 // Returns a choice for each level of caution from 0 to `max_allowed`, at that position in the list.
-// The levels share the solver's answers, so this takes fewer calls than a `choose` for each.
+// The levels share the solver's answers, which saves calls over a `choose` for each.
 pub fn choose_up_to<E>(
   estimates: [Estimate],
   max_allowed: Size,
