@@ -126,6 +126,17 @@ proof fn total_as_usual(estimates: [Estimate], costs: [Int], elements: [Int]) {
   }
 }
 
+proof fn rival_bound(estimates: [Estimate], rival: [Int], allowed: Int, low: Int, high: Int) {
+  require allowed >= 0, 0 <= low <= next_largest(overruns_of(estimates, rival), allowed) < high
+  claim allowed * low
+      + usual_total(estimates, rival)
+      + excess(overruns_of(estimates, rival), low, high)
+    <= worst_case(estimates, rival, allowed)
+  claim excess(overruns_of(estimates, rival), low, high) >= 0
+
+  largest.range_bounds_from_below(overruns_of(estimates, rival), allowed, low, high)
+}
+
 proof fn range_beats_rival(
   estimates: [Estimate],
   choices: [Choice],
@@ -153,7 +164,7 @@ proof fn range_beats_rival(
       choice.is_no_worse_than(estimates, rival)
     }
   } by {
-    largest.range_bounds_from_below(overruns, choice.allowed, range.low, range.high)
+    rival_bound(estimates, rival, choice.allowed, range.low, range.high)
   }
 }
 
@@ -176,7 +187,7 @@ proof fn rest_beats_rival(
     if low <= next_largest(overruns, choice.allowed) { choice.is_no_worse_than(estimates, rival) }
   } by {
     high = next_largest(overruns, choice.allowed) + 1
-    largest.range_bounds_from_below(overruns, choice.allowed, low, high)
+    rival_bound(estimates, rival, choice.allowed, low, high)
   }
 }
 
