@@ -1,7 +1,7 @@
 # Notes
 
 ## Open questions
-- Must every call of the solver use exactly Bertsimas and Sim's costs for one threshold? I took it that it needn't. To bound a whole range, the package calls the solver at the range's lowest threshold, and leaves out the overruns that are inside the range. Bounds from single thresholds alone took up to ten times as many calls on a few thousand elements. The answers are the same for any solver that's exact for all costs.
+- Must every call of the solver use exactly Bertsimas and Sim's costs for one threshold? I took it that it needn't. To bound a whole range, the package calls the solver at the range's lowest threshold, and leaves out the overruns that are inside the range. In a prototype with 3,000 different overruns, bounds from single thresholds alone often took five to ten times as many calls, though with only 100 the two ways were close. The worst costs are the same either way, as long as the solver is exact for any costs between the usual and the overrun ones.
 
 ## Rules that must always hold
 1. A plan's worst cost is exactly its usual cost plus its largest overruns, up to the allowed number.

@@ -1,2 +1,80 @@
 # overruns
-Chooses a plan that stays cheapest when up to a stated number of its estimates go wrong.
+Chooses a plan that stays cheapest when up to a stated number of its estimates go wrong. You give each element (a road, a person, a supplier) a usual cost and a possible overrun, and an exact solver for ordinary costs. You get a plan for each level of caution, with its worst case.
+
+Add the package with `stet add DIR local/overruns`, where DIR is this folder.
+
+```stet
+import local/overruns { Estimate }
+
+// An ordinary solver, which picks the two cheapest suppliers.
+fn cheapest_two(costs: [Int]) -> List<Int> {
+  var suppliers = List.filled_by(costs.size, supplier => supplier)
+  suppliers.sort_by(supplier => costs[supplier])
+  suppliers.truncate(2)
+  suppliers
+}
+
+fn main() {
+  estimates = [
+    Estimate { usual: 10, overrun: 30 },
+    Estimate { usual: 12, overrun: 9 },
+    Estimate { usual: 14, overrun: 9 },
+    Estimate { usual: 22, overrun: 0 },
+  ]
+
+  for choice in overruns.choose_up_to(estimates, 2, cheapest_two) {
+    Console.print("{choice.allowed}: {choice.plan.elements} costs at most {choice.worst_cost}")
+  }
+}
+```
+```
+0: [0, 1] costs at most 22
+1: [1, 2] costs at most 35
+2: [1, 3] costs at most 43
+```
+demo/main.stet picks a route in the same way, with the graph library's shortest path as its solver.
+
+| Call | What it returns |
+|-|-|
+| `choose(estimates, allowed, solve)` | The `Choice` whose cost is lowest when up to `allowed` estimates go wrong. It has `allowed`, `plan` and `worst_cost`. |
+| `choose_up_to(estimates, max_allowed, solve)` | A list with a `Choice` for each level from 0 to `max_allowed`. |
+| `plan.elements`, `plan.usual_cost` | The elements in the solver's order, and their cost if nothing goes wrong. |
+| `plan.worst_cost(allowed)` | The plan's worst cost at any level. |
+| `plan.worst_elements(allowed)` | The elements that overrun in that worst case, largest overrun first. |
+| `Plan(estimates, elements)` | A plan of your own, priced in the same way, to compare with. |
+
+**Costs** are Ints, so count in a small unit such as cents or seconds. A usual cost may be negative. An overrun may not, and the two together have to fit in an Int. Building an `Estimate` that breaks either rule panics, so check numbers from outside first.
+
+**The solver** is passed a cost for each element, between its usual cost and that plus its overrun. It returns the positions of the elements in a cheapest plan, and has to choose among the same plans each time. It may use ports, and if it fails, as it might when there's no plan, you get its failure. An answer with an unknown or repeated element, or with a total that doesn't fit in an Int, fails with `BadPlan`. A solver that isn't exact goes unnoticed: the worst costs are still right, but a better plan may be missed.
+
+## How it works
+Bertsimas and Sim ("Robust discrete optimization and network flows", 2003) showed that the best plan is the cheapest one at some threshold, where each element pays the part of its overrun that's above the threshold. Trying them all takes a call of the solver for each different overrun. This package bounds a whole range of thresholds with one call, skips it if it can't improve any level, and otherwise splits it.
+
+These are for routes across a grid where nearly every street has a different overrun (bench/main.stet). The times leave out the solver's.
+
+| Elements | Call | Calls of the solver | Time |
+|-:|-|-:|-:|
+| 1 million | `choose`, allowing 10 | 13 | 0.1 s |
+| 1 million | `choose`, allowing 100 | 22 | 0.1 s |
+| 1 million | `choose_up_to` 100 | 188 | 0.5 s |
+| 10 million | `choose_up_to` 10 | 22 | 1.1 s |
+
+Bounds can't help where the best plans at most thresholds tie or nearly tie. That can take up to two calls for each different overrun.
+
+## What's proved
+For calls that return, with any solver:
+- A plan's worst cost is exactly its usual cost plus its largest overruns, up to the allowed number.
+- If no more estimates go wrong than were allowed, and none by more than its overrun, the bill is never above the worst cost (proved.stet).
+- In the list from `choose_up_to`, allowing more overruns never lowers the worst cost.
+- No sum in the package overflows, and no index is out of range.
+
+With a solver that only computes, so that it edits nothing and uses no ports:
+- If the solver is exact, no plan that it could choose has a lower worst cost than the one you get.
+- The chosen plan's worst case is never worse than that of the solver's plan for the usual costs.
+- Each chosen plan is an answer of the solver's.
+- The call doesn't fail if the solver always returns a plan whose total fits in an Int.
+
+## What's only tested
+- The second list, for a solver that keeps state. The tests compare it with trying every threshold. Other tests compare a stateless one with trying every plan.
+- Which elements `worst_elements` names, which plan is kept in a tie, and which failure you get.
+- How many times the solver is called. test/million.stet checks that and the answers on a million elements.
