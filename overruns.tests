@@ -112,3 +112,67 @@ test "even a solver that ignores its costs can't break the other rules" (
     expect choice.worst_cost <= model_worst_cost(estimates, plan_of(answers[0]), allowed)
   }
 }
+
+type PublicCall = one_level | each_level
+
+fn PublicCall.run<E>(
+  self,
+  estimates: [Estimate],
+  allowed: Size,
+  solve: fn([Int]) -> List<Int> fails E,
+) -> List<Choice> fails BadPlan | E {
+  match self {
+    :one_level => [choose(estimates, allowed, solve)]
+    :each_level => choose_up_to(estimates, allowed, solve)
+  }
+}
+
+// Looks at every list of costs that the solver is passed, by each of the public calls.
+fn expect_promised_costs(estimates: [Estimate], allowed: Size, solve: fn([Int]) -> List<Int>) {
+  for call in PublicCall.all {
+    var passed = List<List<Int>>()
+    _ = call.run(estimates, allowed, costs => {
+      passed.push(copy costs)
+      solve(costs)
+    })
+
+    expect passed[0] == estimates.map(estimate => estimate.usual)
+    for costs in passed {
+      expect costs.size == estimates.size
+      for at, estimate in estimates {
+        expect estimate.usual <= costs[at] <= estimate.usual + estimate.overrun
+      }
+    }
+  }
+}
+
+fn cheapest_one(costs: [Int]) -> List<Int> {
+  if costs.find_min_by(cost => cost) is some(element) { [element] } else { [] }
+}
+
+// Every element's worst cost is 0, so at level 1 the plans tie at every threshold.
+fn all_tied(count: Size) -> List<Estimate> {
+  List.filled_by(count, at => Estimate { usual: -(at + 1), overrun: at + 1 })
+}
+
+test "the solver gets the usual costs first, and after that only costs that could occur" (
+  estimates: List<Estimate>,
+) {
+  expect_promised_costs(estimates, each(0, 1, 2), cheapest_one)
+}
+
+test "the costs are as promised whatever the solver answers" (
+  costs: [(i8, u8); 8],
+  answers: [u8; 5],
+) {
+  estimates = estimates_of(costs.map(((usual, overrun)) => (Int(usual), Int(overrun))))
+  var calls = 0
+  expect_promised_costs(estimates, each(1, 3, 9), _ => {
+    calls += 1
+    plan_of(answers[calls % 5])
+  })
+}
+
+test "the costs are as promised through a long search" {
+  expect_promised_costs(all_tied(60), 1, cheapest_one)
+}
