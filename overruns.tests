@@ -176,3 +176,27 @@ test "the costs are as promised whatever the solver answers" (
 test "the costs are as promised through a long search" {
   expect_promised_costs(all_tied(60), 1, cheapest_one)
 }
+
+fn calls_to_pick_one(call: PublicCall, estimates: [Estimate]) -> Int {
+  var calls = 0
+  _ = call.run(estimates, 1, costs => {
+    calls += 1
+    cheapest_one(costs)
+  })
+
+  calls
+}
+
+test "where plans tie at every threshold, each different overrun takes at most two calls" {
+  call = each(PublicCall.all)
+  for count in [1, 2, 3, 4, 5, 8, 13, 64, 500] {
+    expect calls_to_pick_one(call, all_tied(count)) <= 2 * count
+    expect calls_to_pick_one(call, all_tied(count) + all_tied(count)) <= 2 * count
+  }
+}
+
+test "one call is made even if no element can overrun" {
+  call = each(PublicCall.all)
+  expect calls_to_pick_one(call, []) == 1
+  expect calls_to_pick_one(call, estimates_of([(3, 0), (2, 0)])) == 1
+}
