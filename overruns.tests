@@ -200,3 +200,40 @@ test "one call is made even if no element can overrun" {
   expect calls_to_pick_one(call, []) == 1
   expect calls_to_pick_one(call, estimates_of([(3, 0), (2, 0)])) == 1
 }
+
+test "of two later answers that tie, the earlier one stays" {
+  // Element 0 is the cheapest as usual. The others are both better than it at level 1, and as good
+  // as each other, though they differ in usual cost and in overrun.
+  estimates = estimates_of([(0, 100), (10, 20), (20, 10)])
+  (earlier, later) = each((1, 2), (2, 1))
+  var calls = 0
+  choices = each(PublicCall.all).run(estimates, 1, _ => {
+    calls += 1
+    [if calls == 1 { 0 } else if calls == 2 { earlier } else { later }]
+  })
+
+  expect calls >= 3
+  expect choices.last()?.plan.elements == [earlier]
+}
+
+// With so few different costs, many plans tie.
+type Small = Int where 0 <= it <= 4
+
+test "each level keeps the first of the best answers that the solver gave" (
+  costs: [(Small, Small); 8],
+  masks: [u8; 7],
+) {
+  estimates = estimates_of(costs.map(((usual, overrun)) => (-usual, Int(overrun))))
+  var answers = List<List<Int>>()
+  choices = each(PublicCall.all).run(estimates, each(1, 3), _ => {
+    answer = plan_of(masks[answers.size % 7])
+    answers.push(answer)
+    answer
+  })
+
+  for choice in choices {
+    worst_costs = answers.map(answer => model_worst_cost(estimates, answer, choice.allowed))
+    first_best = worst_costs.find_where(cost => cost == worst_costs.min()) else panic("no answers")
+    expect choice.plan.elements == answers[first_best]
+  }
+}
