@@ -9,6 +9,10 @@ pub module
 
 must only panic explicitly
 
+// The search ends as long as each call of the solver does. A `claim terminates` would have to cover
+// the solver too, and this line asks nothing of an importer's code.
+must terminate
+
 import ./plan { fits, is_plan, total_at }
 import ./search { are_possible, usual_costs }
 

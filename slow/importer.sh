@@ -1,0 +1,45 @@
+#!/bin/sh
+# Adds the package to a new project, as a user would. An importer checks the generic code again for
+# its own solver, and can be refused or warned where this project's own proofs pass.
+# Run it from the project's top. With nothing cached, it takes about two minutes.
+set -eu
+
+package=$PWD
+project=$(mktemp -d)
+trap 'rm -rf "$project"' EXIT
+cd "$project"
+stet new . tool empty > /dev/null
+
+added=$(stet add "$package" local/overruns 2>&1) || { echo "$added"; exit 1; }
+case $added in
+  *"may not terminate"*) echo "$added"; exit 1 ;;
+esac
+
+cat > src/main.stet <<'END'
+import local/overruns { Estimate }
+import tasks
+
+// This solver uses a port and tasks, has a loop that nothing shows to end, and calls the package
+// itself. None of that may stop a program from using the package.
+fn cheapest_one(costs: [Int]) -> List<Int> {
+  while Random.below(2) == 0 {}
+  certain = tasks.map(costs, cost => Estimate { usual: cost, overrun: 0 })
+  inner = overruns.choose(certain, 0, same => [same.find_min_by(cost => cost) else panic("empty")])
+  inner.plan.elements
+}
+
+fn main() {
+  estimates = [Estimate { usual: 10, overrun: 30 }, Estimate { usual: 12, overrun: 9 }]
+  var calls = 0
+  choices = overruns.choose_up_to(estimates, 1, costs => {
+    calls += 1
+    cheapest_one(costs)
+  })
+
+  Console.print("{choices.map(choice => choice.worst_cost)} after {calls} calls")
+}
+END
+
+stet prove
+printed=$(stet run)
+[ "$printed" = "[10, 21] after 4 calls" ] || { echo "$printed"; exit 1; }
