@@ -14,7 +14,8 @@ must only panic explicitly
 must terminate
 
 import ./plan { fits, is_plan, total_at }
-import ./search { are_possible, usual_costs }
+import ./search { usual_costs }
+import ./solver { are_possible, are_usual, ask }
 
 pub type Overrun = plan.Overrun
 pub type Estimate = plan.Estimate
@@ -29,6 +30,11 @@ pub fn choose<E>(
   solve: fn([Int]) -> List<Int> fails E,
 ) -> Choice fails BadPlan | E {
   claim if succeeds { result.allowed == allowed and result.is_priced_by(estimates) }
+
+  // The solver gets the usual costs first, and never a cost that couldn't occur.
+  claim ask called
+  claim before ask(given, _) { ask called or are_usual(estimates, given) }
+  claim before ask(given, _) { are_possible(estimates, given) }
 
   // It's never worse than the plan that ignores overruns.
   claim if succeeds {
@@ -85,6 +91,11 @@ pub fn choose_up_to<E>(
       every fewer in 0..more { result[fewer].worst_cost <= result[more].worst_cost }
     }
   }
+
+  // The solver gets the usual costs first, and never a cost that couldn't occur.
+  claim ask called
+  claim before ask(given, _) { ask called or are_usual(estimates, given) }
+  claim before ask(given, _) { are_possible(estimates, given) }
 
   // No choice is worse than the plan that ignores overruns.
   claim if succeeds {

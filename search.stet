@@ -9,6 +9,7 @@ import ./largest { excess, largest_total, next_largest }
 import ./plan {
   BadPlan, Estimate, Plan, fits, is_plan, overruns_of, total_at, usual_total, worst_case,
 }
+import ./solver { are_possible, are_usual, ask }
 import ./thresholds { Range }
 
 part proofs/search
@@ -26,6 +27,9 @@ pub fn best_choices<E>(
   levels: [Size],
   solve: fn([Int]) -> List<Int> fails E,
 ) -> List<Choice> fails BadPlan | E {
+  claim ask called
+  claim before ask(given, _) { ask called or are_usual(estimates, given) }
+  claim before ask(given, _) { are_possible(estimates, given) }
   claim if succeeds { are_priced(estimates, levels, result) }
   claim if succeeds { rise_with_caution(result) }
   claim if succeeds {
@@ -61,7 +65,7 @@ pub fn best_choices<E>(
 
   var costs = usual_costs(estimates)
   prove are_possible(estimates, costs)
-  usual_plan = Frozen.of(Plan(estimates, solve(costs)))
+  usual_plan = Frozen.of(Plan(estimates, ask(costs, solve)))
   var choices = levels.map(allowed => Choice(usual_plan, allowed))
   proof first_choices_rise(choices, usual_plan)
   proof nothing_is_below_zero(estimates, choices)
@@ -114,7 +118,7 @@ pub fn best_choices<E>(
     if rules_out(choices, range.low, range.cost_of(plan)) {
       range.write_costs(estimates, edit costs)
       prove are_possible(estimates, costs)
-      plan = Frozen.of(Plan(estimates, solve(costs)))
+      plan = Frozen.of(Plan(estimates, ask(costs, solve)))
       spec before = choices
       offer(edit choices, plan)
       proof offering_keeps_the_rules(estimates, levels, before, plan, choices)
@@ -188,12 +192,5 @@ pub spec fn rise_with_caution(choices: [Choice]) -> Bool {
     every wary in choices {
       if bold.allowed <= wary.allowed { bold.worst_cost <= wary.worst_cost }
     }
-  }
-}
-
-// Each element's cost is between its usual cost and that plus its overrun.
-pub spec fn are_possible(estimates: [Estimate], costs: [Int]) -> Bool {
-  costs.size == estimates.size and every at, estimate in estimates {
-    estimate.usual <= costs[at] <= estimate.usual + estimate.overrun
   }
 }
