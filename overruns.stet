@@ -15,7 +15,9 @@ must terminate
 
 import ./plan { fits, is_plan, total_at }
 import ./search { usual_costs }
-import ./solver { are_possible, are_usual, ask }
+import ./solver {
+  are_possible, are_usual, ask, has_answered, has_given_only_plans, has_never_missed,
+}
 
 pub type Overrun = plan.Overrun
 pub type Estimate = plan.Estimate
@@ -36,12 +38,28 @@ pub fn choose<E>(
   claim before ask(given, _) { ask called or are_usual(estimates, given) }
   claim before ask(given, _) { are_possible(estimates, given) }
 
-  // It's never worse than the plan that ignores overruns.
+  // It succeeds exactly when the solver returns only plans, and stops at the first call that
+  // doesn't.
+  claim succeeds == has_given_only_plans(estimates)
+  claim before ask(_, _) { has_given_only_plans(estimates) }
+
+  // The plan is one that the solver returned.
+  claim if succeeds { has_answered(result.plan.elements) }
+
+  // It's never worse than any answer of the solver's, such as the plan that ignores overruns.
+  claim if succeeds { result.is_no_worse_than_any_answer(estimates) }
+
+  // If the solver is exact, no plan is better.
+  claim every rival: List<Int> {
+    if succeeds and has_never_missed(rival) { result.is_no_worse_than(estimates, rival) }
+  }
+
+  // The rest say the same of a solver that only computes, in terms that an importer's proof can
+  // use.
   claim if succeeds {
     solve(usual_costs(estimates)) returns usual and result.is_no_worse_than(estimates, usual)
   }
 
-  // If the solver is exact, no plan is better.
   claim every rival: List<Int> {
     if succeeds and every given: List<Int> {
       if are_possible(estimates, given) and solve(given) returns answer {
@@ -52,14 +70,12 @@ pub fn choose<E>(
     }
   }
 
-  // The plan is one that the solver returned.
   claim if succeeds {
     any given: List<Int> {
       solve(given) returns answer and answer == result.plan.elements
     }
   }
 
-  // It succeeds as long as the solver returns plans.
   claim if every given: List<Int> {
     if are_possible(estimates, given) {
       solve(given) returns answer and is_plan(estimates.size, answer) and fits(estimates, answer)
@@ -97,13 +113,35 @@ pub fn choose_up_to<E>(
   claim before ask(given, _) { ask called or are_usual(estimates, given) }
   claim before ask(given, _) { are_possible(estimates, given) }
 
-  // No choice is worse than the plan that ignores overruns.
+  // It succeeds exactly when the solver returns only plans, and stops at the first call that
+  // doesn't.
+  claim succeeds == has_given_only_plans(estimates)
+  claim before ask(_, _) { has_given_only_plans(estimates) }
+
+  // Each plan is one that the solver returned.
+  claim if succeeds {
+    every choice in result { has_answered(choice.plan.elements) }
+  }
+
+  // No choice is worse than any answer of the solver's, such as the plan that ignores overruns.
+  claim if succeeds {
+    every choice in result { choice.is_no_worse_than_any_answer(estimates) }
+  }
+
+  // If the solver is exact, no plan is better at any level.
+  claim every rival: List<Int> {
+    if succeeds and has_never_missed(rival) {
+      every choice in result { choice.is_no_worse_than(estimates, rival) }
+    }
+  }
+
+  // The rest say the same of a solver that only computes, in terms that an importer's proof can
+  // use.
   claim if succeeds {
     solve(usual_costs(estimates)) returns usual
       and every choice in result { choice.is_no_worse_than(estimates, usual) }
   }
 
-  // If the solver is exact, no plan is better at any level.
   claim every rival: List<Int> {
     if succeeds and every given: List<Int> {
       if are_possible(estimates, given) and solve(given) returns answer {
@@ -114,7 +152,6 @@ pub fn choose_up_to<E>(
     }
   }
 
-  // Each plan is one that the solver returned.
   claim if succeeds {
     every choice in result {
       any given: List<Int> {
@@ -123,7 +160,6 @@ pub fn choose_up_to<E>(
     }
   }
 
-  // It succeeds as long as the solver returns plans.
   claim if every given: List<Int> {
     if are_possible(estimates, given) {
       solve(given) returns answer and is_plan(estimates.size, answer) and fits(estimates, answer)

@@ -9,7 +9,9 @@ import ./largest { excess, largest_total, next_largest }
 import ./plan {
   BadPlan, Estimate, Plan, fits, is_plan, overruns_of, total_at, usual_total, worst_case,
 }
-import ./solver { are_possible, are_usual, ask }
+import ./solver {
+  are_possible, are_usual, ask, has_answered, has_given_only_plans, has_never_missed,
+}
 import ./thresholds { Range }
 
 part proofs/search
@@ -32,6 +34,23 @@ pub fn best_choices<E>(
   claim before ask(given, _) { are_possible(estimates, given) }
   claim if succeeds { are_priced(estimates, levels, result) }
   claim if succeeds { rise_with_caution(result) }
+  claim before ask(_, _) { has_given_only_plans(estimates) }
+  claim succeeds == has_given_only_plans(estimates)
+  claim if succeeds {
+    every choice in result { has_answered(choice.plan.elements) }
+  }
+
+  claim if succeeds {
+    every choice in result { choice.is_no_worse_than_any_answer(estimates) }
+  }
+
+  claim every rival: List<Int> {
+    if succeeds and has_never_missed(rival) {
+      every choice in result { choice.is_no_worse_than(estimates, rival) }
+    }
+  }
+
+  // These are for a solver that only computes.
   claim if succeeds {
     solve(usual_costs(estimates)) returns usual
       and every choice in result { choice.is_no_worse_than(estimates, usual) }
@@ -91,6 +110,17 @@ pub fn best_choices<E>(
     }
 
     invariant 0 <= low <= top and reach(pending, low, top)
+    invariant has_given_only_plans(estimates)
+    invariant any ask(given, _) returned answer {
+      given == usual_costs(estimates) and answer == usual_plan.elements
+    }
+
+    invariant every choice in choices { has_answered(choice.plan.elements) }
+    invariant every choice in choices { choice.is_no_worse_than_any_answer(estimates) }
+    invariant every rival: List<Int> {
+      if has_never_missed(rival) { is_beaten_below(estimates, choices, rival, low) }
+    }
+
     invariant every choice in choices {
       any given: List<Int> {
         solve(given) returns answer and answer == choice.plan.elements
@@ -179,6 +209,10 @@ pub spec fn Choice.is_priced_by(self, estimates: [Estimate]) -> Bool {
 
 pub spec fn Choice.is_no_worse_than(self, estimates: [Estimate], rival: [Int]) -> Bool {
   @worst_cost <= worst_case(estimates, rival, @allowed)
+}
+
+pub spec fn Choice.is_no_worse_than_any_answer(self, estimates: [Estimate]) -> Bool {
+  every ask(_, _) returned answer { @is_no_worse_than(estimates, answer) }
 }
 
 pub spec fn are_priced(estimates: [Estimate], levels: [Size], choices: [Choice]) -> Bool {

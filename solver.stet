@@ -6,7 +6,7 @@
 
 must only panic explicitly
 
-import ./plan { Estimate }
+import ./plan { Estimate, fits, is_plan, total_at }
 
 // Always call the solver through this, because the claims can't see a call that goes around it.
 pub fn ask<E>(costs: [Int], solve: fn([Int]) -> List<Int> fails E) -> List<Int> fails E {
@@ -24,5 +24,23 @@ pub spec fn are_usual(estimates: [Estimate], costs: [Int]) -> Bool {
 pub spec fn are_possible(estimates: [Estimate], costs: [Int]) -> Bool {
   costs.size == estimates.size and every at, estimate in estimates {
     estimate.usual <= costs[at] <= estimate.usual + estimate.overrun
+  }
+}
+
+// The solver has returned exactly these elements, in this order.
+pub spec fn has_answered(elements: [Int]) -> Bool {
+  any ask(_, _) returned answer { answer == elements }
+}
+
+// The rival was never cheaper than the solver's answer, at the costs that the solver was passed.
+// For an exact solver, that's true of each plan that it can choose.
+pub spec fn has_never_missed(rival: [Int]) -> Bool {
+  every ask(costs, _) returned answer { total_at(costs, answer) <= total_at(costs, rival) }
+}
+
+// The solver hasn't failed, and each of its answers was a plan whose total fits in an Int.
+pub spec fn has_given_only_plans(estimates: [Estimate]) -> Bool {
+  ask never failed and every ask(_, _) returned answer {
+    is_plan(estimates.size, answer) and fits(estimates, answer)
   }
 }
