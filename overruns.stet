@@ -16,7 +16,7 @@ must terminate
 import ./plan { fits, is_plan, total_at }
 import ./search { usual_costs }
 import ./solver {
-  are_possible, are_usual, ask, has_answered, has_given_only_plans, has_never_missed,
+  answers, are_possible, are_usual, ask, has_answered, has_given_only_plans, has_never_missed,
 }
 
 pub type Overrun = plan.Overrun
@@ -48,6 +48,9 @@ pub fn choose<E>(
 
   // It's never worse than any answer of the solver's, such as the plan that ignores overruns.
   claim if succeeds { result.is_no_worse_than_any_answer(estimates) }
+
+  // In a tie, the plan that the solver returned first is kept.
+  claim if succeeds { result.is_first_best_of(estimates, answers()) }
 
   // If the solver is exact, no plan is better.
   claim every rival: List<Int> {
@@ -126,6 +129,11 @@ pub fn choose_up_to<E>(
   // No choice is worse than any answer of the solver's, such as the plan that ignores overruns.
   claim if succeeds {
     every choice in result { choice.is_no_worse_than_any_answer(estimates) }
+  }
+
+  // In a tie, the plan that the solver returned first is kept.
+  claim if succeeds {
+    every choice in result { choice.is_first_best_of(estimates, answers()) }
   }
 
   // If the solver is exact, no plan is better at any level.

@@ -10,7 +10,7 @@ import ./plan {
   BadPlan, Estimate, Plan, fits, is_plan, overruns_of, total_at, usual_total, worst_case,
 }
 import ./solver {
-  are_possible, are_usual, ask, has_answered, has_given_only_plans, has_never_missed,
+  answers, are_possible, are_usual, ask, has_answered, has_given_only_plans, has_never_missed,
 }
 import ./thresholds { Range }
 
@@ -42,6 +42,10 @@ pub fn best_choices<E>(
 
   claim if succeeds {
     every choice in result { choice.is_no_worse_than_any_answer(estimates) }
+  }
+
+  claim if succeeds {
+    every choice in result { choice.is_first_best_of(estimates, answers()) }
   }
 
   claim every rival: List<Int> {
@@ -117,6 +121,7 @@ pub fn best_choices<E>(
 
     invariant every choice in choices { has_answered(choice.plan.elements) }
     invariant every choice in choices { choice.is_no_worse_than_any_answer(estimates) }
+    invariant every choice in choices { choice.is_first_best_of(estimates, answers()) }
     invariant every rival: List<Int> {
       if has_never_missed(rival) { is_beaten_below(estimates, choices, rival, low) }
     }
@@ -148,10 +153,13 @@ pub fn best_choices<E>(
     if rules_out(choices, range.low, range.cost_of(plan)) {
       range.write_costs(estimates, edit costs)
       prove are_possible(estimates, costs)
+      spec earlier = answers()
       plan = Frozen.of(Plan(estimates, ask(costs, solve)))
       spec before = choices
       offer(edit choices, plan)
       proof offering_keeps_the_rules(estimates, levels, before, plan, choices)
+      proof offering_keeps_the_first_best(estimates, earlier, before, plan, choices)
+      prove answers() == earlier + [plan.elements]
       proof offering_keeps_rivals_beaten(estimates, before, plan, choices, low)
       if rules_out(choices, range.low, range.cost_of(plan)) {
         proof skipping_a_range_is_safe(estimates, choices, range, costs, plan)
@@ -213,6 +221,13 @@ pub spec fn Choice.is_no_worse_than(self, estimates: [Estimate], rival: [Int]) -
 
 pub spec fn Choice.is_no_worse_than_any_answer(self, estimates: [Estimate]) -> Bool {
   every ask(_, _) returned answer { @is_no_worse_than(estimates, answer) }
+}
+
+// No plan in the list is better at this level, and every one before the chosen plan is worse.
+pub spec fn Choice.is_first_best_of(self, estimates: [Estimate], plans: [List<Int>]) -> Bool {
+  (every rival in plans { @is_no_worse_than(estimates, rival) })
+    and plans.find_where(rival => worst_case(estimates, rival, @allowed) <= @worst_cost) is some(at)
+    and plans[at] == @plan.elements
 }
 
 pub spec fn are_priced(estimates: [Estimate], levels: [Size], choices: [Choice]) -> Bool {

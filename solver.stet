@@ -32,6 +32,9 @@ pub spec fn has_answered(elements: [Int]) -> Bool {
   any ask(_, _) returned answer { answer == elements }
 }
 
+// The solver's answers so far, in order. A call that failed counts as an empty one.
+pub spec fn answers() -> [List<Int>] { ask.calls.map(call => call.result else []) }
+
 // The rival was never cheaper than the solver's answer, at the costs that the solver was passed.
 // For an exact solver, that's true of each plan that it can choose.
 pub spec fn has_never_missed(rival: [Int]) -> Bool {

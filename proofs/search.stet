@@ -64,6 +64,24 @@ proof fn offering_keeps_the_rules(
   worst_rises(plan)
 }
 
+proof fn offering_keeps_the_first_best(
+  estimates: [Estimate],
+  earlier: [List<Int>],
+  before: [Choice],
+  plan: Frozen<Plan>,
+  after: [Choice],
+) {
+  require is_offered(before, plan, after), plan.is_priced_by(estimates)
+  require every answer in earlier {
+    answer.size <= Size.max_items() and every element in answer { 0 <= element < estimates.size }
+  }
+
+  require every choice in before { choice.is_first_best_of(estimates, earlier) }
+  claim every choice in after {
+    choice.is_first_best_of(estimates, earlier + [plan.elements])
+  }
+}
+
 proof fn single_threshold_is_ruled_out(
   estimates: [Estimate],
   choices: [Choice],
