@@ -14,7 +14,7 @@ must only panic explicitly
 must terminate
 
 import ./plan { fits, is_plan, total_at }
-import ./search { usual_costs }
+import ./search { most_calls, usual_costs }
 import ./solver {
   answers, are_possible, are_usual, ask, has_answered, has_given_only_plans, has_never_missed,
 }
@@ -37,6 +37,9 @@ pub fn choose<E>(
   claim ask called
   claim before ask(given, _) { ask called or are_usual(estimates, given) }
   claim before ask(given, _) { are_possible(estimates, given) }
+
+  // It's called at most twice for each different overrun.
+  claim ask.calls.size <= most_calls(estimates)
 
   // It succeeds exactly when the solver returns only plans, and stops at the first call that
   // doesn't.
@@ -115,6 +118,9 @@ pub fn choose_up_to<E>(
   claim ask called
   claim before ask(given, _) { ask called or are_usual(estimates, given) }
   claim before ask(given, _) { are_possible(estimates, given) }
+
+  // It's called at most twice for each different overrun.
+  claim ask.calls.size <= most_calls(estimates)
 
   // It succeeds exactly when the solver returns only plans, and stops at the first call that
   // doesn't.

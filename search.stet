@@ -12,7 +12,7 @@ import ./plan {
 import ./solver {
   answers, are_possible, are_usual, ask, has_answered, has_given_only_plans, has_never_missed,
 }
-import ./thresholds { Range }
+import ./thresholds { Range, different_overruns, is_overrun }
 
 part proofs/search
 
@@ -32,6 +32,7 @@ pub fn best_choices<E>(
   claim ask called
   claim before ask(given, _) { ask called or are_usual(estimates, given) }
   claim before ask(given, _) { are_possible(estimates, given) }
+  claim ask.calls.size <= most_calls(estimates)
   claim if succeeds { are_priced(estimates, levels, result) }
   claim if succeeds { rise_with_caution(result) }
   claim before ask(_, _) { has_given_only_plans(estimates) }
@@ -114,6 +115,14 @@ pub fn best_choices<E>(
     }
 
     invariant 0 <= low <= top and reach(pending, low, top)
+    invariant every waiting in pending { is_overrun(estimates, waiting.range.high) }
+
+    // After each call, either a skip passes at least one overrun, or a split adds a range.
+    invariant if pending.size > 0 {
+      ask.calls.size <= 2 * different_overruns(estimates, low) + pending.size
+    }
+
+    invariant ask.calls.size <= most_calls(estimates)
     invariant has_given_only_plans(estimates)
     invariant any ask(given, _) returned answer {
       given == usual_costs(estimates) and answer == usual_plan.elements
@@ -144,6 +153,8 @@ pub fn best_choices<E>(
 
     range = next.range
     var plan = next.plan
+    proof each_range_has_an_overrun(estimates, pending, range.high, top)
+    proof more_overruns_by(estimates, range.low, range.high)
 
     // No plan's usual cost is below the usual plan's, so that bounds this range and all above it.
     if rules_out(choices, range.low, usual_plan.usual_cost) { break }
@@ -160,6 +171,7 @@ pub fn best_choices<E>(
       proof offering_keeps_the_rules(estimates, levels, before, plan, choices)
       proof offering_keeps_the_first_best(estimates, earlier, before, plan, choices)
       prove answers() == earlier + [plan.elements]
+      prove every choice in choices { choice.is_first_best_of(estimates, answers()) }
       proof offering_keeps_rivals_beaten(estimates, before, plan, choices, low)
       if rules_out(choices, range.low, range.cost_of(plan)) {
         proof skipping_a_range_is_safe(estimates, choices, range, costs, plan)
@@ -225,9 +237,16 @@ pub spec fn Choice.is_no_worse_than_any_answer(self, estimates: [Estimate]) -> B
 
 // No plan in the list is better at this level, and every one before the chosen plan is worse.
 pub spec fn Choice.is_first_best_of(self, estimates: [Estimate], plans: [List<Int>]) -> Bool {
+  opaque
+
   (every rival in plans { @is_no_worse_than(estimates, rival) })
     and plans.find_where(rival => worst_case(estimates, rival, @allowed) <= @worst_cost) is some(at)
     and plans[at] == @plan.elements
+}
+
+// Two calls for each different overrun above 0, or just the first call if there's none.
+pub spec fn most_calls(estimates: [Estimate]) -> Int {
+  max(1, 2 * different_overruns(estimates, Int.max_value()))
 }
 
 pub spec fn are_priced(estimates: [Estimate], levels: [Size], choices: [Choice]) -> Bool {

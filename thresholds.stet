@@ -49,6 +49,7 @@ pub fn Range.cost_of(self, plan: Plan) -> i128 {
 pub fn all_of(estimates: [Estimate]) -> List<Int> {
   claim result.is_sorted() and result.has(0)
   claim every estimate in estimates { result.has(estimate.overrun) }
+  claim every threshold in result { threshold == 0 or is_overrun(estimates, threshold) }
 
   var thresholds: List<Int> = estimates.map(estimate => estimate.overrun)
   thresholds.push(0)
@@ -57,10 +58,26 @@ pub fn all_of(estimates: [Estimate]) -> List<Int> {
   thresholds
 }
 
+pub spec fn is_overrun(estimates: [Estimate], amount: Int) -> Bool {
+  any estimate in estimates { estimate.overrun == amount }
+}
+
+// How many different overruns there are from 1 to `limit`. Each is counted where it first appears.
+pub spec fn different_overruns(estimates: [Estimate], limit: Int) -> Int {
+  opaque
+
+  claim result >= 0
+
+  last = estimates.last() else return 0
+  earlier = estimates[..estimates.size - 1]
+  is_new = 0 < last.overrun <= limit and not is_overrun(earlier, last.overrun)
+  different_overruns(earlier, limit) + if is_new { 1 } else { 0 }
+}
+
 // The range from 0 to the largest of the thresholds, or none if that would be empty.
 pub fn span(thresholds: [Int]) -> Range? {
   proved require thresholds.is_sorted()
-  claim if result is some(range) { range.low == 0 }
+  claim if result is some(range) { range.low == 0 and thresholds.has(range.high) }
   claim every threshold in thresholds { threshold <= (result?.high else 0) }
 
   high = try thresholds.last()
@@ -75,7 +92,10 @@ pub fn span(thresholds: [Int]) -> Range? {
 pub fn Range.split(self, thresholds: [Int], plan: Plan) -> (Range, Range)? {
   proved require thresholds.is_sorted()
   claim if result is some((lower, upper)) {
-    lower.low == @low and lower.high == upper.low and upper.high == @high
+    lower.low == @low
+      and lower.high == upper.low
+      and upper.high == @high
+      and (thresholds.has(lower.high) or plan.overruns.has(lower.high))
   } else {
     every threshold in thresholds { threshold <= @low or threshold >= @high }
   }

@@ -274,3 +274,26 @@ proof fn skipping_the_rest_is_safe(
     rest_beats_rival(estimates, choices, low, usual_plan.usual_cost, rival)
   }
 }
+
+proof fn more_overruns_by(estimates: [Estimate], low: Int, high: Int) {
+  require 0 <= low <= high
+  claim different_overruns(estimates, low)
+      + (if low < high and is_overrun(estimates, high) { 1 } else { 0 })
+    <= different_overruns(estimates, high)
+
+  if estimates.size > 0 { more_overruns_by(estimates[..estimates.size - 1], low, high) }
+}
+
+proof fn each_range_has_an_overrun(estimates: [Estimate], pending: [Pending], low: Int, top: Int) {
+  require reach(pending, low, top), 0 <= low <= Int.max_value()
+  require every waiting in pending { is_overrun(estimates, waiting.range.high) }
+  claim different_overruns(estimates, low) + pending.size
+    <= different_overruns(estimates, Int.max_value())
+
+  if pending.last() is some(next) {
+    more_overruns_by(estimates, low, next.range.high)
+    each_range_has_an_overrun(estimates, pending[..pending.size - 1], next.range.high, top)
+  } else {
+    more_overruns_by(estimates, low, Int.max_value())
+  }
+}
