@@ -237,3 +237,31 @@ test "each level keeps the first of the best answers that the solver gave" (
     expect choice.plan.elements == answers[first_best]
   }
 }
+
+data GaveUp { call: Int }
+
+test "a failure or a bad answer at any call ends the search there, and is the one reported" {
+  call = each(PublicCall.all)
+  last_call = each(1..=calls_to_pick_one(call, all_tied(6)))
+  var calls = 0
+  expect call.run(all_tied(6), 1, costs => {
+    calls += 1
+    if calls == last_call { fail GaveUp { call: calls } }
+    cheapest_one(costs)
+  }) fails GaveUp { call: last_call }
+
+  expect calls == last_call
+
+  // The last element costs so much that no plan which has it would be chosen.
+  with_dear_one = all_tied(6) + estimates_of([(Int.max_value(), 0)])
+  (answer, problem): (List<Int>, BadPlan) =
+    each(([6, 7], BadPlan.unknown_element(7)), ([6, 6], BadPlan.repeated_element(6)))
+
+  calls = 0
+  expect call.run(with_dear_one, 1, costs => {
+    calls += 1
+    if calls == last_call { copy answer } else { cheapest_one(costs) }
+  }) fails problem
+
+  expect calls == last_call
+}

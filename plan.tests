@@ -64,3 +64,21 @@ test "the worst cost is that of the dearest way to go wrong" (costs: [(i8, u8); 
     expect plan.usual_cost + named.sum(element => priced[element].overrun) == dearest
   }
 }
+
+// With so few different overruns, many tie or are 0.
+type SmallOverrun = Int where 0 <= it <= 3
+
+test "the worst case names the largest overruns first, and ties keep the plan's order" (
+  overruns: [SmallOverrun; 6],
+) {
+  elements: List<Int> = [4, 0, 5, 2, 1]
+  plan = Plan(overruns.map(overrun => Estimate { usual: 0, overrun }), elements)
+  var in_order = List<Int>()
+  for overrun in reverse 1..=3 {
+    in_order += elements.filter(element => overruns[element] == overrun)
+  }
+
+  for allowed in 0..=6 {
+    expect plan.worst_elements(allowed) == in_order.first_items(allowed)
+  }
+}
