@@ -173,8 +173,9 @@ proof fn range_beats_rival(
   require is_beaten_below(estimates, choices, rival, range.low)
   claim is_beaten_below(estimates, choices, rival, range.high)
 
-  // The rival's total is at least the plan's, and is also a lower bound on its own worst cost.
   total_in_range(estimates, range, costs, plan.elements)
+
+  // The rival's total is at least the plan's, and is also a lower bound on its own worst cost.
   total_in_range(estimates, range, costs, rival)
   overruns = overruns_of(estimates, rival)
   prove every choice in choices {
@@ -199,8 +200,9 @@ proof fn rest_beats_rival(
   require is_beaten_below(estimates, choices, rival, low)
   claim every choice in choices { choice.is_no_worse_than(estimates, rival) }
 
-  // The thresholds from `low` up are one more range, whose excess is at least 0.
   overruns = overruns_of(estimates, rival)
+
+  // The thresholds from `low` up are one more range, whose excess is at least 0.
   prove every choice in choices {
     if low <= next_largest(overruns, choice.allowed) { choice.is_no_worse_than(estimates, rival) }
   } by {
@@ -291,9 +293,8 @@ proof fn each_range_has_an_overrun(estimates: [Estimate], pending: [Pending], lo
     <= different_overruns(estimates, Int.max_value())
 
   if pending.last() is some(next) {
+    // Each range ends at an overrun that no lower range reaches.
     more_overruns_by(estimates, low, next.range.high)
     each_range_has_an_overrun(estimates, pending[..pending.size - 1], next.range.high, top)
-  } else {
-    more_overruns_by(estimates, low, Int.max_value())
   }
 }
