@@ -116,6 +116,10 @@ pub fn best_choices<E>(
 
     invariant 0 <= low <= top and reach(pending, low, top)
     invariant every waiting in pending { is_overrun(estimates, waiting.range.high) }
+    invariant different_overruns(estimates, low) + pending.size
+        <= different_overruns(estimates, Int.max_value()) by {
+      each_range_has_an_overrun(estimates, pending, low, top)
+    }
 
     // After each call, either a skip passes at least one overrun, or a split adds a range.
     invariant if pending.size > 0 {
@@ -153,7 +157,6 @@ pub fn best_choices<E>(
 
     range = next.range
     var plan = next.plan
-    proof each_range_has_an_overrun(estimates, pending, range.high, top)
     proof more_overruns_by(estimates, range.low, range.high)
 
     // No plan's usual cost is below the usual plan's, so that bounds this range and all above it.

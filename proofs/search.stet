@@ -250,7 +250,10 @@ proof fn skipping_a_range_is_safe(
       is_beaten_below(estimates, choices, rival, range.high)
     }
   } by {
-    range_beats_rival(estimates, choices, range, costs, plan, rival)
+    if total_at(costs, plan.elements) <= total_at(costs, rival)
+        and is_beaten_below(estimates, choices, rival, range.low) {
+      range_beats_rival(estimates, choices, range, costs, plan, rival)
+    }
   }
 }
 
