@@ -1,9 +1,8 @@
 // This file is only here for its proofs. It has no "pub module" line, so the package's users can't
 // import it.
-import ./largest { excess, largest_total, next_largest }
-import ./overruns { Choice }
+import ./largest { excess, next_largest }
 import ./plan { Estimate, Plan, overruns_of, total_at, usual_total }
-import ./solver { has_never_missed }
+import ./search { Choice }
 
 // Whatever the elements really cost, if none is beyond its overrun and no more than `allowed` are
 // above their usual cost, then the bill is within the plan's worst cost.
@@ -40,30 +39,11 @@ proof fn bill_at_threshold(estimates: [Estimate], elements: [Int], actual: [Int]
   }
 }
 
-// Allowing more overruns never lowers the worst cost, even in separate calls, which don't share the
-// solver's answers. That takes an exact solver: the bold call mustn't have missed the wary plan.
-pub fn choose_bold_and_wary(
-  estimates: [Estimate],
-  fewer: Size,
-  more: Size,
-  solve: fn([Int]) -> List<Int>,
-) -> (Choice, Choice) {
-  claim if succeeds and fewer <= more and has_never_missed(result.1.plan.elements) {
-    result.0.worst_cost <= result.1.worst_cost
-  }
-
-  bold = overruns.choose(estimates, fewer, solve)
-  wary = overruns.choose(estimates, more, solve)
-  prove if has_never_missed(wary.plan.elements) {
-    bold.is_no_worse_than(estimates, wary.plan.elements)
-  }
-
-  proof more_is_never_cheaper(wary.plan, fewer, more)
-  (bold, wary)
-}
-
-proof fn more_is_never_cheaper(plan: Plan, fewer: Size, more: Size) {
-  claim if fewer <= more {
-    largest_total(plan.overruns, fewer) <= largest_total(plan.overruns, more)
-  }
+// Allowing more overruns never lowers the worst cost, even in separate calls of `choose`, which
+// don't share the solver's answers. What this requires of the choices is what `choose` claims for
+// an exact solver.
+pub proof fn separate_choices_rise(estimates: [Estimate], bold: Choice, wary: Choice) {
+  require bold.allowed <= wary.allowed, wary.is_priced_by(estimates)
+  require bold.is_no_worse_than(estimates, wary.plan.elements)
+  claim bold.worst_cost <= wary.worst_cost
 }
