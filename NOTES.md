@@ -10,6 +10,8 @@
 4. Allowing more overruns never lowers the best worst cost.
 5. The chosen plan's worst case is never worse than that of the plan that ignores overruns.
 6. Every plan that I'm given is one that my solver returned.
+7. My solver is only ever passed one cost for each element, between its usual cost and that plus its overrun.
+8. The search ends, after at most two calls of my solver for each different overrun above 0, or one call if there's none.
 
 ## Other rules
 - The solver's first call has the usual costs, and its answer is "the plan that ignores overruns".

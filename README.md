@@ -59,22 +59,43 @@ These are for routes across a grid where nearly every street has a different ove
 | 1 million | `choose_up_to` 100 | 188 | 0.5 s |
 | 10 million | `choose_up_to` 10 | 22 | 1.1 s |
 
-Bounds can't help where the best plans at most thresholds tie or nearly tie. That can take up to two calls for each different overrun.
+Bounds can't help where the best plans at most thresholds tie or nearly tie. That can take up to two calls for each different overrun, but never more. If no element can overrun, there's one call.
 
 ## What's proved
-For calls that return, with any solver:
+These hold for any solver, including one that keeps state or uses ports. Those about a result are for calls that return one.
+
+**The worst cost**
 - A plan's worst cost is exactly its usual cost plus its largest overruns, up to the allowed number.
 - If no more estimates go wrong than were allowed, and none by more than its overrun, the bill is never above the worst cost (proved.stet).
-- In the list from `choose_up_to`, allowing more overruns never lowers the worst cost.
-- No sum in the package overflows, and no index is out of range.
+- In the list from `choose_up_to`, allowing more overruns never lowers the worst cost. With an exact solver, it doesn't across separate calls of `choose` either (proved.stet).
 
-With a solver that only computes, so that it edits nothing and uses no ports:
-- If the solver is exact, no plan that it could choose has a lower worst cost than the one you get.
-- The chosen plan's worst case is never worse than that of the solver's plan for the usual costs.
-- Each chosen plan is an answer of the solver's.
-- The call doesn't fail if the solver always returns a plan whose total fits in an Int.
+**The choice**
+- Each chosen plan is one that the solver returned during that call.
+- Its worst case is never worse than that of any plan that the solver returned, including the first, which ignores overruns. Of those that tie, it's the earliest.
+- If the solver is exact, no plan that it could choose has a lower worst cost. Exact means that no such plan was cheaper than its answer, at the costs that it was passed.
+
+**The solver's calls**
+- The first has the usual costs. Each has one cost for every element, between its usual cost and that plus its overrun.
+- There are at most two for each different overrun above 0, or one if there's no such overrun.
+- `choose` and `choose_up_to` fail exactly when the solver fails, or gives an answer that isn't a plan whose total fits in an Int. The solver isn't called again after that.
+- The search ends, as long as each call of the solver does.
+
+No sum in the package overflows, and no index is out of range.
+
+**Where the proofs stop**
+- The claims about the solver see the calls that go through `ask` in solver.stet, which is the only place that calls it. They wouldn't see a call that a later change made directly.
+- They leave out a solver that itself calls this package, since its inner calls would be counted too.
+- Your own proofs can't name `ask`. So the claims on the choice, apart from ties, are stated again by calling the solver. That form covers a solver that edits nothing and uses no ports.
+
+## What's checked at run time
+- That an `Estimate` has no negative overrun, and that its highest cost fits in an Int.
+- That each of the solver's answers is a plan. Nothing checks that it's the cheapest.
 
 ## What's only tested
-- The second list, for a solver that keeps state. The tests compare it with trying every threshold. Other tests compare a stateless one with trying every plan.
-- Which elements `worst_elements` names, which plan is kept in a tie, and which failure you get.
-- How many times the solver is called. test/million.stet checks that and the answers on a million elements.
+- Which elements `worst_elements` names, and in what order.
+- Which failure you get.
+- That the solver is never called except through `ask`. The tests look at its calls from inside the solver: their costs, their number, and which answer is kept.
+- That the solver is usually called far less often than the limit. test/million.stet checks that and the answers on a million elements.
+- That another project can add the package with no warning about a loop, and use a solver that runs tasks and calls the package itself. That's slow/importer.sh, which takes minutes, so run it by hand after changing generic code.
+
+The tests also compare the worst costs with trying every threshold, every plan and every way to go wrong.
