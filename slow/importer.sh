@@ -1,7 +1,7 @@
 #!/bin/sh
 # Adds the package to a new project, as a user would. An importer checks the generic code again for
 # its own solver, and can be refused or warned where this project's own proofs pass.
-# Run it from the project's top. With nothing cached, it takes about four minutes.
+# Run it from the project's top. With nothing cached, it takes about two minutes.
 set -eu
 
 package=$PWD
