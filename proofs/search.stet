@@ -173,6 +173,7 @@ proof fn range_beats_rival(
   require is_beaten_below(estimates, choices, rival, range.low)
   claim is_beaten_below(estimates, choices, rival, range.high)
 
+  // The plan's total at these costs is the bound that no level can gain from.
   total_in_range(estimates, range, costs, plan.elements)
 
   // The rival's total is at least the plan's, and is also a lower bound on its own worst cost.
