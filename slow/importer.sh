@@ -43,3 +43,51 @@ END
 stet prove
 printed=$(stet run)
 [ "$printed" = "[10, 21] after 4 calls" ] || { echo "$printed"; exit 1; }
+
+cat > src/main.stet <<'END'
+import local/overruns { Estimate, Plan }
+
+// This solver only computes, so a program's own claims can rest on the package's.
+fn cheapest_one(costs: [Int]) -> List<Int> {
+  if costs.find_min_by(cost => cost) is some(element) { [element] } else { [] }
+}
+
+// The call succeeds, with one of the solver's plans.
+fn chosen(estimates: [Estimate], allowed: Size) -> List<Int> {
+  claim succeeds and result.size <= 1
+
+  overruns.choose(estimates, allowed, cheapest_one).plan.elements
+}
+
+// The choice is no worse than the plan that ignores overruns.
+fn against_usual(estimates: [Estimate], allowed: Size) -> (Int, Int) {
+  claim if succeeds { result.0 <= result.1 }
+
+  usual = Plan(estimates, cheapest_one(estimates.map(estimate => estimate.usual)))
+  (overruns.choose(estimates, allowed, cheapest_one).worst_cost, usual.worst_cost(allowed))
+}
+
+// No other plan is better, whichever call made the choice.
+fn against_rival(estimates: [Estimate], allowed: Size, element: Int) -> (Int, Int) {
+  claim if succeeds { result.0 <= result.1 }
+
+  rival = Plan(estimates, [element])
+  (overruns.choose(estimates, allowed, cheapest_one).worst_cost, rival.worst_cost(allowed))
+}
+
+fn listed_against_rival(estimates: [Estimate], allowed: Size, element: Int) -> (Int, Int) {
+  claim if succeeds { result.0 <= result.1 }
+
+  rival = Plan(estimates, [element])
+  choices = overruns.choose_up_to(estimates, allowed, cheapest_one)
+  (choices[allowed].worst_cost, rival.worst_cost(allowed))
+}
+
+fn main() {
+  estimates = [Estimate { usual: 10, overrun: 30 }, Estimate { usual: 12, overrun: 9 }]
+  Console.print("{chosen(estimates, 1)} {against_usual(estimates, 1)}")
+  Console.print("{against_rival(estimates, 1, 0)} {listed_against_rival(estimates, 1, 0)}")
+}
+END
+
+stet prove
