@@ -1,7 +1,7 @@
 // This file is only here for its proofs. It has no "pub module" line, so the package's users can't
 // import it.
 import ./largest { excess, next_largest }
-import ./plan { Estimate, Plan, overruns_of, total_at, usual_total }
+import ./plan { Estimate, Plan, overruns_of, total_at, usual_total, worst_case }
 import ./search { Choice }
 
 // Whatever the elements really cost, if none is beyond its overrun and no more than `allowed` are
@@ -46,4 +46,18 @@ pub proof fn separate_choices_rise(estimates: [Estimate], bold: Choice, wary: Ch
   require bold.allowed <= wary.allowed, wary.is_priced_by(estimates)
   require bold.is_no_worse_than(estimates, wary.plan.elements)
   claim bold.worst_cost <= wary.worst_cost
+}
+
+// The claims compare a choice with every rival, and a proof's lists can be longer than code's. So
+// the terms that price a rival mustn't pass it to ordinary code, or an importer can't rely on those
+// claims. This project's other proofs would let that by, but a joined list doesn't.
+pub proof fn a_rival_of_any_size_has_a_price(
+  estimates: [Estimate],
+  costs: [Int],
+  allowed: Size,
+  front: [Int],
+  back: [Int],
+) {
+  claim usual_total(estimates, front + back) <= worst_case(estimates, front + back, allowed)
+  claim total_at(costs, front + back) == total_at(costs, front) + total_at(costs, back)
 }
