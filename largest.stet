@@ -1,7 +1,19 @@
 // The total of a list's largest few numbers, and the bounds that a threshold puts on it. This file
 // is only for proofs, and none of it is compiled.
 
-spec fn in_order(numbers: [Int]) -> [Int] { numbers.sorted() }
+// The numbers in ascending order. This can't call `sorted`, which only takes lists that code can
+// hold.
+pub spec fn in_order(numbers: [Int]) -> [Int] {
+  opaque
+
+  claim result.size == numbers.size and is_permutation(result, numbers)
+  claim result.sorted((a, b) => a < b)
+
+  last = numbers.last() else return []
+  earlier = in_order(numbers[..numbers.size - 1])
+  at = earlier.find_where(number => number > last) else earlier.size
+  earlier[..at] + [last] + earlier[at..]
+}
 
 // The total of the `count` largest numbers, or of all of them if there are fewer.
 pub spec fn largest_total(numbers: [Int], count: Int) -> Int {

@@ -2,7 +2,7 @@
 
 must only panic explicitly
 
-import ./largest { largest_total }
+import ./largest { in_order, largest_total }
 
 pub type Overrun = Int where it >= 0
 
@@ -121,6 +121,7 @@ fn running_worst_costs(usual_cost: Int, overruns: [Int]) -> List<Int> fails BadP
     costs.push(cost)
   }
 
+  proof permutation_sorted(in_order(overruns), ascending, (a, b) => a < b)
   costs
 }
 

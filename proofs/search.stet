@@ -72,10 +72,6 @@ proof fn offering_keeps_the_first_best(
   after: [Choice],
 ) {
   require is_offered(before, plan, after), plan.is_priced_by(estimates)
-  require every answer in earlier {
-    answer.size <= Size.max_items() and every element in answer { 0 <= element < estimates.size }
-  }
-
   require every choice in before { choice.is_first_best_of(estimates, earlier) }
   claim every choice in after {
     choice.is_first_best_of(estimates, earlier + [plan.elements])
