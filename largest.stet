@@ -58,6 +58,7 @@ proof fn excess_splits(numbers: [Int], cut: Int, low: Int, high: Int) {
   claim excess(numbers, low, high)
     == excess(in_order(numbers)[..cut], low, high) + excess(in_order(numbers)[cut..], low, high)
 
+  // Sorting doesn't change the excess.
   permutation_sum(in_order(numbers), numbers, number => if number >= high {
     number - low
   } else {

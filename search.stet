@@ -88,7 +88,6 @@ pub fn best_choices<E>(
   }
 
   var costs = usual_costs(estimates)
-  prove are_possible(estimates, costs)
   usual_plan = Frozen.of(Plan(estimates, ask(costs, solve)))
   var choices = levels.map(allowed => Choice(usual_plan, allowed))
   proof first_choices_rise(choices, usual_plan)
@@ -115,6 +114,8 @@ pub fn best_choices<E>(
     }
 
     invariant 0 <= low <= top and reach(pending, low, top)
+
+    // Each range ends at a different overrun, which limits how many there can be.
     invariant every waiting in pending { is_overrun(estimates, waiting.range.high) }
     invariant different_overruns(estimates, low) + pending.size
         <= different_overruns(estimates, Int.max_value()) by {
@@ -166,13 +167,14 @@ pub fn best_choices<E>(
     // cheap to rule the range out, the call would be wasted.
     if rules_out(choices, range.low, range.cost_of(plan)) {
       range.write_costs(estimates, edit costs)
-      prove are_possible(estimates, costs)
       spec earlier = answers()
       plan = Frozen.of(Plan(estimates, ask(costs, solve)))
       spec before = choices
       offer(edit choices, plan)
       proof offering_keeps_the_rules(estimates, levels, before, plan, choices)
       proof offering_keeps_the_first_best(estimates, earlier, before, plan, choices)
+
+      // That call added just this plan to the answers.
       prove answers() == earlier + [plan.elements]
       prove every choice in choices { choice.is_first_best_of(estimates, answers()) }
       proof offering_keeps_rivals_beaten(estimates, before, plan, choices, low)

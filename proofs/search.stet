@@ -271,7 +271,10 @@ proof fn skipping_the_rest_is_safe(
       every choice in choices { choice.is_no_worse_than(estimates, rival) }
     }
   } by {
+    // The first answer's total is the usual plan's usual cost.
     total_as_usual(estimates, costs, usual_plan.elements)
+
+    // So no rival that costs as much there has a lower usual cost.
     total_as_usual(estimates, costs, rival)
     rest_beats_rival(estimates, choices, low, usual_plan.usual_cost, rival)
   }
