@@ -1,3 +1,5 @@
+import random
+
 // A solver for plans that are listed in advance. In a tie, it returns the first.
 fn cheapest(plans: [List<Int>], costs: [Int]) -> List<Int> {
   plans.min_by(elements => elements.sum(element => i128(costs[element]))) else panic("no plans")
@@ -264,4 +266,33 @@ test "a failure or a bad answer at any call ends the search there, and is the on
   }) fails problem
 
   expect calls == last_call
+}
+
+test "an answer's total has to fit with all of its overruns, however few are allowed" {
+  huge = 1 << 62
+  estimates = estimates_of([(1, huge), (1, huge), (5, 0)])
+  expect each(PublicCall.all).run(estimates, each(0, 1), costs => {
+    cheapest([[0, 1], [2]], costs)
+  }) fails BadPlan.cost_out_of_range
+}
+
+// The proofs leave out a solver that calls the package.
+test "a solver may call the package itself, and break its ties differently each time" (
+  costs: [(Small, Small); 8],
+  first: u8,
+  others: List<u8>,
+  seed: u64,
+) {
+  estimates = estimates_of(costs.map(((usual, overrun)) => (-usual, Int(overrun))))
+  var plans = [plan_of(first)] + others.map(plan_of), rng = random.new(seed)
+  choices = each(PublicCall.all).run(estimates, 3, given => {
+    rng.shuffle(edit plans)
+    certain = given.map(usual => Estimate { usual, overrun: 0 })
+    choose(certain, 1, same => cheapest(plans, same)).plan.elements
+  })
+
+  for choice in choices {
+    best = plans.map(elements => model_worst_cost(estimates, elements, choice.allowed)).min()
+    expect choice.worst_cost == best and plans.has(choice.plan.elements)
+  }
 }

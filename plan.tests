@@ -31,6 +31,12 @@ test "an unknown or repeated element is refused" {
   expect Plan(estimates, [2, 0, 2]) fails :repeated_element(2)
 }
 
+test "each refusal says what was wrong" {
+  expect "{BadPlan.unknown_element(5)}" == "the plan has element 5, which has no estimate"
+  expect "{BadPlan.repeated_element(2)}" == "the plan has element 2 more than once"
+  expect "{BadPlan.cost_out_of_range}" == "the plan's total cost doesn't fit in an Int"
+}
+
 test "a plan is refused only if its usual or its highest cost is out of range" {
   most = Int.max_value()
   extremes = [
