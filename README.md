@@ -37,7 +37,7 @@ demo/main.stet picks a route in the same way, with the graph library's shortest 
 | Call | What it returns |
 |-|-|
 | `choose(estimates, allowed, solve)` | The `Choice` whose cost is lowest when up to `allowed` estimates go wrong. It has `allowed`, `plan` and `worst_cost`. |
-| `choose_up_to(estimates, max_allowed, solve)` | A list with a `Choice` for each level from 0 to `max_allowed`. |
+| `choose_up_to(estimates, max_allowed, solve)` | A list with a `Choice` for each level from 0 to `max_allowed`. Each takes memory, and levels above the largest plan's size add nothing. |
 | `plan.elements`, `plan.usual_cost` | The elements in the solver's order, and their cost if nothing goes wrong. |
 | `plan.worst_cost(allowed)` | The plan's worst cost at any level. |
 | `plan.worst_elements(allowed)` | The elements that overrun in that worst case, largest overrun first. |
@@ -45,7 +45,7 @@ demo/main.stet picks a route in the same way, with the graph library's shortest 
 
 **Costs** are Ints, so count in a small unit such as cents or seconds. A usual cost may be negative. An overrun may not, and the two together have to fit in an Int. Building an `Estimate` that breaks either rule panics, so check numbers from outside first.
 
-**The solver** is passed a cost for each element, between its usual cost and that plus its overrun. It returns the positions of the elements in a cheapest plan, and has to choose among the same plans each time. It may use ports, and if it fails, as it might when there's no plan, you get its failure. An answer with an unknown or repeated element, or with a total that doesn't fit in an Int, fails with `BadPlan`. A solver that isn't exact goes unnoticed: the worst costs are still right, but a better plan may be missed.
+**The solver** is passed a cost for each element, between its usual cost and that plus its overrun. It returns the positions of the elements in a cheapest plan, and has to choose among the same plans each time. It may use ports, and if it fails, as it might when there's no plan, you get its failure. An answer with an unknown or repeated element fails with `BadPlan`. So does one whose total doesn't fit in an Int, either as usual or with all of its overruns, however few you allow. So don't use a number near `Int.max_value()` for an overrun that has no limit. A solver that isn't exact goes unnoticed: the worst costs are still right, but a better plan may be missed.
 
 ## How it works
 Bertsimas and Sim ("Robust discrete optimization and network flows", 2003) showed that the best plan is the cheapest one at some threshold, where each element pays the part of its overrun that's above the threshold. Trying them all takes a call of the solver for each different overrun. This package bounds a whole range of thresholds with one call, skips it if it can't improve any level, and otherwise splits it.
@@ -59,7 +59,9 @@ These are for routes across a grid where nearly every street has a different ove
 | 1 million | `choose_up_to` 100 | 188 | 0.5 s |
 | 10 million | `choose_up_to` 10 | 22 | 1.1 s |
 
-Bounds can't help where the best plans at most thresholds tie or nearly tie. That can take up to two calls for each different overrun, but never more. If no element can overrun, there's one call.
+Bounds can't help where the best plans at most thresholds tie or nearly tie. That can take up to two calls for each different overrun, which is twice as many as trying each threshold, but never more. It happens if every element has the same highest cost, as under a price cap, and all of a plan's elements may overrun: picking 10 of 10,000 then took about 14,000 calls. If no element can overrun, there's one call.
+
+With large plans, `choose_up_to` can take a call or two for each level. Picking 10,000 of 20,000 took about 17,000 calls for every level, and 24 for the last alone.
 
 ## What's proved
 These hold for any solver, including one that keeps state or uses ports. Those about a result are for calls that return one.
@@ -77,7 +79,7 @@ These hold for any solver, including one that keeps state or uses ports. Those a
 **The solver's calls**
 - The first has the usual costs. Each has one cost for every element, between its usual cost and that plus its overrun.
 - There are at most two for each different overrun above 0, or one if there's no such overrun.
-- `choose` and `choose_up_to` fail exactly when the solver fails, or gives an answer that isn't a plan whose total fits in an Int. The solver isn't called again after that.
+- `choose` and `choose_up_to` fail exactly when the solver fails, or gives an answer that's a `BadPlan`, as described above. The solver isn't called again after that.
 - The search ends, as long as each call of the solver does.
 
 No sum in the package overflows, and no index is out of range.
@@ -94,8 +96,9 @@ No sum in the package overflows, and no index is out of range.
 ## What's only tested
 - Which elements `worst_elements` names, and in what order.
 - Which failure you get.
+- That the choice is the best when the solver itself calls this package.
 - That the solver is never called except through `ask`. The tests look at its calls from inside the solver: their costs, their number, and which answer is kept.
 - That the solver is usually called far less often than the limit. test/million.stet checks that and the answers on a million elements.
-- That another project can add the package with no warning about a loop, and use a solver that runs tasks and calls the package itself. That's slow/importer.sh, which takes minutes, so run it by hand after changing generic code.
+- That another project can add the package with no warning about a loop, use a solver that runs tasks, and build its own proofs on the claims about the choice. That's slow/importer.sh, which takes minutes, so run it by hand after changing generic code, a claim or a proof.
 
 The tests also compare the worst costs with trying every threshold, every plan and every way to go wrong.
