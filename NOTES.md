@@ -3,7 +3,7 @@
 ## Open questions
 - Must every call of the solver use exactly Bertsimas and Sim's costs for one threshold? I took it that it needn't. To bound a whole range, the package calls the solver at the range's lowest threshold, and leaves out the overruns that are inside the range. In a prototype with 3,000 different overruns, bounds from single thresholds alone often took five to ten times as many calls, though with only 100 the two ways were close. The worst costs are the same either way, as long as the solver is exact for any costs between the usual and the overrun ones.
 - Should a call fail because one of the solver's answers would overflow an Int at a level that wasn't asked for? It does now. A plan of two elements that each usually cost 1, and may overrun by 2^62, fails the call with `cost_out_of_range` even if no overrun is allowed, or another plan is better. This hurts someone who writes a huge overrun for "this road may close". The alternative is to fail only if a chosen worst cost doesn't fit. Then `plan.worst_cost` would have to be able to fail, or return an i128, which changes its callers.
-- Is it acceptable that ties can take more calls than trying every threshold? If every element has the same highest cost, picking 10 of 40,000 with 10 overruns allowed takes about 55,000 calls, where trying each threshold takes 40,001. The answer is right. The alternative is to stop bounding ranges once that keeps failing, which could save up to half of those calls, but would lose the skips in the ranges that it gave up on.
+- Is it acceptable that ties can take more calls than trying every threshold? If every element has the same highest cost, picking 10 of 40,000 with 10 overruns allowed takes about 55,000 calls, where trying each threshold takes about 40,000. The answer is right. The alternative is to stop bounding ranges once that keeps failing, which could save up to half of those calls, but would lose the skips in the ranges that it gave up on.
 
 ## Rules that must always hold
 1. A plan's worst cost is exactly its usual cost plus its largest overruns, up to the allowed number.
