@@ -13,6 +13,8 @@ must only panic explicitly
 // the solver too, and this line asks nothing of an importer's code.
 must terminate
 
+import ./chance
+import ./forecast
 import ./plan { fits, is_plan, total_at }
 import ./search { most_calls, usual_costs }
 import ./solver {
@@ -24,6 +26,9 @@ pub type Estimate = plan.Estimate
 pub type Plan = plan.Plan
 pub type BadPlan = plan.BadPlan
 pub type Choice = search.Choice
+pub type Millionths = chance.Millionths
+pub type BadChance = chance.BadChance
+pub type Forecast = forecast.Forecast
 
 // Returns the plan whose cost is lowest when up to `allowed` of its estimates go wrong.
 pub fn choose<E>(

@@ -31,7 +31,10 @@ pub type Plan {
   pub readonly overruns: List<Int>,
   // The worst cost with no overrun, with one, with two, and so on until every element has overrun.
   worst_costs: List<Int>,
+  // How many estimates it was priced by, including those of elements that it doesn't have.
+  pub readonly estimate_count: Size,
 } where worst_costs.size == overruns.size + 1, elements.size == overruns.size
+  claim every element in @elements { 0 <= element < @estimate_count }
   claim every overrun in @overruns { overrun >= 0 }
   claim every allowed, cost in @worst_costs {
     cost == @usual_cost + largest_total(@overruns, allowed)
@@ -86,7 +89,7 @@ pub fn Plan.new(estimates: [Estimate], take elements: List<Int>) -> Plan fails B
     Int.of(elements.sum(element => i128(estimates[element].usual))) else fail :cost_out_of_range
   overruns: List<Int> = elements.map(element => estimates[element].overrun)
   worst_costs = running_worst_costs(usual_cost, overruns)
-  Plan { elements, usual_cost, overruns, worst_costs }
+  Plan { elements, usual_cost, overruns, worst_costs, estimate_count: estimates.size }
 }
 
 // A repeat is refused because one estimate that went wrong would count as two overruns.

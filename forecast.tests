@@ -1,0 +1,133 @@
+import big { Integer }
+import ./plan { Estimate }
+
+fn estimates_of(costs: [(Int, Int)]) -> List<Estimate> {
+  costs.map(((usual, overrun)) => Estimate { usual, overrun })
+}
+
+// The plan that has all of these elements.
+fn whole_plan(costs: [(Int, Int)]) -> Plan {
+  Plan(estimates_of(costs), List.filled_by(costs.size, element => element))
+}
+
+const suppliers = estimates_of([(10, 30), (12, 9), (14, 9), (22, 0)])
+const one_in_ten: List<Int> = [100_000, 100_000, 100_000, 100_000]
+
+test "the risk falls at each bill that can occur" {
+  forecast = Forecast(Plan(suppliers, [0, 1]), one_in_ten)
+  expect [21, 22, 30, 31, 52, 60, 61].map(amount => Int(forecast.risk(amount)))
+    == [1_000_000, 190_000, 190_000, 100_000, 10_000, 10_000, 0]
+}
+
+test "a chance belongs to its estimate, wherever that is in the plan" {
+  forecast = Forecast(Plan(suppliers, [2, 0]), [300_000, 1, 500_000, 1])
+  expect [24, 33, 54, 63].map(amount => Int(forecast.risk(amount)))
+    == [650_000, 300_000, 150_000, 0]
+}
+
+test "an overrun may be certain or impossible" {
+  forecast = Forecast(whole_plan([(-5, 7), (3, 100), (4, 2)]), [1_000_000, 0, 500_000])
+  expect [8, 9, 10, 11].map(amount => Int(forecast.risk(amount)))
+    == [1_000_000, 500_000, 500_000, 0]
+}
+
+test "a bill that can occur has a risk, however unlikely it is" {
+  forecast = Forecast(whole_plan(List.filled(60, (1, 1))), List.filled(60, 1))
+  expect forecast.risk(119) == 1 and forecast.risk(120) == 0
+}
+
+test "overruns that total 100,000 aren't rounded" {
+  forecast = Forecast(whole_plan([(0, 33_333), (0, 66_667)]), [100_000, 200_000])
+  expect [33_332, 33_333, 66_666, 66_667, 99_999].map(amount => Int(forecast.risk(amount)))
+    == [280_000, 200_000, 200_000, 20_000, 20_000]
+}
+
+test "bills may reach both ends of an Int" {
+  (least, most) = (Int.min_value(), Int.max_value())
+  forecast = Forecast(whole_plan([(least, most), (0, most), (0, 1)]), List.filled(3, 500_000))
+  expect [least, least / 2, most / 2, most - 1, most].map(amount => Int(forecast.risk(amount)))
+    == [875_000, 750_000, 250_000, 250_000, 0]
+}
+
+test "bad chances are refused, even for elements that aren't in the plan" {
+  plan = Plan(suppliers, [0])
+  expect Forecast(plan, [0, 0, 0]) fails :wrong_count(3, 4)
+  expect Forecast(plan, [0, 0, 0, 0, -1]) fails :wrong_count(5, 4)
+  expect Forecast(plan, [0, 1_000_001, -1, 0]) fails :chance_out_of_range(1, 1_000_001)
+  expect Forecast(plan, [0, 0, 0, -1]) fails :chance_out_of_range(3, -1)
+}
+
+test "each refusal says what was wrong" {
+  expect "{BadChance.wrong_count(1, 4)}" == "the number of chances is 1, and should be 4"
+  expect "{BadChance.chance_out_of_range(2, -1)}"
+    == "element 2 has a chance of -1, which isn't from 0 to 1,000,000"
+}
+
+// One way that things can go. Its chance is exactly `weight` out of a million for each element.
+data Outcome { bill: i128, weight: Integer }
+
+// The model lists every way that things can go.
+fn outcomes_of(plan: Plan, chances: [Int]) -> List<Outcome> {
+  var outcomes: List<Outcome> = [Outcome { bill: plan.usual_cost, weight: Integer.from_int(1) }]
+  for at, element in plan.elements {
+    outcomes = outcomes.flat_map(before => [
+      Outcome { bill: before.bill, weight: before.weight.mul_int(1_000_000 - chances[element]) },
+      Outcome {
+        bill: before.bill + plan.overruns[at],
+        weight: before.weight.mul_int(chances[element]),
+      },
+    ])
+  }
+
+  outcomes
+}
+
+// The true risk, rounded up to a millionth.
+fn model_risk(outcomes: [Outcome], amount: i128) -> Int {
+  var above = Integer.from_int(0), all = Integer.from_int(0)
+  for outcome in outcomes {
+    all = all.add(outcome.weight)
+    if outcome.bill > amount { above = above.add(outcome.weight) }
+  }
+
+  above.mul_int(1_000_000).div_rounded(all, :ceiling)?.to_int() else panic("a risk is small")
+}
+
+// The amounts at which the true risk falls, and those just before, in ascending order.
+fn telling_amounts(outcomes: [Outcome]) -> List<Int> {
+  outcomes.flat_map(outcome => [Int(outcome.bill) - 1, Int(outcome.bill)]).sorted()
+}
+
+fn expect_true_risks(plan: Plan, chances: [Int]) {
+  forecast = Forecast(plan, chances)
+  outcomes = outcomes_of(plan, chances)
+  total = plan.overruns.sum(overrun => i128(overrun))
+  slack = if total > 100_000 { total * plan.elements.size / 100_000 } else { 0 }
+  var before = 1_000_000
+  for amount in telling_amounts(outcomes) {
+    risk = forecast.risk(amount)
+    expect model_risk(outcomes, amount) <= risk <= model_risk(outcomes, amount - slack) + 1
+    expect (risk == 0) == (model_risk(outcomes, amount) == 0)
+    expect risk <= before
+    before = risk
+  }
+}
+
+type Few<T> = List<T> where it.size <= 5
+
+test "small overruns have the risks of trying every outcome" (elements: Few<(i8, u8, Millionths)>) {
+  plan = whole_plan(elements.map(((usual, overrun, _)) => (Int(usual), Int(overrun))))
+  expect_true_risks(plan, elements.map(element => Int(element.2)))
+}
+
+// Five of these can be added up, and shifting one right gives an overrun of any magnitude.
+type Large = Int where 0 <= it <= 1 << 60
+type Shift = Int where 0 <= it <= 50
+
+test "large overruns have risks within the allowed slack" (
+  elements: Few<(i32, Large, Millionths)>,
+  shift: Shift,
+) {
+  plan = whole_plan(elements.map(((usual, overrun, _)) => (Int(usual), overrun >> shift)))
+  expect_true_risks(plan, elements.map(element => Int(element.2)))
+}
