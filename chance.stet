@@ -10,6 +10,7 @@ pub type Millionths = Int where 0 <= it <= million
 pub type BadChance =
   | wrong_count(given: Int, expected: Int)
   | chance_out_of_range(element: Int, chance: Int)
+  | risk_out_of_range(Int)
 
 BadChance is Shown {
   fn text(self) -> Text {
@@ -17,6 +18,7 @@ BadChance is Shown {
       :wrong_count(given, expected) => "the number of chances is {given}, and should be {expected}"
       :chance_out_of_range(element, chance) =>
         "element {element} has a chance of {chance}, which isn't from 0 to 1,000,000"
+      :risk_out_of_range(risk) => "the accepted risk is {risk}, which isn't from 0 to 1,000,000"
     }
   }
 }
@@ -33,4 +35,8 @@ pub fn check_chances(count: Size, chances: [Int]) fails BadChance {
   if chances.find_where(chance => not 0 <= chance <= million) is some(element) {
     fail :chance_out_of_range(element, chances[element])
   }
+}
+
+pub fn checked_risk(accepted: Int) -> Millionths fails BadChance {
+  Millionths.of(accepted) else fail :risk_out_of_range(accepted)
 }

@@ -2,7 +2,7 @@
 
 must only panic explicitly
 
-import ./chance { BadChance, Millionths, check_chances, million }
+import ./chance { BadChance, Millionths, check_chances, checked_risk, million }
 import ./plan { Plan }
 import ./tail { Hazard }
 
@@ -21,6 +21,10 @@ pub type Forecast {
   // The risk of the usual cost, of one step more, of two, and so on until the highest bill.
   risks: List<Millionths>,
 }
+
+// An amount to quote, the risk that the bill is above it, and the lowest level of caution at which
+// the plan's worst cost is at least that amount.
+pub data Promise { amount: Int, risk: Millionths, level: Size }
 
 // There's a chance for each estimate that the plan was priced by, in the same order.
 pub fn Forecast.new(plan: Plan, chances: [Int]) -> Forecast fails BadChance {
@@ -49,4 +53,26 @@ pub fn Forecast.risk(self, amount: Int) -> Millionths {
   if amount < @plan.usual_cost { return million }
   if amount >= @highest_bill { return 0 }
   @risks[Int((i128(amount) - @plan.usual_cost) / @step)]
+}
+
+// The lowest amount, from the usual cost up, whose risk is at most `accepted` millionths.
+pub fn Forecast.promise(self, accepted: Int) -> Promise fails BadChance {
+  promise_of(self, checked_risk(accepted))
+}
+
+pub fn promise_of(forecast: Forecast, accepted: Millionths) -> Promise {
+  plan = forecast.plan
+  steps = forecast.risks.find_where(risk => risk <= accepted) else forecast.risks.size
+
+  // Rounding the overruns up can take the steps past any bill that can occur.
+  amount = Int(min(plan.usual_cost + i128(steps) * forecast.step, forecast.highest_bill))
+  Promise { amount, risk: forecast.risk(amount), level: level_covering(plan, amount) }
+}
+
+fn level_covering(plan: Plan, amount: Int) -> Size {
+  for level in 0..plan.overruns.size {
+    if plan.worst_cost(level) >= amount { return level }
+  }
+
+  plan.overruns.size
 }

@@ -49,6 +49,55 @@ test "bills may reach both ends of an Int" {
     == [875_000, 750_000, 250_000, 250_000, 0]
 }
 
+fn promised(forecast: Forecast, accepted: Int) -> (Int, Int, Int) {
+  promise = forecast.promise(accepted)
+  (promise.amount, promise.risk, promise.level)
+}
+
+test "accepting less risk raises the promise" {
+  forecast = Forecast(Plan(suppliers, [0, 1]), one_in_ten)
+  expect promised(forecast, 190_000) == (22, 190_000, 0)
+  expect promised(forecast, 189_999) == (31, 100_000, 1)
+  expect promised(forecast, 0) == (61, 0, 2)
+}
+
+test "a promise starts at the usual cost, and leaves out an overrun that has no chance" {
+  forecast = Forecast(whole_plan([(-5, 7), (3, 100), (4, 2)]), [1_000_000, 0, 500_000])
+  expect promised(forecast, 1_000_000) == (2, 1_000_000, 0)
+  expect promised(forecast, 999_999) == (9, 500_000, 1)
+  expect promised(forecast, 0) == (11, 0, 1)
+}
+
+test "a plan with no elements promises nothing to pay" {
+  expect promised(Forecast(Plan(suppliers, []), one_in_ten), each(0, 1_000_000)) == (0, 0, 0)
+  expect promised(Forecast(whole_plan([]), []), 0) == (0, 0, 0)
+}
+
+test "accepting no risk promises every overrun that has a chance" {
+  expect promised(Forecast(whole_plan(List.filled(60, (1, 1))), List.filled(60, 1)), 0)
+    == (120, 0, 60)
+}
+
+test "huge overruns are rounded up, but never past their total" {
+  plan = whole_plan([(0, 4_000_000_000_000_000_000), (0, 3_000_000_000_000_000_001)])
+  forecast = Forecast(plan, [100_000, 100_000])
+  expect 4_000_000_000_000_000_000 <= forecast.promise(50_000).amount <= 4_000_140_000_000_000_000
+  expect promised(forecast, 0) == (7_000_000_000_000_000_001, 0, 2)
+}
+
+test "a promise may be further from the usual cost than an Int can count" {
+  (least, most) = (Int.min_value(), Int.max_value())
+  forecast = Forecast(whole_plan([(least, most), (0, most), (0, 1)]), List.filled(3, 500_000))
+  expect promised(forecast, 1_000_000) == (least, 875_000, 0)
+  expect promised(forecast, 0) == (most, 0, 3)
+}
+
+test "an accepted risk that's out of range is refused" {
+  accepted = each(Int.min_value(), -1, 1_000_001, Int.max_value())
+  forecast = Forecast(Plan(suppliers, [0, 1]), one_in_ten)
+  expect forecast.promise(accepted) fails :risk_out_of_range(accepted)
+}
+
 test "bad chances are refused, even for elements that aren't in the plan" {
   plan = Plan(suppliers, [0])
   expect Forecast(plan, [0, 0, 0]) fails :wrong_count(3, 4)
@@ -61,6 +110,8 @@ test "each refusal says what was wrong" {
   expect "{BadChance.wrong_count(1, 4)}" == "the number of chances is 1, and should be 4"
   expect "{BadChance.chance_out_of_range(2, -1)}"
     == "element 2 has a chance of -1, which isn't from 0 to 1,000,000"
+  expect "{BadChance.risk_out_of_range(-1)}"
+    == "the accepted risk is -1, which isn't from 0 to 1,000,000"
 }
 
 // One way that things can go. Its chance is exactly `weight` out of a million for each element.
@@ -113,21 +164,43 @@ fn expect_true_risks(plan: Plan, chances: [Int]) {
   }
 }
 
+// Tries each risk at which the promise could change, from the most accepted to the least.
+fn expect_lowest_promises(plan: Plan, chances: [Int]) {
+  forecast = Forecast(plan, chances)
+  outcomes = outcomes_of(plan, chances)
+  stated = telling_amounts(outcomes).map(amount => Int(forecast.risk(amount)))
+  var before = plan.usual_cost
+  for accepted in reverse stated.flat_map(risk => [max(risk - 1, 0), risk]).sorted() {
+    Promise { amount, risk, level } = forecast.promise(accepted)
+    expect model_risk(outcomes, amount) <= risk <= accepted and risk == forecast.risk(amount)
+    expect amount == plan.usual_cost or forecast.risk(amount - 1) > accepted
+    expect before <= amount <= plan.usual_cost + plan.overruns.sum()
+    expect plan.worst_cost(level) >= amount and (level == 0 or plan.worst_cost(level - 1) < amount)
+    before = amount
+  }
+}
+
 type Few<T> = List<T> where it.size <= 5
 
-test "small overruns have the risks of trying every outcome" (elements: Few<(i8, u8, Millionths)>) {
+test "small overruns have the risks and promises of trying every outcome" (
+  elements: Few<(i8, u8, Millionths)>,
+) {
   plan = whole_plan(elements.map(((usual, overrun, _)) => (Int(usual), Int(overrun))))
-  expect_true_risks(plan, elements.map(element => Int(element.2)))
+  chances = elements.map(element => Int(element.2))
+  expect_true_risks(plan, chances)
+  expect_lowest_promises(plan, chances)
 }
 
 // Five of these can be added up, and shifting one right gives an overrun of any magnitude.
 type Large = Int where 0 <= it <= 1 << 60
 type Shift = Int where 0 <= it <= 50
 
-test "large overruns have risks within the allowed slack" (
+test "large overruns have risks and promises within the allowed slack" (
   elements: Few<(i32, Large, Millionths)>,
   shift: Shift,
 ) {
   plan = whole_plan(elements.map(((usual, overrun, _)) => (Int(usual), overrun >> shift)))
-  expect_true_risks(plan, elements.map(element => Int(element.2)))
+  chances = elements.map(element => Int(element.2))
+  expect_true_risks(plan, chances)
+  expect_lowest_promises(plan, chances)
 }

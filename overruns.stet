@@ -29,6 +29,7 @@ pub type Choice = search.Choice
 pub type Millionths = chance.Millionths
 pub type BadChance = chance.BadChance
 pub type Forecast = forecast.Forecast
+pub type Promise = forecast.Promise
 
 // Returns the plan whose cost is lowest when up to `allowed` of its estimates go wrong.
 pub fn choose<E>(
