@@ -1,4 +1,5 @@
-// Chooses a plan that stays cheapest when up to a stated number of its estimates go wrong.
+// Chooses a plan that stays cheapest when up to a stated number of its estimates go wrong, or one
+// that can promise a low bill at a stated risk.
 //
 // You give an estimate for each element, and a solver. The solver is passed a cost for each
 // element, in the order of the estimates, and returns the positions of the elements in a cheapest
@@ -13,9 +14,10 @@ must only panic explicitly
 // the solver too, and this line asks nothing of an importer's code.
 must terminate
 
-import ./chance
+import ./chance { check_chances, checked_risk }
 import ./forecast
 import ./plan { fits, is_plan, total_at }
+import ./quote { average_costs }
 import ./search { most_calls, usual_costs }
 import ./solver {
   answers, are_possible, are_usual, ask, has_answered, has_given_only_plans, has_never_missed,
@@ -30,6 +32,10 @@ pub type Millionths = chance.Millionths
 pub type BadChance = chance.BadChance
 pub type Forecast = forecast.Forecast
 pub type Promise = forecast.Promise
+pub type Quote = quote.Quote
+
+// This isn't a Size, so that `Int.max_value()` can stand for every level.
+pub type HighestLevel = Int where it >= 0
 
 // Returns the plan whose cost is lowest when up to `allowed` of its estimates go wrong.
 pub fn choose<E>(
@@ -96,7 +102,8 @@ pub fn choose<E>(
     succeeds
   }
 
-  [choice] = search.best_choices(estimates, [allowed], solve) else panic("one level has one choice")
+  found = search.best_choices(estimates, [allowed], solve)
+  [choice] = found.choices else panic("one level has one choice")
   choice
 }
 
@@ -188,5 +195,27 @@ pub fn choose_up_to<E>(
     succeeds
   }
 
-  search.best_choices(estimates, List.filled_by(max_allowed + 1, allowed => Size(allowed)), solve)
+  search.best_choices(estimates, levels_up_to(max_allowed), solve).choices
+}
+
+// Returns the candidate that can promise the least, at a risk of at most `accepted` millionths. The
+// candidates are the plans that `choose_up_to` gives, and then the solver's answer at average
+// costs. Some other plan may be better.
+pub fn choose_by_risk<E>(
+  estimates: [Estimate],
+  chances: [Int],
+  accepted: Int,
+  highest_level: HighestLevel,
+  solve: fn([Int]) -> List<Int> fails E,
+) -> Quote fails BadChance | BadPlan | E {
+  check_chances(estimates.size, chances)
+  risk = checked_risk(accepted)
+  found = search.best_choices(estimates, levels_up_to(min(highest_level, estimates.size)), solve)
+  var candidates = found.choices.map(choice => choice.plan)
+  candidates.push(Frozen.of(Plan(estimates, ask(average_costs(estimates, chances), solve))))
+  quote.best_of(candidates, found.usual_plan, chances, risk)
+}
+
+fn levels_up_to(max_allowed: Size) -> List<Size> {
+  List.filled_by(max_allowed + 1, allowed => Size(allowed))
 }

@@ -296,3 +296,165 @@ test "a solver may call the package itself, and break its ties differently each 
     expect choice.worst_cost == best and plans.has(choice.plan.elements)
   }
 }
+
+const suppliers = estimates_of([(10, 30), (12, 9), (14, 9), (22, 0)])
+const one_in_ten: List<Int> = [100_000, 100_000, 100_000, 100_000]
+
+fn cheapest_two(costs: [Int]) -> List<Int> {
+  copy List.filled_by(costs.size, element => element).sorted_by(element => costs[element])[..2]
+}
+
+// The elements in ascending order, and the promise's amount, risk and level.
+fn summary(chosen: Quote) -> (List<Int>, Int, Int, Int) {
+  (chosen.plan.elements.sorted(), chosen.promise.amount, chosen.promise.risk, chosen.promise.level)
+}
+
+fn quoted_suppliers(accepted: Int, highest_level: HighestLevel) -> (List<Int>, Int, Int, Int) {
+  summary(choose_by_risk(suppliers, one_in_ten, accepted, highest_level, cheapest_two))
+}
+
+test "accepting less risk leads to safer suppliers, however high the highest level is" {
+  highest_level = each(2, 1_000_000_000_000, Int.max_value())
+  expect quoted_suppliers(100_000, highest_level) == ([0, 1], 31, 100_000, 1)
+  expect quoted_suppliers(50_000, highest_level) == ([1, 2], 35, 10_000, 1)
+  expect quoted_suppliers(5_000, highest_level) == ([1, 3], 43, 0, 1)
+}
+
+test "a plan that's only best above the highest level isn't a candidate" {
+  expect quoted_suppliers(0, 0) == ([0, 1], 61, 0, 2)
+}
+
+test "the answer at average costs can win, though it's best at no level" {
+  estimates = estimates_of([(10, 20), (11, 50), (25, 0)])
+  (accepted, expected): (Int, (List<Int>, Int, Int, Int)) =
+    each((50_000, ([1], 11, 10_000, 0)), (500_000, ([0], 10, 500_000, 0)), (9_999, ([2], 25, 0, 0)))
+
+  var last = List<Int>()
+  chosen = choose_by_risk(estimates, [500_000, 10_000, 0], accepted, 1, costs => {
+    last = copy costs
+    cheapest_one(costs)
+  })
+
+  expect summary(chosen) == expected and last == [20, 11, 25]
+}
+
+test "of two equal promises, the lower risk wins, and then the earlier candidate" {
+  estimates = estimates_of([(10, 20), (10, 5)])
+  expect summary(choose_by_risk(estimates, [40_000, 10_000], 50_000, 1, cheapest_one))
+    == ([1], 10, 10_000, 0)
+  expect summary(choose_by_risk(estimates, [40_000, 40_000], 50_000, 1, cheapest_one))
+    == ([0], 10, 40_000, 0)
+}
+
+test "the average of a huge overrun is rounded down without overflow" {
+  estimates = estimates_of([(0, 4_000_000_000_000_000_000), (0, 3_000_000_000_000_000_001)])
+  var last = List<Int>()
+  chosen = choose_by_risk(estimates, [100_000, 100_000], 0, 2, costs => {
+    last = copy costs
+    [0, 1]
+  })
+
+  expect last == [400_000_000_000_000_000, 300_000_000_000_000_000]
+  expect chosen.promise.amount == 7_000_000_000_000_000_001
+}
+
+test "with no elements, the empty plan promises 0" {
+  expect summary(choose_by_risk([], [], 0, 5, _ => [])) == ([], 0, 0, 0)
+}
+
+test "bad chances or a bad risk fail before the solver is called" {
+  (chances, accepted, problem): (List<Int>, Int, BadChance) = each(
+    ([0, 0, 0], 0, BadChance.wrong_count(3, 4)),
+    ([0, 0, 0, 0], -1, BadChance.risk_out_of_range(-1)),
+    ([0, 0, 0, 0], 1_000_001, BadChance.risk_out_of_range(1_000_001)),
+    ([0, 1_000_001, -1, 0], 0, BadChance.chance_out_of_range(1, 1_000_001)),
+    ([0, 0, 0, -1], -1, BadChance.chance_out_of_range(3, -1)),
+  )
+
+  var calls = 0
+  expect choose_by_risk(suppliers, chances, accepted, 2, costs => {
+    calls += 1
+    cheapest_two(costs)
+  }) fails BadChance(found) and found == problem
+
+  expect calls == 0
+}
+
+test "a failure or a bad answer at average costs fails the call" {
+  expect choose_by_risk(suppliers, one_in_ten, 50_000, 2, costs => {
+    if costs == [13, 12, 14, 22] { fail NoPlan {} }
+    cheapest_two(costs)
+  }) fails NoPlan {}
+
+  expect choose_by_risk(suppliers, one_in_ten, 50_000, 2, costs => {
+    if costs == [13, 12, 14, 22] { [1, 1] } else { cheapest_two(costs) }
+  }) fails BadPlan.repeated_element(1)
+}
+
+test "after a failure among the levels, there's no call at average costs" {
+  var calls = 0
+  expect choose_by_risk(suppliers, one_in_ten, 50_000, 2, costs => {
+    calls += 1
+    if calls == 2 { fail NoPlan {} }
+    cheapest_two(costs)
+  }) fails NoPlan {}
+
+  expect calls == 2
+}
+
+test "the plan that ignores overruns still caps the promise when no level keeps it" {
+  // The solver first misses element 1, which is then better at both levels, but always overruns.
+  (overrun, expected): (Int, List<Int>) = each((5, [0]), (1, [1]))
+  estimates = estimates_of([(10, 100), (9, overrun)])
+  var calls = 0
+  chosen = choose_by_risk(estimates, [0, 1_000_000], 0, 1, _ => {
+    calls += 1
+    [if calls == 1 { 0 } else { 1 }]
+  })
+
+  expect chosen.plan.elements == expected and chosen.promise.amount == 10
+}
+
+// With so few different chances, many promises and risks tie.
+type Quarters = Int where 0 <= it <= 4
+
+test "choosing by risk follows the levels' calls, and keeps the first of the best candidates" (
+  elements: [(Small, Small, Quarters); 8],
+  masks: [u8; 7],
+  accepted: Millionths,
+  is_exact: Bool,
+) {
+  estimates = estimates_of(elements.map(((usual, overrun, _)) => (-usual, 3 * overrun)))
+  chances = elements.map(element => element.2 * 250_000)
+  plans = masks.map(plan_of)
+  highest_level = each(0, 2, 99)
+
+  var expected_calls = List<List<Int>>()
+  var candidates = choose_up_to(estimates, min(highest_level, 8), costs => {
+    expected_calls.push(copy costs)
+    if is_exact { cheapest(plans, costs) } else { plans[expected_calls.size % 7] }
+  }).map(choice => choice.plan.elements)
+
+  averages = elements.map(((usual, overrun, quarters)) => -usual + 3 * overrun * quarters / 4)
+  expected_calls.push(averages)
+  candidates.push(if is_exact { cheapest(plans, averages) } else { plans[expected_calls.size % 7] })
+
+  var calls = List<List<Int>>(), answers = List<List<Int>>()
+  chosen = choose_by_risk(estimates, chances, accepted, highest_level, costs => {
+    calls.push(copy costs)
+    answer = if is_exact { cheapest(plans, costs) } else { plans[calls.size % 7] }
+    answers.push(answer)
+    answer
+  })
+
+  quotes = (candidates + [answers[0]]).map(answer => {
+    (answer, Forecast(Plan(estimates, answer), chances).promise(accepted))
+  })
+
+  best = quotes[..candidates.size].sorted_by(((_, promise)) => (promise.amount, promise.risk))[0]
+  usual = quotes[candidates.size]
+  expect calls == expected_calls
+  expect (chosen.plan.elements, chosen.promise)
+    == if not is_exact and usual.1.amount < best.1.amount { usual } else { best }
+  expect chosen.promise.amount <= usual.1.amount
+}

@@ -20,6 +20,9 @@ part proofs/search
 // go wrong. Levels that have the same plan share it.
 pub data Choice { allowed: Size, plan: Frozen<Plan>, worst_cost: Int }
 
+// The choices, and the solver's first answer, which is the plan that ignores overruns.
+pub data Found { choices: List<Choice>, usual_plan: Frozen<Plan> }
+
 // A range that's waiting its turn, with the solver's answer for a wider range around it.
 data Pending { range: Range, plan: Frozen<Plan> }
 
@@ -28,37 +31,37 @@ pub fn best_choices<E>(
   estimates: [Estimate],
   levels: [Size],
   solve: fn([Int]) -> List<Int> fails E,
-) -> List<Choice> fails BadPlan | E {
+) -> Found fails BadPlan | E {
   claim ask called
   claim before ask(given, _) { ask called or are_usual(estimates, given) }
   claim before ask(given, _) { are_possible(estimates, given) }
   claim ask.calls.size <= most_calls(estimates)
-  claim if succeeds { are_priced(estimates, levels, result) }
-  claim if succeeds { rise_with_caution(result) }
+  claim if succeeds { are_priced(estimates, levels, result.choices) }
+  claim if succeeds { rise_with_caution(result.choices) }
   claim before ask(_, _) { has_given_only_plans(estimates) }
   claim succeeds == has_given_only_plans(estimates)
   claim if succeeds {
-    every choice in result { has_answered(choice.plan.elements) }
+    every choice in result.choices { has_answered(choice.plan.elements) }
   }
 
   claim if succeeds {
-    every choice in result { choice.is_no_worse_than_any_answer(estimates) }
+    every choice in result.choices { choice.is_no_worse_than_any_answer(estimates) }
   }
 
   claim if succeeds {
-    every choice in result { choice.is_first_best_of(estimates, answers()) }
+    every choice in result.choices { choice.is_first_best_of(estimates, answers()) }
   }
 
   claim every rival: List<Int> {
     if succeeds and has_never_missed(rival) {
-      every choice in result { choice.is_no_worse_than(estimates, rival) }
+      every choice in result.choices { choice.is_no_worse_than(estimates, rival) }
     }
   }
 
   // These are for a solver that only computes.
   claim if succeeds {
     solve(usual_costs(estimates)) returns usual
-      and every choice in result { choice.is_no_worse_than(estimates, usual) }
+      and every choice in result.choices { choice.is_no_worse_than(estimates, usual) }
   }
 
   claim every rival: List<Int> {
@@ -67,12 +70,12 @@ pub fn best_choices<E>(
         total_at(given, answer) <= total_at(given, rival)
       }
     } {
-      every choice in result { choice.is_no_worse_than(estimates, rival) }
+      every choice in result.choices { choice.is_no_worse_than(estimates, rival) }
     }
   }
 
   claim if succeeds {
-    every choice in result {
+    every choice in result.choices {
       any given: List<Int> {
         solve(given) returns answer and answer == choice.plan.elements
       }
@@ -196,7 +199,7 @@ pub fn best_choices<E>(
 
   proof top_is_ruled_out(estimates, choices, usual_plan, low)
   proof skipping_the_rest_is_safe(estimates, choices, low, usual_costs(estimates), usual_plan)
-  choices
+  Found { choices, usual_plan }
 }
 
 pub fn usual_costs(estimates: [Estimate]) -> List<Int> {

@@ -31,12 +31,12 @@ fn market(seed: u64, count: Size, spread: Int) -> List<Estimate> {
 
 fn search_teams(estimates: [Estimate], team_size: Size, levels: [Size]) -> (List<Int>, Int) {
   var calls = 0
-  choices = best_choices(estimates, levels, costs => {
+  found = best_choices(estimates, levels, costs => {
     calls += 1
     cheapest_team(team_size, costs)
   })
 
-  (choices.map(choice => choice.worst_cost), calls)
+  (found.choices.map(choice => choice.worst_cost), calls)
 }
 
 type Level = Size where it <= 12
