@@ -1,6 +1,6 @@
 // Times the package on routes across a square grid of one-way streets, where nearly every street
 // has a different overrun. Its arguments are the grid's width and the most overruns to allow.
-import overruns { Choice, Estimate }
+import overruns { Estimate }
 import random
 
 // Street 2c leads into crossing c from the west, and street 2c + 1 from the north.
@@ -34,10 +34,10 @@ fn Meter.solve(edit self, width: Int, costs: [Int]) -> List<Int> {
   route
 }
 
-fn Meter.report(self, name: Str, choice: Choice) {
+fn Meter.report(self, name: Str, outcome: Str) {
   own_time = Clock.monotonic() - @started - @solving
   Console.print(
-    "{name}: worst cost {choice.worst_cost} after {@calls} calls, with "
+    "{name}: {outcome} after {@calls} calls, with "
       + "{@solving.ms()} ms in the solver and {own_time.ms()} ms in the package"
   )
 }
@@ -62,9 +62,18 @@ fn main() {
 
   var one = Meter { started: Clock.monotonic() }
   choice = overruns.choose(estimates, allowed, costs => one.solve(width, costs))
-  one.report("choose", choice)
+  one.report("choose", "worst cost {choice.worst_cost}")
 
   var each_level = Meter { started: Clock.monotonic() }
   choices = overruns.choose_up_to(estimates, allowed, costs => each_level.solve(width, costs))
-  each_level.report("choose_up_to", choices[allowed])
+  each_level.report("choose_up_to", "worst cost {choices[allowed].worst_cost}")
+
+  // Each street is late 15% of the time, and a risk of 5% is accepted.
+  chances = List.filled(estimates.size, 150_000)
+  var by_risk = Meter { started: Clock.monotonic() }
+  quote = overruns.choose_by_risk(estimates, chances, 50_000, allowed, costs => {
+    by_risk.solve(width, costs)
+  })
+
+  by_risk.report("choose_by_risk", "promise {quote.promise.amount} at level {quote.promise.level}")
 }
