@@ -1,5 +1,5 @@
 # overruns
-Chooses a plan that stays cheapest when up to a stated number of its estimates go wrong. You give each element (a road, a person, a supplier) a usual cost and a possible overrun, and an exact solver for ordinary costs. You get a plan for each level of caution, with its worst case.
+Chooses a plan that stays cheapest when up to a stated number of its estimates go wrong. You give each element (a road, a person, a supplier) a usual cost and a possible overrun, and an exact solver for ordinary costs. You get a plan for each level of caution, with its worst case. If you also know each element's chance of overrunning, you can name the risk that you accept, and get a plan and a figure to quote.
 
 Add the package with `stet add DIR local/overruns`, where DIR is this folder.
 
@@ -46,6 +46,62 @@ demo/main.stet picks a route in the same way, with the graph library's shortest 
 **Costs** are Ints, so count in a small unit such as cents or seconds. A usual cost may be negative. An overrun may not, and the two together have to fit in an Int. Building an `Estimate` that breaks either rule panics, so check numbers from outside first.
 
 **The solver** is passed a cost for each element, between its usual cost and that plus its overrun. It returns the positions of the elements in a cheapest plan, and has to choose among the same plans each time. It may use ports, and if it fails, as it might when there's no plan, you get its failure. An answer with an unknown or repeated element fails with `BadPlan`. So does one whose total doesn't fit in an Int, either as usual or with all of its overruns, however few you allow. So don't use a number near `Int.max_value()` for an overrun that has no limit. A solver that isn't exact goes unnoticed: the worst costs are still right, but a better plan may be missed.
+
+## What you can promise
+Give each element a chance of overrunning, in millionths. Elements overrun independently, and by their whole overrun. Risks are in millionths too, so 50,000 is 5%.
+
+```stet
+import local/overruns { Estimate, Forecast, Plan }
+
+fn cheapest_two(costs: [Int]) -> List<Int> {
+  var suppliers = List.filled_by(costs.size, supplier => supplier)
+  suppliers.sort_by(supplier => costs[supplier])
+  suppliers.truncate(2)
+  suppliers
+}
+
+fn main() {
+  estimates = [
+    Estimate { usual: 10, overrun: 30 },
+    Estimate { usual: 12, overrun: 9 },
+    Estimate { usual: 14, overrun: 9 },
+    Estimate { usual: 22, overrun: 0 },
+  ]
+
+  // Each supplier overruns 10% of the time. I accept a risk of 5%, and try the levels up to 2.
+  chances = [100_000, 100_000, 100_000, 100_000]
+  quote = overruns.choose_by_risk(estimates, chances, 50_000, 2, cheapest_two)
+  promise = quote.promise
+  Console.print("{quote.plan.elements} promises {promise.amount}")
+  Console.print("  with a risk of {promise.risk}, at level {promise.level}")
+
+  // Any plan has risks and promises, including one of my own.
+  cheapest = Forecast(Plan(estimates, [0, 1]), chances)
+  Console.print("[0, 1] promises {cheapest.promise(50_000).amount}")
+  Console.print("  and its risk of costing over 35 is {cheapest.risk(35)}")
+}
+```
+```
+[1, 2] promises 35
+  with a risk of 10000, at level 1
+[0, 1] promises 52
+  and its risk of costing over 35 is 100000
+```
+
+| Call | What it returns |
+|-|-|
+| `Forecast(plan, chances)` | The risks of any plan. There's a chance for each estimate, including those that aren't in the plan. |
+| `forecast.risk(amount)` | The chance that the bill is above `amount`. |
+| `forecast.promise(accepted)` | A `Promise`. Its `amount` is the lowest, from the usual cost up, whose risk is at most `accepted`. It also has that `risk`, and the lowest `level` at which the plan's worst cost is at least the amount. |
+| `choose_by_risk(estimates, chances, accepted, highest_level, solve)` | A `Quote`, which has the best candidate as `plan`, and its `promise`. |
+
+**A risk** is rounded up, and may be one millionth higher than that, but is never above 1,000,000. It's 0 exactly when no bill that can occur is above the amount, and it never rises as the amount rises. If the plan's overruns total more than 100,000, it may be as high as the risk of a lower amount: lower by at most a 100,000th of that total for each of the plan's elements. So a promise can be that much higher than it need be, but is never above the cost with every overrun.
+
+**The candidates** are the plans that `choose_up_to` gives for `highest_level`, and then the solver's answer at average costs, which takes one more call. An element's average cost is its usual cost plus its overrun times its chance, rounded down. The lowest promise wins, then the lower risk, then the earlier candidate. **A plan outside the candidates may be better,** even if the solver is exact. A `highest_level` above the number of elements counts as that number, so `Int.max_value()` means every level. If the solver isn't exact, its first answer, which ignores overruns, may not be a candidate. It's still chosen if its promise is lower than all of theirs.
+
+**Bad input** fails with `BadChance`, and the solver isn't called. That's `wrong_count(given, expected)`, `chance_out_of_range(element, chance)` for the first such element, or `risk_out_of_range(accepted)`. The solver's own failures and `BadPlan` are as above.
+
+**Time.** Making a `Forecast` of 1,000 elements takes about 0.2 s at most, however large the overruns, and asking it questions takes almost none. That time grows in step with the plan's size up to 100,000 elements, and with its square beyond. `choose_by_risk` makes one for each different candidate. For routes of 1,400 streets among a million, it took 0.7 s with a highest level of 10, and 2.4 s with 100. The search is slower with more levels, so every level among half a million streets took 24 s.
 
 ## How it works
 Bertsimas and Sim ("Robust discrete optimization and network flows", 2003) showed that the best plan is the cheapest one at some threshold, where each element pays the part of its overrun that's above the threshold. Trying them all takes a call of the solver for each different overrun. This package bounds a whole range of thresholds with one call, skips it if it can't improve any level, and otherwise splits it.

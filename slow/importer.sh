@@ -15,6 +15,17 @@ case $added in
   *"may not terminate"*) echo "$added"; exit 1 ;;
 esac
 
+# Each of README.md's examples prints the block that follows it.
+readme_block() {
+  awk -v wanted="$1" '/^```/ { fences++; next } fences == 2 * wanted - 1' "$package/README.md"
+}
+
+for block in 1 3; do
+  readme_block $block > src/main.stet
+  printed=$(stet run)
+  [ "$printed" = "$(readme_block $((block + 1)))" ] || { echo "$printed"; exit 1; }
+done
+
 cat > src/main.stet <<'END'
 import local/overruns { Estimate }
 import tasks
