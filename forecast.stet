@@ -2,9 +2,13 @@
 
 must only panic explicitly
 
-import ./chance { BadChance, Millionths, check_chances, checked_risk, million }
+import ./chance { BadChance, Millionths, are_chances, check_chances, checked_risk, million }
+import ./largest { in_order, largest_total }
+import ./odds { Odds, odds_of_plan }
 import ./plan { Plan }
-import ./tail { Hazard }
+import ./tail { is_rounded_up, table_risk }
+
+part proofs/forecast
 
 // Overruns that total more than this are each rounded up to a whole number of larger steps, which
 // keeps the table of risks to about this size.
@@ -15,12 +19,17 @@ type Step = Int where it >= 1
 // A plan's risks. Making one takes the time, and asking it about an amount takes almost none.
 pub type Forecast {
   plan: Plan,
+  pub readonly odds: ProofOnly<Odds>,
   // The highest bill that can occur, which leaves out the overruns that have no chance.
   highest_bill: Int,
   step: Step,
   // The risk of the usual cost, of one step more, of two, and so on until the highest bill.
   risks: List<Millionths>,
 }
+  claim @odds.is_valid() and @odds.usual == @plan.usual_cost and @odds.overruns == @plan.overruns
+  claim @highest_bill == @odds.highest_bill() and @step == step_of(@odds)
+  claim @risks.size == steps_of(@odds).sum()
+  claim every at, risk in @risks { risk == table_risk(steps_of(@odds), @odds.chances, at) }
 
 // An amount to quote, the risk that the bill is above it, and the lowest level of caution at which
 // the plan's worst cost is at least that amount.
@@ -28,28 +37,50 @@ pub data Promise { amount: Int, risk: Millionths, level: Size }
 
 // There's a chance for each estimate that the plan was priced by, in the same order.
 pub fn Forecast.new(plan: Plan, chances: [Int]) -> Forecast fails BadChance {
+  claim succeeds == are_chances(plan.estimate_count, chances)
+  claim if succeeds { result.odds == odds_of_plan(plan, chances) }
+
   check_chances(plan.estimate_count, chances)
   of_checked(plan, chances)
 }
 
 pub fn of_checked(plan: Plan, chances: [Int]) -> Forecast {
+  proved require are_chances(plan.estimate_count, chances)
+  claim result.odds == odds_of_plan(plan, chances)
+
+  spec exact = odds_of_plan(plan, chances)
   own_chances = plan.elements.map(element => chances[element])
   possible: List<Int> = List.filled_by(plan.overruns.size, at => {
     if own_chances[at] > 0 { plan.overruns[at] } else { 0 }
   })
 
+  prove own_chances == exact.chances and possible == exact.possible() and exact.is_valid()
+  proof highest_bill_is_a_cost(plan, exact)
+
   // This may not fit in an Int, if the usual cost is negative.
   total = possible.sum(overrun => i128(overrun))
   step = Int(max(total - 1, 0) / most_steps + 1)
-  hazards = List.filled_by(possible.size, at => {
-    Hazard { steps: possible[at].ceil_div(step), chance: own_chances[at] }
-  })
-
-  Forecast { plan, highest_bill: Int(plan.usual_cost + total), step, risks: tail.risks_of(hazards) }
+  prove total == exact.possible().sum() and step == step_of(exact)
+  steps = possible.map(overrun => overrun.ceil_div(step))
+  prove steps == steps_of(exact)
+  proof grid_is_sound(exact)
+  risks = tail.risks_of(steps, own_chances)
+  Forecast {
+    plan,
+    odds: proof_only(exact),
+    highest_bill: Int(plan.usual_cost + total),
+    step,
+    risks,
+  }
 }
 
 // The chance that the bill is above `amount`, in millionths. It's never understated.
 pub fn Forecast.risk(self, amount: Int) -> Millionths {
+  claim result == stated_risk(@odds, amount)
+  claim result >= @odds.true_risk(amount)
+
+  proof grid_is_sound(@odds)
+  proof stated_risk_is_never_low(@odds, amount)
   if amount < @plan.usual_cost { return million }
   if amount >= @highest_bill { return 0 }
   @risks[Int((i128(amount) - @plan.usual_cost) / @step)]
@@ -75,4 +106,27 @@ fn level_covering(plan: Plan, amount: Int) -> Size {
   }
 
   plan.overruns.size
+}
+
+// The figure that `risk` gives, which depends on nothing but the odds.
+pub spec fn stated_risk(odds: Odds, amount: Int) -> Int {
+  opaque
+
+  if amount < odds.usual { return million }
+  if amount >= odds.highest_bill() { return 0 }
+  table_risk(steps_of(odds), odds.chances, (amount - odds.usual) / step_of(odds))
+}
+
+spec fn step_of(odds: Odds) -> Int {
+  opaque
+
+  claim result >= 1
+
+  max(odds.possible().sum() - 1, 0) / most_steps + 1
+}
+
+spec fn steps_of(odds: Odds) -> [Int] {
+  opaque
+
+  odds.possible().map(overrun => overrun.ceil_div(step_of(odds)))
 }

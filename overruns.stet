@@ -16,6 +16,7 @@ must terminate
 
 import ./chance { check_chances, checked_risk }
 import ./forecast
+import ./odds
 import ./plan { fits, is_plan, total_at }
 import ./quote { average_costs }
 import ./search { most_calls, usual_costs }
@@ -33,6 +34,9 @@ pub type BadChance = chance.BadChance
 pub type Forecast = forecast.Forecast
 pub type Promise = forecast.Promise
 pub type Quote = quote.Quote
+
+// This is only for proofs about a forecast.
+pub type Odds = odds.Odds
 
 // This isn't a Size, so that `Int.max_value()` can stand for every level.
 pub type HighestLevel = Int where it >= 0

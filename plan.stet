@@ -73,6 +73,7 @@ pub spec fn fits(estimates: [Estimate], elements: [Int]) -> Bool {
 
 pub spec fn Plan.is_priced_by(self, estimates: [Estimate]) -> Bool {
   is_plan(estimates.size, @elements)
+    and @estimate_count == estimates.size
     and @usual_cost == usual_total(estimates, @elements)
     and @overruns == overruns_of(estimates, @elements)
 }

@@ -2,7 +2,7 @@
 
 must only panic explicitly
 
-import ./chance { Millionths, million }
+import ./chance { Millionths, are_chances, million }
 import ./forecast { Promise }
 import ./plan { Estimate, Plan }
 
@@ -11,6 +11,8 @@ pub data Quote { plan: Frozen<Plan>, promise: Promise }
 
 // Each element's usual cost plus its overrun times its chance, rounded down.
 pub fn average_costs(estimates: [Estimate], chances: [Int]) -> List<Int> {
+  proved require are_chances(estimates.size, chances)
+
   List.filled_by(estimates.size, at => {
     estimates[at].usual + Int(i128(estimates[at].overrun) * chances[at] / million)
   })
@@ -23,6 +25,9 @@ pub fn best_of(
   chances: [Int],
   accepted: Millionths,
 ) -> Quote {
+  proved require candidates.size > 0, are_chances(usual_plan.estimate_count, chances)
+  proved require every plan in candidates { plan.estimate_count == chances.size }
+
   var best = quote_for(candidates[0], chances, accepted)
   for at in 1..candidates.size {
     if is_among(candidates[..at], candidates[at]) { continue }
@@ -44,6 +49,8 @@ pub fn best_of(
 }
 
 fn quote_for(plan: Frozen<Plan>, chances: [Int], accepted: Millionths) -> Quote {
+  proved require are_chances(plan.estimate_count, chances)
+
   Quote { plan, promise: forecast.promise_of(forecast.of_checked(plan, chances), accepted) }
 }
 

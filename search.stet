@@ -37,6 +37,10 @@ pub fn best_choices<E>(
   claim before ask(given, _) { are_possible(estimates, given) }
   claim ask.calls.size <= most_calls(estimates)
   claim if succeeds { are_priced(estimates, levels, result.choices) }
+  claim if succeeds {
+    result.usual_plan.is_priced_by(estimates) and answers().first() == result.usual_plan.elements
+  }
+
   claim if succeeds { rise_with_caution(result.choices) }
   claim before ask(_, _) { has_given_only_plans(estimates) }
   claim succeeds == has_given_only_plans(estimates)
@@ -91,6 +95,7 @@ pub fn best_choices<E>(
   }
 
   var costs = usual_costs(estimates)
+  prove are_possible(estimates, costs)
   usual_plan = Frozen.of(Plan(estimates, ask(costs, solve)))
   var choices = levels.map(allowed => Choice(usual_plan, allowed))
   proof first_choices_rise(choices, usual_plan)
@@ -136,6 +141,7 @@ pub fn best_choices<E>(
       given == usual_costs(estimates) and answer == usual_plan.elements
     }
 
+    invariant answers().first() == usual_plan.elements
     invariant every choice in choices { has_answered(choice.plan.elements) }
     invariant every choice in choices { choice.is_no_worse_than_any_answer(estimates) }
     invariant every choice in choices { choice.is_first_best_of(estimates, answers()) }
@@ -170,6 +176,7 @@ pub fn best_choices<E>(
     // cheap to rule the range out, the call would be wasted.
     if rules_out(choices, range.low, range.cost_of(plan)) {
       range.write_costs(estimates, edit costs)
+      prove are_possible(estimates, costs)
       spec earlier = answers()
       plan = Frozen.of(Plan(estimates, ask(costs, solve)))
       spec before = choices

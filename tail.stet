@@ -6,7 +6,10 @@
 
 must only panic explicitly
 
-import ./chance { Millionths, million }
+import ./chance { Millionths, are_chances, million }
+import ./odds { Odds }
+
+part proofs/tail
 
 // The table counts in fine units, of which this many make a millionth. Each overrun adds less than
 // one of them in rounding, so even the largest plan's errors stay within a millionth.
@@ -15,32 +18,82 @@ const certain = million * fine
 
 type Fine = Int where 0 <= it <= certain
 
-// An overrun of a whole number of steps, and its chance.
-pub data Hazard { steps: Size, chance: Millionths }
+// Takes each overrun as a whole number of steps, with its chance. Returns the risk of each number
+// of steps, from 0 up to but not including their total.
+pub fn risks_of(steps: [Int], chances: [Int]) -> List<Millionths> {
+  proved require are_overruns(steps, chances)
+  claim result.size == steps.sum()
+  claim every at, risk in result { risk == table_risk(steps, chances, at) }
 
-// Returns the risk of each number of steps, from 0 up to but not including the hazards' total.
-pub fn risks_of(hazards: [Hazard]) -> List<Millionths> {
   var table = List<Fine>()
-  for hazard in hazards {
-    if hazard.steps > 0 { take_in(edit table, hazard) }
+  for done, overrun in steps {
+    invariant table.size == steps[..done].sum()
+    invariant every at, risk in table { risk == fine_risk(steps, chances, done, at) }
+
+    spec before = table
+    if overrun > 0 { take_in(edit table, overrun, chances[done]) }
+    proof one_more_overrun(steps, chances, done, before, table)
   }
 
   table.map(risk => risk.ceil_div(fine))
 }
 
-fn take_in(edit table: List<Fine>, hazard: Hazard) {
-  table.grow_by(hazard.steps, 0)
+fn take_in(edit table: List<Fine>, steps: Int, chance: Millionths) {
+  proved require steps > 0
+  claim is_taken_in(old table, steps, chance, table)
+
+  spec before = table
+  table.grow_by(steps, 0)
 
   // Going down leaves the lower entries as they were until they've been read.
   for at in reverse 0..table.size {
-    if_late = if at < hazard.steps { certain } else { table[at - hazard.steps] }
-    table[at] = blend(hazard.chance, if_late, table[at])
+    invariant table.size == before.size + steps
+    invariant every i in 0..at { table[i] == entry(before, i) }
+    invariant every i in at..table.size {
+      table[i] == blended(chance, entry(before, i - steps), entry(before, i))
+    }
+
+    if_late = if at < steps { certain } else { table[at - steps] }
+    table[at] = blend(chance, if_late, table[at])
   }
 }
 
 // The average of two risks, weighted by the chance of the first and rounded up. The gap between
 // them is multiplied in two parts, since the whole product wouldn't fit in an Int.
 fn blend(chance: Millionths, if_late: Fine, if_not: Fine) -> Fine {
+  claim result == blended(chance, if_late, if_not)
+
   gap = if_late - if_not
+  proof blend_in_parts(chance, if_late, if_not)
   if_not + chance * (gap / million) + (chance * (gap % million)).ceil_div(million)
+}
+
+pub spec fn are_overruns(steps: [Int], chances: [Int]) -> Bool {
+  are_chances(steps.size, chances) and every overrun in steps { overrun >= 0 }
+}
+
+// The risk that the table gives for a total above `at` steps.
+pub spec fn table_risk(steps: [Int], chances: [Int], at: Int) -> Int {
+  fine_risk(steps, chances, steps.size, at).ceil_div(fine)
+}
+
+// The same in fine units, once the first `count` overruns have been taken in.
+spec fn fine_risk(steps: [Int], chances: [Int], count: Int, at: Int) -> Int {
+  decreases count
+
+  if count <= 0 {
+    return if at < 0 { certain } else { 0 }
+  }
+
+  blended(
+    chances.get(count - 1) else 0,
+    fine_risk(steps, chances, count - 1, at - (steps.get(count - 1) else 0)),
+    fine_risk(steps, chances, count - 1, at),
+  )
+}
+
+spec fn blended(chance: Int, if_late: Int, if_not: Int) -> Int {
+  opaque
+
+  (chance * if_late + (million - chance) * if_not).ceil_div(million)
 }

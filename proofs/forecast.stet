@@ -1,0 +1,51 @@
+// The lemmas behind a forecast's claims.
+
+part of forecast
+
+proof fn possible_is_within(odds: Odds) {
+  require odds.is_valid()
+  claim 0 <= odds.possible().sum() <= odds.overruns.sum()
+}
+
+proof fn all_overruns_are_the_largest(overruns: [Int]) {
+  claim largest_total(overruns, overruns.size) == overruns.sum()
+
+  permutation_sum(in_order(overruns), overruns, overrun => overrun)
+}
+
+proof fn highest_bill_is_a_cost(plan: Plan, odds: Odds) {
+  require odds.is_valid(), odds.usual == plan.usual_cost, odds.overruns == plan.overruns
+  claim plan.usual_cost <= odds.highest_bill() <= plan.worst_cost(plan.overruns.size)
+
+  all_overruns_are_the_largest(plan.overruns)
+  possible_is_within(odds)
+}
+
+// The steps are the overruns rounded up, so the table reaches the highest bill.
+proof fn grid_is_sound(odds: Odds) {
+  require odds.is_valid()
+  claim is_rounded_up(odds, step_of(odds), steps_of(odds))
+  claim odds.usual <= odds.highest_bill() <= odds.usual + steps_of(odds).sum() * step_of(odds)
+
+  possible_is_within(odds)
+  steps_cover(odds.possible(), step_of(odds))
+}
+
+proof fn steps_cover(overruns: [Int], step: Int) {
+  require step >= 1
+  claim overruns.sum() <= overruns.map(overrun => overrun.ceil_div(step)).sum() * step
+
+  if overruns.size > 0 { steps_cover(overruns[..overruns.size - 1], step) }
+}
+
+proof fn stated_risk_is_never_low(odds: Odds, amount: Int) {
+  require odds.is_valid()
+  claim odds.true_risk(amount) <= stated_risk(odds, amount)
+
+  odds.true_risk_at_the_ends(amount)
+  grid_is_sound(odds)
+  if amount >= odds.usual {
+    step = step_of(odds)
+    tail.table_is_never_low(odds, step, steps_of(odds), (amount - odds.usual) / step, amount)
+  }
+}

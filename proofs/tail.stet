@@ -1,0 +1,170 @@
+// The lemmas that tie the table to its recurrence, and that to the exact chances.
+
+part of tail
+
+// The table's entry, or what it would be if the table went on in both directions.
+spec fn entry(table: [Fine], at: Int) -> Int {
+  if at < 0 { certain } else if at < table.size { table[at] } else { 0 }
+}
+
+spec fn is_taken_in(before: [Fine], steps: Int, chance: Int, after: [Fine]) -> Bool {
+  after.size == before.size + steps and every at in 0..after.size {
+    after[at] == blended(chance, entry(before, at - steps), entry(before, at))
+  }
+}
+
+proof fn blend_is_between(chance: Int, if_late: Int, if_not: Int) {
+  require 0 <= chance <= million
+  claim min(if_late, if_not) <= blended(chance, if_late, if_not) <= max(if_late, if_not)
+}
+
+proof fn blend_in_parts(chance: Int, if_late: Int, if_not: Int) {
+  require 0 <= chance <= million
+
+  spec gap = if_late - if_not
+  claim blended(chance, if_late, if_not)
+    == if_not + chance * (gap / million) + (chance * (gap % million)).ceil_div(million)
+  claim min(if_late, if_not) <= blended(chance, if_late, if_not) <= max(if_late, if_not)
+
+  blend_is_between(chance, if_late, if_not)
+  prove gap == million * (gap / million) + gap % million
+  prove chance * gap == million * (chance * (gap / million)) + chance * (gap % million)
+}
+
+proof fn fine_risk_at_the_ends(steps: [Int], chances: [Int], count: Int, at: Int) {
+  require are_overruns(steps, chances), 0 <= count <= steps.size
+  claim 0 <= fine_risk(steps, chances, count, at) <= certain
+  claim if at < 0 { fine_risk(steps, chances, count, at) == certain }
+  claim if at >= steps[..count].sum() { fine_risk(steps, chances, count, at) == 0 }
+
+  if count > 0 {
+    left = at - steps[count - 1]
+    fine_risk_at_the_ends(steps, chances, count - 1, left)
+    fine_risk_at_the_ends(steps, chances, count - 1, at)
+    blend_is_between(
+      chances[count - 1],
+      fine_risk(steps, chances, count - 1, left),
+      fine_risk(steps, chances, count - 1, at),
+    )
+  }
+}
+
+proof fn entry_is_fine_risk(steps: [Int], chances: [Int], done: Int, table: [Fine], at: Int) {
+  require are_overruns(steps, chances), 0 <= done <= steps.size, table.size == steps[..done].sum()
+  require every i, risk in table { risk == fine_risk(steps, chances, done, i) }
+  claim entry(table, at) == fine_risk(steps, chances, done, at)
+
+  fine_risk_at_the_ends(steps, chances, done, at)
+}
+
+proof fn one_more_overrun(steps: [Int], chances: [Int], done: Int, before: [Fine], after: [Fine]) {
+  require are_overruns(steps, chances), 0 <= done < steps.size, before.size == steps[..done].sum()
+  require every at, risk in before { risk == fine_risk(steps, chances, done, at) }
+  require if steps[done] > 0 {
+    is_taken_in(before, steps[done], chances[done], after)
+  } else {
+    after == before
+  }
+
+  claim every at in 0..after.size { after[at] == fine_risk(steps, chances, done + 1, at) } by {
+    entry_is_fine_risk(steps, chances, done, before, at - steps[done])
+    entry_is_fine_risk(steps, chances, done, before, at)
+    blend_is_between(chances[done], entry(before, at), entry(before, at))
+  }
+}
+
+// Each overrun that has a chance has been rounded up to a whole number of steps.
+pub spec fn is_rounded_up(odds: Odds, step: Int, steps: [Int]) -> Bool {
+  odds.is_valid()
+    and step >= 1
+    and are_overruns(steps, odds.chances)
+    and every at in 0..steps.size {
+      if odds.chances[at] > 0 {
+        odds.overruns[at] <= steps[at] * step < odds.overruns[at] + step
+      }
+    }
+}
+
+pub proof fn table_is_never_low(odds: Odds, step: Int, steps: [Int], at: Int, amount: Int) {
+  require is_rounded_up(odds, step, steps), odds.usual + at * step <= amount
+  claim odds.true_risk(amount) <= table_risk(steps, odds.chances, at)
+
+  fine_risk_is_never_low(odds, step, steps, steps.size, at, amount)
+  rounding_keeps_above(
+    odds.weight_above(steps.size, amount),
+    million.power(steps.size),
+    fine_risk(steps, odds.chances, steps.size, at),
+  )
+}
+
+proof fn rounding_keeps_above(weight: Int, whole: Int, risk: Int) {
+  require whole >= 1, weight * certain <= risk * whole
+  claim (million * weight).ceil_div(whole) <= risk.ceil_div(fine)
+
+  mul_monotonic(risk, risk.ceil_div(fine) * fine, whole)
+  prove million * weight <= risk.ceil_div(fine) * whole
+}
+
+proof fn fine_risk_is_never_low(
+  odds: Odds,
+  step: Int,
+  steps: [Int],
+  count: Int,
+  at: Int,
+  amount: Int,
+) {
+  require is_rounded_up(odds, step, steps), 0 <= count <= steps.size
+  require odds.usual + at * step <= amount
+  claim odds.weight_above(count, amount) * certain
+    <= fine_risk(steps, odds.chances, count, at) * million.power(count)
+
+  if count > 0 {
+    last = count - 1
+    chance = odds.chances[last]
+    fine_risk_is_never_low(odds, step, steps, last, at, amount)
+    if chance > 0 {
+      fine_risk_is_never_low(
+        odds,
+        step,
+        steps,
+        last,
+        at - steps[last],
+        amount - odds.overruns[last],
+      )
+    }
+
+    blend_keeps_above(
+      chance,
+      million.power(last),
+      odds.weight_above(last, amount - odds.overruns[last]),
+      odds.weight_above(last, amount),
+      fine_risk(steps, odds.chances, last, at - steps[last]),
+      fine_risk(steps, odds.chances, last, at),
+    )
+  }
+}
+
+proof fn blend_keeps_above(
+  chance: Int,
+  whole: Int,
+  late_weight: Int,
+  other_weight: Int,
+  if_late: Int,
+  if_not: Int,
+) {
+  require 0 <= chance <= million, whole >= 1, other_weight * certain <= if_not * whole
+  require chance == 0 or late_weight * certain <= if_late * whole
+  claim (chance * late_weight + (million - chance) * other_weight) * certain
+    <= blended(chance, if_late, if_not) * (million * whole)
+
+  if chance > 0 {
+    mul_monotonic(late_weight * certain, if_late * whole, chance)
+  }
+
+  mul_monotonic(other_weight * certain, if_not * whole, million - chance)
+  mul_monotonic(
+    chance * if_late + (million - chance) * if_not,
+    million * blended(chance, if_late, if_not),
+    whole,
+  )
+}
