@@ -78,9 +78,17 @@ pub fn of_checked(plan: Plan, chances: [Int]) -> Forecast {
 pub fn Forecast.risk(self, amount: Int) -> Millionths {
   claim result == stated_risk(@odds, amount)
   claim result >= @odds.true_risk(amount)
+  claim (result == 0) == (amount >= @odds.highest_bill())
+
+  // No plan that fits in memory has more elements than this.
+  claim if @odds.overruns.size <= million * million {
+    result <= @odds.true_risk(amount - @odds.slack()) + 1
+  }
 
   proof grid_is_sound(@odds)
   proof stated_risk_is_never_low(@odds, amount)
+  proof stated_risk_is_close(@odds, amount)
+  proof @odds.true_risk_at_the_ends(amount)
   if amount < @plan.usual_cost { return million }
   if amount >= @highest_bill { return 0 }
   @risks[Int((i128(amount) - @plan.usual_cost) / @step)]

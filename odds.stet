@@ -64,8 +64,14 @@ pub spec fn Odds.possible(self) -> [Int] {
 // The highest bill that can occur.
 pub spec fn Odds.highest_bill(self) -> Int { @usual + @possible().sum() }
 
-// The definition gives no chance to a bill above the highest, and all of it to those from the usual
-// cost up.
+// A stated risk may be that of an amount which is lower by this much: a 100,000th of the overruns'
+// total for each element, if that total is above 100,000.
+pub spec fn Odds.slack(self) -> Int {
+  total = @overruns.sum()
+  if total > 100_000 { @overruns.size * (total / 100_000) } else { 0 }
+}
+
+// The true risk is certain below the usual cost, and is 0 exactly from the highest bill up.
 pub proof fn Odds.true_risk_at_the_ends(self, amount: Int) {
   require @is_valid()
   claim 0 <= @true_risk(amount) <= million

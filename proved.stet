@@ -1,5 +1,6 @@
 // This file is only here for its proofs. It has no "pub module" line, so the package's users can't
 // import it.
+import ./forecast { Forecast }
 import ./largest { excess, next_largest }
 import ./plan { Estimate, Plan, overruns_of, total_at, usual_total, worst_case }
 import ./search { Choice }
@@ -60,4 +61,12 @@ pub proof fn a_rival_of_any_size_has_a_price(
 ) {
   claim usual_total(estimates, front + back) <= worst_case(estimates, front + back, allowed)
   claim total_at(costs, front + back) == total_at(costs, front) + total_at(costs, back)
+}
+
+// A risk never rises as the amount rises.
+pub proof fn risks_fall(outlook: Forecast, lower: Int, higher: Int) {
+  require lower <= higher
+  claim outlook.risk(higher) <= outlook.risk(lower)
+
+  forecast.stated_risk_falls(outlook.odds, lower, higher)
 }

@@ -49,3 +49,41 @@ proof fn stated_risk_is_never_low(odds: Odds, amount: Int) {
     tail.table_is_never_low(odds, step, steps_of(odds), (amount - odds.usual) / step, amount)
   }
 }
+
+proof fn stated_risk_is_close(odds: Odds, amount: Int) {
+  require odds.is_valid()
+  claim if odds.overruns.size <= million * million {
+    stated_risk(odds, amount) <= odds.true_risk(amount - odds.slack()) + 1
+  }
+
+  odds.true_risk_at_the_ends(amount - odds.slack())
+  grid_is_sound(odds)
+  slack_covers_rounding(odds)
+  if amount >= odds.usual and odds.overruns.size <= million * million {
+    step = step_of(odds)
+    at = (amount - odds.usual) / step
+    tail.table_is_close(odds, step, steps_of(odds), at, amount - odds.slack())
+  }
+}
+
+// Rounding adds less than a step to each overrun.
+proof fn slack_covers_rounding(odds: Odds) {
+  require odds.is_valid()
+  claim 0 <= odds.overruns.size * (step_of(odds) - 1) <= odds.slack()
+
+  possible_is_within(odds)
+  total = odds.overruns.sum()
+  prove step_of(odds) - 1 <= if total > 100_000 { total / 100_000 } else { 0 }
+  mul_monotonic(step_of(odds) - 1, total / 100_000, odds.overruns.size)
+}
+
+pub proof fn stated_risk_falls(odds: Odds, lower: Int, higher: Int) {
+  require odds.is_valid(), lower <= higher
+  claim 0 <= stated_risk(odds, higher) <= stated_risk(odds, lower) <= million
+
+  grid_is_sound(odds)
+  step = step_of(odds)
+  (from, to) = ((lower - odds.usual) / step, (higher - odds.usual) / step)
+  tail.table_falls(steps_of(odds), odds.chances, to, to)
+  if lower >= odds.usual { tail.table_falls(steps_of(odds), odds.chances, from, to) }
+}

@@ -168,3 +168,113 @@ proof fn blend_keeps_above(
     whole,
   )
 }
+
+// The amount is lower than the entry's by all that rounding can have added to the overruns.
+pub proof fn table_is_close(odds: Odds, step: Int, steps: [Int], at: Int, amount: Int) {
+  require is_rounded_up(odds, step, steps), steps.size <= million * million
+  require amount + steps.size * (step - 1) < odds.usual + (at + 1) * step
+  claim table_risk(steps, odds.chances, at) <= odds.true_risk(amount) + 1
+
+  fine_risk_is_close(odds, step, steps, steps.size, at, amount)
+  rounding_keeps_close(
+    odds.weight_above(steps.size, amount),
+    million.power(steps.size),
+    fine_risk(steps, odds.chances, steps.size, at),
+    steps.size,
+  )
+}
+
+proof fn rounding_keeps_close(weight: Int, whole: Int, risk: Int, error: Int) {
+  require whole >= 1, (risk - error) * whole <= weight * certain, error <= fine
+  claim risk.ceil_div(fine) <= (million * weight).ceil_div(whole) + 1
+
+  exact = (million * weight).ceil_div(whole)
+  prove (risk - error) * whole <= exact * fine * whole
+  prove risk - error <= exact * fine
+}
+
+// Each overrun adds at most one fine unit.
+proof fn fine_risk_is_close(odds: Odds, step: Int, steps: [Int], count: Int, at: Int, amount: Int) {
+  require is_rounded_up(odds, step, steps), 0 <= count <= steps.size
+  require amount + count * (step - 1) < odds.usual + (at + 1) * step
+  claim (fine_risk(steps, odds.chances, count, at) - count) * million.power(count)
+    <= odds.weight_above(count, amount) * certain
+
+  if count > 0 {
+    last = count - 1
+    chance = odds.chances[last]
+    (fewer, left) = (at - steps[last], amount - odds.overruns[last])
+    fine_risk_is_close(odds, step, steps, last, at, amount)
+    if chance > 0 { fine_risk_is_close(odds, step, steps, last, fewer, left) }
+    blend_keeps_close(
+      chance,
+      million.power(last),
+      odds.weight_above(last, left),
+      odds.weight_above(last, amount),
+      fine_risk(steps, odds.chances, last, fewer),
+      fine_risk(steps, odds.chances, last, at),
+      last,
+    )
+  }
+}
+
+proof fn blend_keeps_close(
+  chance: Int,
+  whole: Int,
+  late_weight: Int,
+  other_weight: Int,
+  if_late: Int,
+  if_not: Int,
+  error: Int,
+) {
+  require 0 <= chance <= million, whole >= 1, (if_not - error) * whole <= other_weight * certain
+  require chance == 0 or (if_late - error) * whole <= late_weight * certain
+  claim (blended(chance, if_late, if_not) - error - 1) * (million * whole)
+    <= (chance * late_weight + (million - chance) * other_weight) * certain
+
+  if chance > 0 {
+    mul_monotonic((if_late - error) * whole, late_weight * certain, chance)
+  }
+
+  mul_monotonic((if_not - error) * whole, other_weight * certain, million - chance)
+  mul_monotonic(
+    million * (blended(chance, if_late, if_not) - 1),
+    chance * if_late + (million - chance) * if_not,
+    whole,
+  )
+}
+
+pub proof fn table_falls(steps: [Int], chances: [Int], lower: Int, higher: Int) {
+  require are_overruns(steps, chances), lower <= higher
+  claim 0 <= table_risk(steps, chances, higher) <= table_risk(steps, chances, lower) <= million
+
+  fine_risk_falls(steps, chances, steps.size, lower, higher)
+  fine_risk_at_the_ends(steps, chances, steps.size, lower)
+  fine_risk_at_the_ends(steps, chances, steps.size, higher)
+}
+
+proof fn fine_risk_falls(steps: [Int], chances: [Int], count: Int, lower: Int, higher: Int) {
+  require are_overruns(steps, chances), 0 <= count <= steps.size, lower <= higher
+  claim fine_risk(steps, chances, count, higher) <= fine_risk(steps, chances, count, lower)
+
+  if count > 0 {
+    last = count - 1
+    fine_risk_falls(steps, chances, last, lower, higher)
+    fine_risk_falls(steps, chances, last, lower - steps[last], higher - steps[last])
+    blend_keeps_order(
+      chances[last],
+      fine_risk(steps, chances, last, higher - steps[last]),
+      fine_risk(steps, chances, last, higher),
+      fine_risk(steps, chances, last, lower - steps[last]),
+      fine_risk(steps, chances, last, lower),
+    )
+  }
+}
+
+proof fn blend_keeps_order(chance: Int, if_late: Int, if_not: Int, more_late: Int, more_not: Int) {
+  require 0 <= chance <= million, if_late <= more_late, if_not <= more_not
+  claim blended(chance, if_late, if_not) <= blended(chance, more_late, more_not)
+
+  mul_monotonic(if_late, more_late, chance)
+  mul_monotonic(if_not, more_not, million - chance)
+}
