@@ -96,24 +96,70 @@ pub fn Forecast.risk(self, amount: Int) -> Millionths {
 
 // The lowest amount, from the usual cost up, whose risk is at most `accepted` millionths.
 pub fn Forecast.promise(self, accepted: Int) -> Promise fails BadChance {
+  claim succeeds == (0 <= accepted <= million)
+  claim if succeeds { result.is_right_for(@odds, accepted) }
+
+  // It's never broken more often than was accepted, and is never above the cost with every overrun.
+  claim if succeeds { @odds.true_risk(result.amount) <= accepted }
+  claim if succeeds { result.amount <= @odds.usual + @odds.overruns.sum() }
+
+  proof possible_is_within(@odds)
   promise_of(self, checked_risk(accepted))
 }
 
 pub fn promise_of(forecast: Forecast, accepted: Millionths) -> Promise {
+  claim result.is_right_for(forecast.odds, accepted)
+  claim result.amount == lowest_amount(forecast.odds, accepted)
+  claim forecast.odds.true_risk(result.amount) <= accepted
+
   plan = forecast.plan
+  proof grid_is_sound(forecast.odds)
+  proof highest_bill_is_a_cost(plan, forecast.odds)
   steps = forecast.risks.find_where(risk => risk <= accepted) else forecast.risks.size
 
   // Rounding the overruns up can take the steps past any bill that can occur.
   amount = Int(min(plan.usual_cost + i128(steps) * forecast.step, forecast.highest_bill))
+  proof first_step_is_lowest(forecast, accepted, steps, amount)
+  proof lowest_is_unique(forecast.odds, accepted, amount)
   Promise { amount, risk: forecast.risk(amount), level: level_covering(plan, amount) }
 }
 
 fn level_covering(plan: Plan, amount: Int) -> Size {
+  proved require amount <= plan.usual_cost + largest_total(plan.overruns, plan.overruns.size)
+  claim is_lowest_level(plan.usual_cost, plan.overruns, amount, result)
+
   for level in 0..plan.overruns.size {
     if plan.worst_cost(level) >= amount { return level }
   }
 
   plan.overruns.size
+}
+
+// The amount, its risk and its level are as `promise` describes.
+pub spec fn Promise.is_right_for(self, odds: Odds, accepted: Int) -> Bool {
+  is_lowest_amount(odds, accepted, @amount)
+    and @risk == stated_risk(odds, @amount)
+    and is_lowest_level(odds.usual, odds.overruns, @amount, @level)
+}
+
+spec fn is_lowest_amount(odds: Odds, accepted: Int, amount: Int) -> Bool {
+  odds.usual <= amount <= odds.highest_bill()
+    and stated_risk(odds, amount) <= accepted
+    and every lower in odds.usual..amount { stated_risk(odds, lower) > accepted }
+}
+
+spec fn is_lowest_level(usual: Int, overruns: [Int], amount: Int, level: Int) -> Bool {
+  usual + largest_total(overruns, level) >= amount
+    and every lower in 0..level { usual + largest_total(overruns, lower) < amount }
+}
+
+// The amount that a plan with these odds can promise.
+pub spec fn lowest_amount(odds: Odds, accepted: Int) -> Int {
+  opaque
+
+  amounts = range_list(odds.usual, odds.highest_bill())
+  odds.usual
+    + (amounts.find_where(amount => stated_risk(odds, amount) <= accepted) else amounts.size)
 }
 
 // The figure that `risk` gives, which depends on nothing but the odds.

@@ -1,5 +1,6 @@
 // This file is only here for its proofs. It has no "pub module" line, so the package's users can't
 // import it.
+import ./chance { Millionths }
 import ./forecast { Forecast }
 import ./largest { excess, next_largest }
 import ./plan { Estimate, Plan, overruns_of, total_at, usual_total, worst_case }
@@ -69,4 +70,10 @@ pub proof fn risks_fall(outlook: Forecast, lower: Int, higher: Int) {
   claim outlook.risk(higher) <= outlook.risk(lower)
 
   forecast.stated_risk_falls(outlook.odds, lower, higher)
+}
+
+// Accepting less risk never lowers the promise.
+pub proof fn promises_rise(outlook: Forecast, less: Millionths, more: Millionths) {
+  require less <= more
+  claim outlook.promise(less).amount >= outlook.promise(more).amount
 }

@@ -87,3 +87,30 @@ pub proof fn stated_risk_falls(odds: Odds, lower: Int, higher: Int) {
   tail.table_falls(steps_of(odds), odds.chances, to, to)
   if lower >= odds.usual { tail.table_falls(steps_of(odds), odds.chances, from, to) }
 }
+
+// A risk only changes at a whole step or at the highest bill, so no other amount can be the lowest.
+proof fn first_step_is_lowest(forecast: Forecast, accepted: Int, steps: Int, amount: Int) {
+  require 0 <= accepted, 0 <= steps <= forecast.risks.size
+  require steps == forecast.risks.size or forecast.risks[steps] <= accepted
+  require every at in 0..steps { forecast.risks[at] > accepted }
+  require amount == min(forecast.odds.usual + steps * forecast.step, forecast.highest_bill)
+  claim is_lowest_amount(forecast.odds, accepted, amount)
+
+  odds = forecast.odds
+  grid_is_sound(odds)
+  prove steps * forecast.step / forecast.step == steps
+  prove stated_risk(odds, amount) <= accepted
+  prove every lower in odds.usual..amount { stated_risk(odds, lower) > accepted } by {
+    at = (lower - odds.usual) / forecast.step
+    prove 0 <= at < steps
+    prove stated_risk(odds, lower) == forecast.risks[at]
+  }
+}
+
+proof fn lowest_is_unique(odds: Odds, accepted: Int, amount: Int) {
+  require is_lowest_amount(odds, accepted, amount)
+  claim amount == lowest_amount(odds, accepted)
+
+  amounts = range_list(odds.usual, odds.highest_bill())
+  prove if amount < odds.highest_bill() { amounts[amount - odds.usual] == amount }
+}
