@@ -14,11 +14,11 @@ must only panic explicitly
 // the solver too, and this line asks nothing of an importer's code.
 must terminate
 
-import ./chance { check_chances, checked_risk }
-import ./forecast
-import ./odds
+import ./chance { are_chances, check_chances, checked_risk, million }
+import ./forecast { lowest_amount }
+import ./odds { odds_of }
 import ./plan { fits, is_plan, total_at }
-import ./quote { average_costs }
+import ./quote { are_average, average_costs }
 import ./search { most_calls, usual_costs }
 import ./solver {
   answers, are_possible, are_usual, ask, has_answered, has_given_only_plans, has_never_missed,
@@ -212,12 +212,59 @@ pub fn choose_by_risk<E>(
   highest_level: HighestLevel,
   solve: fn([Int]) -> List<Int> fails E,
 ) -> Quote fails BadChance | BadPlan | E {
+  spec is_good_input = are_chances(estimates.size, chances) and 0 <= accepted <= million
+
+  claim if succeeds { result.is_right_for(estimates, chances, accepted) }
+
+  // Bad input never reaches the solver. It gets the usual costs first and the average ones last,
+  // and never a cost that couldn't occur.
+  claim (ask called) == is_good_input
+  claim before ask(given, _) { ask called or are_usual(estimates, given) }
+  claim before ask(given, _) { are_possible(estimates, given) }
+  claim if succeeds {
+    last ask(given, _) returned _ and are_average(estimates, chances, given)
+  }
+
+  claim ask.calls.size <= most_calls(estimates) + 1
+
+  // With good input, it succeeds exactly when the solver returns only plans, and stops at the first
+  // call that doesn't.
+  claim succeeds == (is_good_input and has_given_only_plans(estimates))
+  claim before ask(_, _) { has_given_only_plans(estimates) }
+
+  // The plan is one that the solver returned.
+  claim if succeeds { has_answered(result.plan.elements) }
+
+  // Its promise is never above that of the plan that ignores overruns.
+  claim if succeeds {
+    answers().first() is some(usual)
+      and result.promise.amount <= lowest_amount(odds_of(estimates, chances, usual), accepted)
+  }
+
+  // Nor does it lose to the answer at average costs.
+  claim if succeeds {
+    last ask(_, _) returned average
+      and not result.loses_to(odds_of(estimates, chances, average), accepted)
+  }
+
+  // For a solver that only computes, in terms that an importer's proof can use.
+  claim if succeeds {
+    solve(usual_costs(estimates)) returns usual
+      and result.promise.amount <= lowest_amount(odds_of(estimates, chances, usual), accepted)
+  }
+
+  claim if succeeds {
+    any given: List<Int> {
+      solve(given) returns answer and answer == result.plan.elements
+    }
+  }
+
   check_chances(estimates.size, chances)
   risk = checked_risk(accepted)
   found = search.best_choices(estimates, levels_up_to(min(highest_level, estimates.size)), solve)
   var candidates = found.choices.map(choice => choice.plan)
   candidates.push(Frozen.of(Plan(estimates, ask(average_costs(estimates, chances), solve))))
-  quote.best_of(candidates, found.usual_plan, chances, risk)
+  quote.best_of(proof_only(estimates), candidates, found.usual_plan, chances, risk)
 }
 
 fn levels_up_to(max_allowed: Size) -> List<Size> {

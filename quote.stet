@@ -3,8 +3,10 @@
 must only panic explicitly
 
 import ./chance { Millionths, are_chances, million }
-import ./forecast { Promise }
+import ./forecast { Promise, lowest_amount, stated_risk }
+import ./odds { Odds, odds_of }
 import ./plan { Estimate, Plan }
+import ./solver { are_possible }
 
 // A plan, and what it can promise.
 pub data Quote { plan: Frozen<Plan>, promise: Promise }
@@ -12,6 +14,7 @@ pub data Quote { plan: Frozen<Plan>, promise: Promise }
 // Each element's usual cost plus its overrun times its chance, rounded down.
 pub fn average_costs(estimates: [Estimate], chances: [Int]) -> List<Int> {
   proved require are_chances(estimates.size, chances)
+  claim are_average(estimates, chances, result) and are_possible(estimates, result)
 
   List.filled_by(estimates.size, at => {
     estimates[at].usual + Int(i128(estimates[at].overrun) * chances[at] / million)
@@ -20,41 +23,111 @@ pub fn average_costs(estimates: [Estimate], chances: [Int]) -> List<Int> {
 
 // The lowest promise wins, then the lower risk, and then the earlier candidate.
 pub fn best_of(
+  estimates: ProofOnly<List<Estimate>>,
   candidates: [Frozen<Plan>],
   usual_plan: Frozen<Plan>,
   chances: [Int],
   accepted: Millionths,
 ) -> Quote {
-  proved require candidates.size > 0, are_chances(usual_plan.estimate_count, chances)
-  proved require every plan in candidates { plan.estimate_count == chances.size }
+  proved require are_chances(estimates.size, chances), usual_plan.is_priced_by(estimates)
+  proved require candidates.size > 0, every plan in candidates { plan.is_priced_by(estimates) }
+  claim result.is_right_for(estimates, chances, accepted)
+  claim result.promise.amount
+    <= lowest_amount(odds_of(estimates, chances, usual_plan.elements), accepted)
+  claim every plan in candidates {
+    not result.loses_to(odds_of(estimates, chances, plan.elements), accepted)
+  }
 
-  var best = quote_for(candidates[0], chances, accepted)
+  // It's the first candidate that's as good, unless it promises less than any of them.
+  claim (any at in 0..candidates.size {
+    result.plan.elements == candidates[at].elements and every plan in candidates[..at] {
+      result.beats(odds_of(estimates, chances, plan.elements), accepted)
+    }
+  })
+    or (result.plan.elements == usual_plan.elements and every plan in candidates {
+      result.promise.amount < lowest_amount(odds_of(estimates, chances, plan.elements), accepted)
+    })
+
+  var best = quote_for(estimates, candidates[0], chances, accepted)
+  spec var winner = 0
   for at in 1..candidates.size {
+    invariant best.is_right_for(estimates, chances, accepted)
+    invariant 0 <= winner < at and best.plan.elements == candidates[winner].elements
+    invariant every plan in candidates[..at] {
+      not best.loses_to(odds_of(estimates, chances, plan.elements), accepted)
+    }
+
+    invariant every plan in candidates[..winner] {
+      best.beats(odds_of(estimates, chances, plan.elements), accepted)
+    }
+
     if is_among(candidates[..at], candidates[at]) { continue }
 
-    next = quote_for(candidates[at], chances, accepted)
+    next = quote_for(estimates, candidates[at], chances, accepted)
     if (next.promise.amount, next.promise.risk) < (best.promise.amount, best.promise.risk) {
       best = next
+      spec winner = at
     }
   }
 
   // A solver that isn't exact can leave the plan that ignores overruns out of the candidates. The
   // promise still mustn't be above that plan's.
   if not is_among(candidates[..1], usual_plan) {
-    usual = quote_for(usual_plan, chances, accepted)
+    usual = quote_for(estimates, usual_plan, chances, accepted)
     if usual.promise.amount < best.promise.amount { best = usual }
   }
 
   best
 }
 
-fn quote_for(plan: Frozen<Plan>, chances: [Int], accepted: Millionths) -> Quote {
-  proved require are_chances(plan.estimate_count, chances)
+fn quote_for(
+  estimates: ProofOnly<List<Estimate>>,
+  plan: Frozen<Plan>,
+  chances: [Int],
+  accepted: Millionths,
+) -> Quote {
+  proved require are_chances(estimates.size, chances), plan.is_priced_by(estimates)
+  claim result.plan.elements == plan.elements and result.is_right_for(estimates, chances, accepted)
+  claim result.promise.amount == lowest_amount(odds_of(estimates, chances, plan.elements), accepted)
+  claim result.promise.risk
+    == stated_risk(odds_of(estimates, chances, plan.elements), result.promise.amount)
 
   Quote { plan, promise: forecast.promise_of(forecast.of_checked(plan, chances), accepted) }
 }
 
 // A forecast is slow, and a long run of levels can share a plan. So this looks from the end.
 fn is_among(plans: [Frozen<Plan>], plan: Plan) -> Bool {
+  claim result == any known in plans { known.elements == plan.elements }
+
   plans.find_last_where(known => known.elements == plan.elements) is not none
+}
+
+pub spec fn are_average(estimates: [Estimate], chances: [Int], costs: [Int]) -> Bool {
+  costs.size == estimates.size and every at, estimate in estimates {
+    costs[at] == estimate.usual + estimate.overrun * (chances.get(at) else 0) / million
+  }
+}
+
+// The promise is the plan's own, and is broken no more often than was accepted.
+pub spec fn Quote.is_right_for(self, estimates: [Estimate], chances: [Int], accepted: Int) -> Bool {
+  opaque
+
+  exact = odds_of(estimates, chances, @plan.elements)
+  @plan.is_priced_by(estimates)
+    and @promise.is_right_for(exact, accepted)
+    and exact.true_risk(@promise.amount) <= accepted
+}
+
+// The rival's promise is higher, or is the same with a higher risk.
+pub spec fn Quote.beats(self, rival: Odds, accepted: Int) -> Bool {
+  amount = lowest_amount(rival, accepted)
+  @promise.amount < amount
+    or (@promise.amount == amount and @promise.risk < stated_risk(rival, amount))
+}
+
+// The rival's promise is lower, or is the same with a lower risk.
+pub spec fn Quote.loses_to(self, rival: Odds, accepted: Int) -> Bool {
+  amount = lowest_amount(rival, accepted)
+  @promise.amount > amount
+    or (@promise.amount == amount and @promise.risk > stated_risk(rival, amount))
 }

@@ -65,6 +65,7 @@ pub fn best_choices<E>(
   // These are for a solver that only computes.
   claim if succeeds {
     solve(usual_costs(estimates)) returns usual
+      and usual == result.usual_plan.elements
       and every choice in result.choices { choice.is_no_worse_than(estimates, usual) }
   }
 
