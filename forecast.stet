@@ -3,7 +3,7 @@
 must only panic explicitly
 
 import ./chance { BadChance, Millionths, are_chances, check_chances, checked_risk, million }
-import ./largest { in_order, largest_total }
+import ./largest { largest_total }
 import ./odds { Odds, odds_of_plan }
 import ./plan { Plan }
 import ./tail { is_rounded_up, table_risk }
@@ -113,7 +113,6 @@ pub fn promise_of(forecast: Forecast, accepted: Millionths) -> Promise {
   claim forecast.odds.true_risk(result.amount) <= accepted
 
   plan = forecast.plan
-  proof grid_is_sound(forecast.odds)
   proof highest_bill_is_a_cost(plan, forecast.odds)
   steps = forecast.risks.find_where(risk => risk <= accepted) else forecast.risks.size
 

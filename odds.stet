@@ -79,14 +79,6 @@ pub proof fn Odds.true_risk_at_the_ends(self, amount: Int) {
   claim (@true_risk(amount) == 0) == (amount >= @highest_bill())
 
   weight_at_the_ends(self, @overruns.size, amount)
-  share_at_the_ends(@weight_above(@overruns.size, amount), million.power(@overruns.size))
-}
-
-proof fn share_at_the_ends(weight: Int, whole: Int) {
-  require 0 <= weight <= whole, whole >= 1
-  claim 0 <= (million * weight).ceil_div(whole) <= million
-  claim if weight == whole { (million * weight).ceil_div(whole) == million }
-  claim ((million * weight).ceil_div(whole) == 0) == (weight == 0)
 }
 
 proof fn weight_at_the_ends(odds: Odds, count: Int, amount: Int) {
@@ -107,8 +99,6 @@ proof fn weight_at_the_ends(odds: Odds, count: Int, amount: Int) {
       odds.weight_above(last, left),
       odds.weight_above(last, amount),
     )
-
-    prove odds.possible()[..count].sum() == odds.possible()[..last].sum() + odds.possible()[last]
   }
 }
 

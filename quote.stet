@@ -51,12 +51,13 @@ pub fn best_of(
   var best = quote_for(estimates, candidates[0], chances, accepted)
   spec var winner = 0
   for at in 1..candidates.size {
-    invariant best.is_right_for(estimates, chances, accepted)
+    // The best so far is the candidate at `winner`.
     invariant 0 <= winner < at and best.plan.elements == candidates[winner].elements
     invariant every plan in candidates[..at] {
       not best.loses_to(odds_of(estimates, chances, plan.elements), accepted)
     }
 
+    // Only a better one replaces it, so it beats all of those before it.
     invariant every plan in candidates[..winner] {
       best.beats(odds_of(estimates, chances, plan.elements), accepted)
     }

@@ -27,8 +27,9 @@ pub fn risks_of(steps: [Int], chances: [Int]) -> List<Millionths> {
 
   var table = List<Fine>()
   for done, overrun in steps {
+    // The table is for the overruns so far, and ends where their risk is 0.
     invariant table.size == steps[..done].sum()
-    invariant every at, risk in table { risk == fine_risk(steps, chances, done, at) }
+      and every at, risk in table { risk == fine_risk(steps, chances, done, at) }
 
     spec before = table
     if overrun > 0 { take_in(edit table, overrun, chances[done]) }
@@ -42,17 +43,10 @@ fn take_in(edit table: List<Fine>, steps: Int, chance: Millionths) {
   proved require steps > 0
   claim is_taken_in(old table, steps, chance, table)
 
-  spec before = table
   table.grow_by(steps, 0)
 
   // Going down leaves the lower entries as they were until they've been read.
   for at in reverse 0..table.size {
-    invariant table.size == before.size + steps
-    invariant every i in 0..at { table[i] == entry(before, i) }
-    invariant every i in at..table.size {
-      table[i] == blended(chance, entry(before, i - steps), entry(before, i))
-    }
-
     if_late = if at < steps { certain } else { table[at - steps] }
     table[at] = blend(chance, if_late, table[at])
   }
@@ -64,7 +58,6 @@ fn blend(chance: Millionths, if_late: Fine, if_not: Fine) -> Fine {
   claim result == blended(chance, if_late, if_not)
 
   gap = if_late - if_not
-  proof blend_in_parts(chance, if_late, if_not)
   if_not + chance * (gap / million) + (chance * (gap % million)).ceil_div(million)
 }
 

@@ -9,8 +9,6 @@ proof fn possible_is_within(odds: Odds) {
 
 proof fn all_overruns_are_the_largest(overruns: [Int]) {
   claim largest_total(overruns, overruns.size) == overruns.sum()
-
-  permutation_sum(in_order(overruns), overruns, overrun => overrun)
 }
 
 proof fn highest_bill_is_a_cost(plan: Plan, odds: Odds) {
@@ -27,7 +25,6 @@ proof fn grid_is_sound(odds: Odds) {
   claim is_rounded_up(odds, step_of(odds), steps_of(odds))
   claim odds.usual <= odds.highest_bill() <= odds.usual + steps_of(odds).sum() * step_of(odds)
 
-  possible_is_within(odds)
   steps_cover(odds.possible(), step_of(odds))
 }
 
@@ -43,7 +40,6 @@ proof fn stated_risk_is_never_low(odds: Odds, amount: Int) {
   claim odds.true_risk(amount) <= stated_risk(odds, amount)
 
   odds.true_risk_at_the_ends(amount)
-  grid_is_sound(odds)
   if amount >= odds.usual {
     step = step_of(odds)
     tail.table_is_never_low(odds, step, steps_of(odds), (amount - odds.usual) / step, amount)
@@ -70,18 +66,12 @@ proof fn stated_risk_is_close(odds: Odds, amount: Int) {
 proof fn slack_covers_rounding(odds: Odds) {
   require odds.is_valid()
   claim 0 <= odds.overruns.size * (step_of(odds) - 1) <= odds.slack()
-
-  possible_is_within(odds)
-  total = odds.overruns.sum()
-  prove step_of(odds) - 1 <= if total > 100_000 { total / 100_000 } else { 0 }
-  mul_monotonic(step_of(odds) - 1, total / 100_000, odds.overruns.size)
 }
 
 pub proof fn stated_risk_falls(odds: Odds, lower: Int, higher: Int) {
   require odds.is_valid(), lower <= higher
   claim 0 <= stated_risk(odds, higher) <= stated_risk(odds, lower) <= million
 
-  grid_is_sound(odds)
   step = step_of(odds)
   (from, to) = ((lower - odds.usual) / step, (higher - odds.usual) / step)
   tail.table_falls(steps_of(odds), odds.chances, to, to)
@@ -99,12 +89,6 @@ proof fn first_step_is_lowest(forecast: Forecast, accepted: Int, steps: Int, amo
   odds = forecast.odds
   grid_is_sound(odds)
   prove steps * forecast.step / forecast.step == steps
-  prove stated_risk(odds, amount) <= accepted
-  prove every lower in odds.usual..amount { stated_risk(odds, lower) > accepted } by {
-    at = (lower - odds.usual) / forecast.step
-    prove 0 <= at < steps
-    prove stated_risk(odds, lower) == forecast.risks[at]
-  }
 }
 
 proof fn lowest_is_unique(odds: Odds, accepted: Int, amount: Int) {

@@ -13,24 +13,6 @@ spec fn is_taken_in(before: [Fine], steps: Int, chance: Int, after: [Fine]) -> B
   }
 }
 
-proof fn blend_is_between(chance: Int, if_late: Int, if_not: Int) {
-  require 0 <= chance <= million
-  claim min(if_late, if_not) <= blended(chance, if_late, if_not) <= max(if_late, if_not)
-}
-
-proof fn blend_in_parts(chance: Int, if_late: Int, if_not: Int) {
-  require 0 <= chance <= million
-
-  spec gap = if_late - if_not
-  claim blended(chance, if_late, if_not)
-    == if_not + chance * (gap / million) + (chance * (gap % million)).ceil_div(million)
-  claim min(if_late, if_not) <= blended(chance, if_late, if_not) <= max(if_late, if_not)
-
-  blend_is_between(chance, if_late, if_not)
-  prove gap == million * (gap / million) + gap % million
-  prove chance * gap == million * (chance * (gap / million)) + chance * (gap % million)
-}
-
 proof fn fine_risk_at_the_ends(steps: [Int], chances: [Int], count: Int, at: Int) {
   require are_overruns(steps, chances), 0 <= count <= steps.size
   claim 0 <= fine_risk(steps, chances, count, at) <= certain
@@ -41,11 +23,6 @@ proof fn fine_risk_at_the_ends(steps: [Int], chances: [Int], count: Int, at: Int
     left = at - steps[count - 1]
     fine_risk_at_the_ends(steps, chances, count - 1, left)
     fine_risk_at_the_ends(steps, chances, count - 1, at)
-    blend_is_between(
-      chances[count - 1],
-      fine_risk(steps, chances, count - 1, left),
-      fine_risk(steps, chances, count - 1, at),
-    )
   }
 }
 
@@ -69,7 +46,6 @@ proof fn one_more_overrun(steps: [Int], chances: [Int], done: Int, before: [Fine
   claim every at in 0..after.size { after[at] == fine_risk(steps, chances, done + 1, at) } by {
     entry_is_fine_risk(steps, chances, done, before, at - steps[done])
     entry_is_fine_risk(steps, chances, done, before, at)
-    blend_is_between(chances[done], entry(before, at), entry(before, at))
   }
 }
 
@@ -102,7 +78,6 @@ proof fn rounding_keeps_above(weight: Int, whole: Int, risk: Int) {
   claim (million * weight).ceil_div(whole) <= risk.ceil_div(fine)
 
   mul_monotonic(risk, risk.ceil_div(fine) * fine, whole)
-  prove million * weight <= risk.ceil_div(fine) * whole
 }
 
 proof fn fine_risk_is_never_low(
@@ -161,7 +136,6 @@ proof fn blend_keeps_above(
     mul_monotonic(late_weight * certain, if_late * whole, chance)
   }
 
-  mul_monotonic(other_weight * certain, if_not * whole, million - chance)
   mul_monotonic(
     chance * if_late + (million - chance) * if_not,
     million * blended(chance, if_late, if_not),
@@ -190,7 +164,6 @@ proof fn rounding_keeps_close(weight: Int, whole: Int, risk: Int, error: Int) {
 
   exact = (million * weight).ceil_div(whole)
   prove (risk - error) * whole <= exact * fine * whole
-  prove risk - error <= exact * fine
 }
 
 // Each overrun adds at most one fine unit.
@@ -232,11 +205,6 @@ proof fn blend_keeps_close(
   claim (blended(chance, if_late, if_not) - error - 1) * (million * whole)
     <= (chance * late_weight + (million - chance) * other_weight) * certain
 
-  if chance > 0 {
-    mul_monotonic((if_late - error) * whole, late_weight * certain, chance)
-  }
-
-  mul_monotonic((if_not - error) * whole, other_weight * certain, million - chance)
   mul_monotonic(
     million * (blended(chance, if_late, if_not) - 1),
     chance * if_late + (million - chance) * if_not,
@@ -261,20 +229,5 @@ proof fn fine_risk_falls(steps: [Int], chances: [Int], count: Int, lower: Int, h
     last = count - 1
     fine_risk_falls(steps, chances, last, lower, higher)
     fine_risk_falls(steps, chances, last, lower - steps[last], higher - steps[last])
-    blend_keeps_order(
-      chances[last],
-      fine_risk(steps, chances, last, higher - steps[last]),
-      fine_risk(steps, chances, last, higher),
-      fine_risk(steps, chances, last, lower - steps[last]),
-      fine_risk(steps, chances, last, lower),
-    )
   }
-}
-
-proof fn blend_keeps_order(chance: Int, if_late: Int, if_not: Int, more_late: Int, more_not: Int) {
-  require 0 <= chance <= million, if_late <= more_late, if_not <= more_not
-  claim blended(chance, if_late, if_not) <= blended(chance, more_late, more_not)
-
-  mul_monotonic(if_late, more_late, chance)
-  mul_monotonic(if_not, more_not, million - chance)
 }
