@@ -48,15 +48,18 @@ fn main() {
   })
 
   Console.print("{choices.map(choice => choice.worst_cost)} after {calls} calls")
+  quote = overruns.choose_by_risk(estimates, [100_000, 100_000], 50_000, 1, cheapest_one)
+  Console.print("promising {quote.promise.amount}")
 }
 END
 
 stet prove
 printed=$(stet run)
-[ "$printed" = "[10, 21] after 4 calls" ] || { echo "$printed"; exit 1; }
+[ "$printed" = "[10, 21] after 4 calls
+promising 21" ] || { echo "$printed"; exit 1; }
 
 cat > src/main.stet <<'END'
-import local/overruns { Estimate, Plan }
+import local/overruns { Estimate, Forecast, Plan }
 
 // This solver only computes, so a program's own claims can rest on the package's.
 fn cheapest_one(costs: [Int]) -> List<Int> {
@@ -94,10 +97,20 @@ fn listed_against_rival(estimates: [Estimate], allowed: Size, element: Int) -> (
   (choices[allowed].worst_cost, rival.worst_cost(allowed))
 }
 
+// The promise's risk is accepted, and it's no higher than that of the plan that ignores overruns.
+fn promise_against_usual(estimates: [Estimate], chances: [Int], accepted: Int) -> (Int, Int, Int) {
+  claim if succeeds { result.0 <= accepted and result.1 <= result.2 }
+
+  usual = Plan(estimates, cheapest_one(estimates.map(estimate => estimate.usual)))
+  promise = overruns.choose_by_risk(estimates, chances, accepted, 1, cheapest_one).promise
+  (promise.risk, promise.amount, Forecast(usual, chances).promise(accepted).amount)
+}
+
 fn main() {
   estimates = [Estimate { usual: 10, overrun: 30 }, Estimate { usual: 12, overrun: 9 }]
   Console.print("{chosen(estimates, 1)} {against_usual(estimates, 1)}")
   Console.print("{against_rival(estimates, 1, 0)} {listed_against_rival(estimates, 1, 0)}")
+  Console.print("{promise_against_usual(estimates, [100_000, 100_000], 50_000)}")
 }
 END
 
