@@ -127,15 +127,27 @@ These hold for any solver, including one that keeps state or uses ports. Those a
 - If no more estimates go wrong than were allowed, and none by more than its overrun, the bill is never above the worst cost (proved.stet).
 - In the list from `choose_up_to`, allowing more overruns never lowers the worst cost. With an exact solver, it doesn't across separate calls of `choose` either (proved.stet).
 
-**The choice**
+**The choice for a level**
 - Each chosen plan is one that the solver returned during that call.
 - Its worst case is never worse than that of any plan that the solver returned, including the first, which ignores overruns. Of those that tie, it's the earliest.
 - If the solver is exact, no plan that it could choose has a lower worst cost. Exact means that no such plan was cheaper than its answer, at the costs that it was passed.
 
+**Risks and promises,** against the exact chances that odds.stet defines
+- A risk is never understated, and is never above 1,000,000. It's 0 exactly when no bill that can occur is above the amount, and never rises as the amount rises (proved.stet).
+- It's at most a millionth above the true risk, rounded up, of the amount or of the lower one described above. That's for plans of up to a million million elements.
+- A promise is the lowest amount, from the usual cost up, whose stated risk is accepted. It comes with that risk, and with the lowest level whose worst cost covers it.
+- It's never broken more often than was accepted, and is never above the cost with every overrun. Accepting less risk never lowers it (proved.stet).
+- `Forecast` and `promise` fail exactly when their input is bad.
+
+**The choice by risk**
+- The plan is one that the solver returned during that call, and the promise is that plan's own.
+- The promise is never above that of the solver's first answer, which ignores overruns, or of its answer at average costs.
+- No candidate has a lower promise, or the same with a lower risk. Of those that tie, it's the earliest. That the candidates are the right ones is only tested.
+
 **The solver's calls**
 - The first has the usual costs. Each has one cost for every element, between its usual cost and that plus its overrun.
-- There are at most two for each different overrun above 0, or one if there's no such overrun.
-- `choose` and `choose_up_to` fail exactly when the solver fails, or gives an answer that's a `BadPlan`, as described above. The solver isn't called again after that.
+- There are at most two for each different overrun above 0, or one if there's no such overrun. `choose_by_risk` may make one more, and its last has the average costs.
+- `choose` and `choose_up_to` fail exactly when the solver fails, or gives an answer that's a `BadPlan`, as described above. The solver isn't called again after that. So does `choose_by_risk`, which also fails on bad input, without calling the solver.
 - The search ends, as long as each call of the solver does.
 
 No sum in the package overflows, and no index is out of range.
@@ -143,7 +155,7 @@ No sum in the package overflows, and no index is out of range.
 **Where the proofs stop**
 - The claims about the solver see the calls that go through `ask` in solver.stet, which is the only place that calls it. They wouldn't see a call that a later change made directly.
 - They leave out a solver that itself calls this package, since its inner calls would be counted too.
-- Your own proofs can't name `ask`. So the claims on the choice, apart from ties, are stated again by calling the solver. That form covers a solver that edits nothing and uses no ports.
+- Your own proofs can't name `ask`. So the claims on the choice are stated again by calling the solver, apart from those on ties and on the other candidates for a choice by risk. That form covers a solver that edits nothing and uses no ports.
 
 ## What's checked at run time
 - That an `Estimate` has no negative overrun, and that its highest cost fits in an Int.
@@ -152,9 +164,11 @@ No sum in the package overflows, and no index is out of range.
 ## What's only tested
 - Which elements `worst_elements` names, and in what order.
 - Which failure you get.
+- That `choose_by_risk` makes the same calls as `choose_up_to` before its last, and that its candidates are those levels' plans, in order, and then the last answer.
+- That a promise for 1,000 elements is quick. test/promises.stet checks that time, and the answers at that size.
 - That the choice is the best when the solver itself calls this package.
 - That the solver is never called except through `ask`. The tests look at its calls from inside the solver: their costs, their number, and which answer is kept.
 - That the solver is usually called far less often than the limit. test/million.stet checks that and the answers on a million elements.
-- That another project can add the package with no warning about a loop, use a solver that runs tasks, and build its own proofs on the claims about the choice. That's slow/importer.sh, which takes minutes, so run it by hand after changing generic code, a claim or a proof.
+- That another project can add the package with no warning about a loop, use a solver that runs tasks, run the examples above, and build its own proofs on the claims about the choice. That's slow/importer.sh, which takes minutes, so run it by hand after changing generic code, a claim or a proof.
 
-The tests also compare the worst costs with trying every threshold, every plan and every way to go wrong.
+The tests also compare the worst costs with trying every threshold, every plan and every way to go wrong, and the risks with adding up the exact chance of every outcome.
