@@ -45,7 +45,8 @@ pub fn Forecast.new(plan: Plan, chances: [Int]) -> Forecast fails BadChance {
 }
 
 pub fn of_checked(plan: Plan, chances: [Int]) -> Forecast {
-  proved require are_chances(plan.estimate_count, chances)
+  proved require are_chances(chances.size, chances)
+  proved require every element in plan.elements { 0 <= element < chances.size }
   claim result.odds == odds_of_plan(plan, chances)
 
   spec exact = odds_of_plan(plan, chances)

@@ -457,4 +457,5 @@ test "choosing by risk follows the levels' calls, and keeps the first of the bes
   expect (chosen.plan.elements, chosen.promise)
     == if not is_exact and usual.1.amount < best.1.amount { usual } else { best }
   expect chosen.promise.amount <= usual.1.amount
+  expect Forecast(chosen.plan, chances).promise(accepted) == chosen.promise
 }

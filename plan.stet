@@ -73,7 +73,6 @@ pub spec fn fits(estimates: [Estimate], elements: [Int]) -> Bool {
 
 pub spec fn Plan.is_priced_by(self, estimates: [Estimate]) -> Bool {
   is_plan(estimates.size, @elements)
-    and @estimate_count == estimates.size
     and @usual_cost == usual_total(estimates, @elements)
     and @overruns == overruns_of(estimates, @elements)
 }
@@ -84,6 +83,8 @@ pub fn Plan.new(estimates: [Estimate], take elements: List<Int>) -> Plan fails B
   claim if succeeds {
     result.elements == old elements and result.is_priced_by(estimates)
   }
+
+  claim if succeeds { result.estimate_count == estimates.size }
 
   check_elements(estimates.size, elements)
   usual_cost =
