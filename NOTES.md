@@ -1,8 +1,8 @@
 # Notes
 
 ## Open questions
-- If a plan's overruns total more than 100,000, must a stated risk equal the risk of one particular lower amount? I took it that it may be anything from the amount's own risk up to that of the lowest amount allowed. Each overrun is rounded up to a grid, which can put two nearby bills in the other order, and so give a figure between the risks of two amounts.
-- Should the plan that ignores overruns be able to win a choice by risk when it isn't a candidate? That only happens if the solver isn't exact, so that a later answer with a lower usual cost takes level 0. Rule 11 then clashes with the list of candidates, and I kept the rule: that plan wins if its promise is lower than every candidate's, and not in a tie.
+- Should a round figure be the closest multiple even when that's too risky to promise? A multiple below the unrounded promise has more risk than was accepted, unless that's 1,000,000, so it clashes with rule 9. I kept the rule, and take the closest multiple whose risk is accepted, which nearly always means rounding up. The suppliers' plan of 0 and 1 promises 52, accepting 50,000. With a unit of 10 that's 60, since 50 has a risk of 100,000.
+- Should a round figure be allowed above the plan's cost with every overrun? That clashes with rule 10, and no level covers such a figure. I kept the rule, so if no multiple is left, the promise stays unrounded. The same plan costs at most 61, and with a unit of 100 it still promises 52. When choosing, an unrounded figure is compared like any other, so it can beat a plan whose promise was lower until it was rounded up.
 
 ## Rules that must always hold
 1. A plan's worst cost is exactly its usual cost plus its largest overruns, up to the allowed number.
@@ -15,13 +15,17 @@
 8. The search ends, after at most two calls of my solver for each different overrun above 0, or one call if there's none. Choosing by risk takes one call more.
 9. A risk is never understated, so a promise is never broken more often than I accepted.
 10. Accepting less risk never lowers the promise, and no promise is above the plan's cost with every overrun.
-11. The promise of the plan chosen by risk is never above that of the plan that ignores overruns.
-12. The wrong number of chances, or a chance or accepted risk outside 0 to 1,000,000, is a failure and never a panic, and my solver isn't called.
+11. The promise of the plan chosen by risk is never above that of the plan that ignores overruns, with the same unit if I gave one.
+12. The wrong number of chances, a chance or accepted risk outside 0 to 1,000,000, or a unit below 1, is a failure and never a panic, and my solver isn't called.
+13. The risk and the level that I'm told are those of the figure that I'm given.
+14. A unit of 1 changes nothing, and no unit of 1 or more changes the calls that my solver gets.
 
 ## Other rules
 - The solver's first call has the usual costs, and its answer is "the plan that ignores overruns".
 - If two plans tie at a level, the one that the solver returned first is kept. So `choose` and `choose_up_to` may return different plans with the same worst cost.
 - Any answer that isn't a plan fails the whole call, even if it wouldn't have been chosen.
-- If several things are wrong with the input, the number of chances is reported first, then a chance, and then the accepted risk.
+- If several things are wrong with the input, the number of chances is reported first, then a chance, then the accepted risk, and then the unit.
+- A multiple that doesn't fit in an Int is never a round figure.
+- A stated risk may lie between the risks of two amounts, if the plan's overruns total more than 100,000.
 - Choosing by risk always makes its call at average costs, even if the solver has already been passed the same costs.
 - A negative highest level is the caller's mistake and panics, as a negative level does in the other calls.
