@@ -7,6 +7,7 @@ import ./largest { largest_total }
 import ./odds { Odds, odds_of_plan }
 import ./plan { Plan }
 import ./tail { is_rounded_up, table_risk }
+import ./unit { BadUnit, Unit, checked_unit, multiples_around }
 
 part proofs/forecast
 
@@ -122,6 +123,29 @@ pub fn promise_of(forecast: Forecast, accepted: Millionths) -> Promise {
   proof first_step_is_lowest(forecast, accepted, steps, amount)
   proof lowest_is_unique(forecast.odds, accepted, amount)
   Promise { amount, risk: forecast.risk(amount), level: level_covering(plan, amount) }
+}
+
+// The same promise, moved to the closest multiple of `unit` whose risk is accepted and that isn't
+// above the cost with every overrun. If there's no such multiple, it stays as it is.
+pub fn Forecast.promise_rounded(self, accepted: Int, unit: Int) -> Promise
+    fails BadChance | BadUnit {
+  rounded_promise_of(self, checked_risk(accepted), checked_unit(unit))
+}
+
+pub fn rounded_promise_of(forecast: Forecast, accepted: Millionths, unit: Unit) -> Promise {
+  plan = forecast.plan
+  unrounded = promise_of(forecast, accepted)
+
+  // A risk never rises with the amount, so if neither of these will do, no further multiple will.
+  for multiple in multiples_around(unrounded.amount, unit) {
+    amount = Int.of(multiple) else continue
+    risk = forecast.risk(amount)
+    if risk <= accepted and amount <= plan.worst_cost(plan.elements.size) {
+      return Promise { amount, risk, level: level_covering(plan, amount) }
+    }
+  }
+
+  unrounded
 }
 
 fn level_covering(plan: Plan, amount: Int) -> Size {

@@ -106,7 +106,76 @@ test "bad chances are refused, even for elements that aren't in the plan" {
   expect Forecast(plan, [0, 0, 0, -1]) fails :chance_out_of_range(3, -1)
 }
 
+fn rounded(forecast: Forecast, accepted: Int, unit: Int) -> (Int, Int, Int) {
+  promise = forecast.promise_rounded(accepted, unit)
+  (promise.amount, promise.risk, promise.level)
+}
+
+test "a round figure has its own risk and level" {
+  forecast = Forecast(Plan(suppliers, [0, 1]), one_in_ten)
+  expect rounded(forecast, 190_000, each(1, 11)) == (22, 190_000, 0)
+  expect rounded(forecast, 190_000, each(4, 12)) == (24, 190_000, 1)
+  expect rounded(forecast, 190_000, 35) == (35, 100_000, 1)
+  expect rounded(forecast, 50_000, 13) == (52, 10_000, 1)
+  expect rounded(forecast, 50_000, 11) == (55, 10_000, 2)
+}
+
+test "a round figure may be negative or zero" {
+  forecast = Forecast(whole_plan([(-17, 30)]), [100_000])
+  expect rounded(forecast, 100_000, 5) == (-15, 100_000, 1)
+  expect rounded(forecast, 100_000, 100) == (0, 100_000, 1)
+  expect rounded(Forecast(whole_plan([]), []), 100_000, 300) == (0, 0, 0)
+}
+
+test "a huge promise is rounded exactly" {
+  forecast = Forecast(whole_plan([(4_000_000_000_000_000_600, 5_000)]), [10_000])
+  expect rounded(forecast, 50_000, 1_000) == (4_000_000_000_000_001_000, 10_000, 1)
+}
+
+test "a closer multiple is passed over if its risk isn't accepted" {
+  forecast = Forecast(Plan(suppliers, [0, 1]), one_in_ten)
+  expect rounded(forecast, 50_000, 10) == (60, 10_000, 2)
+  expect rounded(forecast, 999_999, 10) == (30, 190_000, 1)
+}
+
+test "a promise stays unrounded rather than go above the cost with every overrun" {
+  forecast = Forecast(Plan(suppliers, [0, 1]), one_in_ten)
+  expect rounded(forecast, 50_000, 61) == (61, 0, 2)
+  expect rounded(forecast, 50_000, each(31, 62, 100, Int.max_value())) == (52, 10_000, 1)
+}
+
+test "an overrun that has no chance still leaves room to round up" {
+  forecast = Forecast(whole_plan([(7, 1), (0, 2)]), [500_000, 0])
+  expect rounded(forecast, 0, 10) == (10, 0, 2)
+}
+
+test "accepting any risk lets a promise round down, though not in a tie" {
+  forecast = Forecast(Plan(suppliers, [0, 1]), one_in_ten)
+  expect rounded(forecast, 1_000_000, 10) == (20, 1_000_000, 0)
+  expect rounded(forecast, 1_000_000, 4) == (24, 190_000, 1)
+
+  // 20 is closer, but is above the cost with every overrun.
+  expect rounded(Forecast(whole_plan([(18, 1)]), [1]), 1_000_000, 10) == (10, 1_000_000, 0)
+}
+
+test "a multiple beyond either end of an Int is passed over" {
+  (least, most) = (Int.min_value(), Int.max_value())
+  forecast = Forecast(whole_plan([(least, most), (0, most), (0, 1)]), List.filled(3, 500_000))
+  expect rounded(forecast, 1_000_000, 10) == (least + 8, 875_000, 1)
+  expect rounded(forecast, 1_000_000, most) == (-most, 875_000, 1)
+  expect rounded(forecast, 0, each(2, 10, most)) == (most, 0, 3)
+  expect rounded(Forecast(whole_plan([(least, 1)]), [0]), 1_000_000, 10) == (least, 0, 0)
+}
+
+test "a unit below 1 is refused, after the accepted risk" {
+  unit = each(Int.min_value(), -5, 0)
+  forecast = Forecast(Plan(suppliers, [0, 1]), one_in_ten)
+  expect forecast.promise_rounded(50_000, unit) fails BadUnit { unit }
+  expect forecast.promise_rounded(-1, unit) fails BadChance.risk_out_of_range(-1)
+}
+
 test "each refusal says what was wrong" {
+  expect "{BadUnit { unit: -5 }}" == "the unit is -5, and should be at least 1"
   expect "{BadChance.wrong_count(1, 4)}" == "the number of chances is 1, and should be 4"
   expect "{BadChance.chance_out_of_range(2, -1)}"
     == "element 2 has a chance of -1, which isn't from 0 to 1,000,000"
@@ -180,6 +249,32 @@ fn expect_lowest_promises(plan: Plan, chances: [Int]) {
   }
 }
 
+// The model tries the multiples on both sides of the unrounded promise, and some further out.
+fn model_round_figure(forecast: Forecast, accepted: Int, unit: Unit) -> Int {
+  unrounded = forecast.promise(accepted).amount
+  dearest = forecast.plan.usual_cost + forecast.plan.overruns.sum()
+  multiples = List.filled_by(7, at => (unrounded / unit + at - 3) * unit)
+  allowed = multiples.filter(amount => forecast.risk(amount) <= accepted and amount <= dearest)
+  allowed.min_by(amount => ((amount - unrounded).abs(), -amount)) else unrounded
+}
+
+// Tries each risk at which the promise could change, from the most accepted to the least.
+fn expect_round_promises(plan: Plan, chances: [Int], unit: Unit) {
+  forecast = Forecast(plan, chances)
+  outcomes = outcomes_of(plan, chances)
+  stated = telling_amounts(outcomes).map(amount => Int(forecast.risk(amount)))
+  var before = Int.min_value()
+  for accepted in reverse stated.flat_map(risk => [max(risk - 1, 0), risk]).sorted() {
+    Promise { amount, risk, level } = forecast.promise_rounded(accepted, unit)
+    expect amount == model_round_figure(forecast, accepted, unit)
+    expect model_risk(outcomes, amount) <= risk <= accepted and risk == forecast.risk(amount)
+    expect before <= amount <= plan.usual_cost + plan.overruns.sum()
+    expect plan.worst_cost(level) >= amount and (level == 0 or plan.worst_cost(level - 1) < amount)
+    expect forecast.promise_rounded(accepted, 1) == forecast.promise(accepted)
+    before = amount
+  }
+}
+
 type Few<T> = List<T> where it.size <= 5
 
 test "small overruns have the risks and promises of trying every outcome" (
@@ -203,4 +298,21 @@ test "large overruns have risks and promises within the allowed slack" (
   chances = elements.map(element => Int(element.2))
   expect_true_risks(plan, chances)
   expect_lowest_promises(plan, chances)
+}
+
+test "a small round figure is the closest multiple that can be promised" (
+  elements: Few<(i8, u8, Millionths)>,
+  unit: u8,
+) {
+  plan = whole_plan(elements.map(((usual, overrun, _)) => (Int(usual), Int(overrun))))
+  expect_round_promises(plan, elements.map(element => Int(element.2)), Int(unit) + 1)
+}
+
+test "a large round figure is the closest multiple that can be promised" (
+  elements: Few<(i32, Large, Millionths)>,
+  unit: Large,
+  shift: Shift,
+) {
+  plan = whole_plan(elements.map(((usual, overrun, _)) => (Int(usual), overrun >> shift)))
+  expect_round_promises(plan, elements.map(element => Int(element.2)), (unit >> shift) / 2 + 1)
 }

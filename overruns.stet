@@ -23,6 +23,7 @@ import ./search { most_calls, usual_costs }
 import ./solver {
   answers, are_possible, are_usual, ask, has_answered, has_given_only_plans, has_never_missed,
 }
+import ./unit
 
 pub type Overrun = plan.Overrun
 pub type Estimate = plan.Estimate
@@ -31,6 +32,7 @@ pub type BadPlan = plan.BadPlan
 pub type Choice = search.Choice
 pub type Millionths = chance.Millionths
 pub type BadChance = chance.BadChance
+pub type BadUnit = unit.BadUnit
 pub type Forecast = forecast.Forecast
 pub type Promise = forecast.Promise
 pub type Quote = quote.Quote
