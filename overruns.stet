@@ -23,7 +23,7 @@ import ./search { most_calls, usual_costs }
 import ./solver {
   answers, are_possible, are_usual, ask, has_answered, has_given_only_plans, has_never_missed,
 }
-import ./unit
+import ./unit { Unit, checked_unit }
 
 pub type Overrun = plan.Overrun
 pub type Estimate = plan.Estimate
@@ -262,11 +262,35 @@ pub fn choose_by_risk<E>(
   }
 
   check_chances(estimates.size, chances)
-  risk = checked_risk(accepted)
+  best_quote(estimates, chances, checked_risk(accepted), highest_level, 1, solve)
+}
+
+// The same as `choose_by_risk`, with the same calls of the solver, but it compares the candidates'
+// promises after rounding them as `Forecast.promise_rounded` does.
+pub fn choose_by_risk_rounded<E>(
+  estimates: [Estimate],
+  chances: [Int],
+  accepted: Int,
+  highest_level: HighestLevel,
+  unit: Int,
+  solve: fn([Int]) -> List<Int> fails E,
+) -> Quote fails BadChance | BadUnit | BadPlan | E {
+  check_chances(estimates.size, chances)
+  best_quote(estimates, chances, checked_risk(accepted), highest_level, checked_unit(unit), solve)
+}
+
+fn best_quote<E>(
+  estimates: [Estimate],
+  chances: [Int],
+  accepted: Millionths,
+  highest_level: HighestLevel,
+  unit: Unit,
+  solve: fn([Int]) -> List<Int> fails E,
+) -> Quote fails BadPlan | E {
   found = search.best_choices(estimates, levels_up_to(min(highest_level, estimates.size)), solve)
   var candidates = found.choices.map(choice => choice.plan)
   candidates.push(Frozen.of(Plan(estimates, ask(average_costs(estimates, chances), solve))))
-  quote.best_of(proof_only(estimates), candidates, found.usual_plan, chances, risk)
+  quote.best_of(proof_only(estimates), candidates, found.usual_plan, chances, accepted, unit)
 }
 
 fn levels_up_to(max_allowed: Size) -> List<Size> {

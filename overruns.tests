@@ -415,6 +415,89 @@ test "the plan that ignores overruns still caps the promise when no level keeps 
   expect chosen.plan.elements == expected and chosen.promise.amount == 10
 }
 
+test "a unit rounds the chosen promise, and leaves the solver's calls as they were" {
+  var calls = List<List<Int>>(), unrounded_calls = List<List<Int>>()
+  chosen = choose_by_risk_rounded(suppliers, one_in_ten, 50_000, 1, 6, costs => {
+    calls.push(copy costs)
+    cheapest_two(costs)
+  })
+
+  _ = choose_by_risk(suppliers, one_in_ten, 50_000, 1, costs => {
+    unrounded_calls.push(copy costs)
+    cheapest_two(costs)
+  })
+
+  expect summary(chosen) == ([1, 2], 36, 10_000, 2) and calls == unrounded_calls
+}
+
+// Picks one element, accepting a risk of 5%.
+fn rounded_pick(costs: [(Int, Int)], chances: [Int], unit: Int) -> (List<Int>, Int, Int, Int) {
+  summary(choose_by_risk_rounded(estimates_of(costs), chances, 50_000, 1, unit, cheapest_one))
+}
+
+test "of two plans that round alike, the safer wins, and then the earlier" {
+  costs = [(18, 20), (19, 5)]
+  expect summary(choose_by_risk(estimates_of(costs), [40_000, 10_000], 50_000, 1, cheapest_one))
+    == ([0], 18, 40_000, 0)
+  expect rounded_pick(costs, [40_000, 10_000], 1) == ([0], 18, 40_000, 0)
+  expect rounded_pick(costs, [40_000, 10_000], 10) == ([1], 20, 10_000, 1)
+  expect rounded_pick(costs, [40_000, 40_000], 10) == ([0], 20, 40_000, 1)
+}
+
+test "a promise that can't be rounded is compared as it is" {
+  expect rounded_pick([(18, 20), (19, 0)], [40_000, 0], 10) == ([1], 19, 0, 0)
+  expect rounded_pick([(18, 20), (21, 0)], [40_000, 0], 10) == ([0], 20, 40_000, 1)
+}
+
+test "the plan that ignores overruns caps a round figure too, but doesn't win a tie" {
+  // The solver first misses element 1, which is then better at both levels, but always overruns.
+  (unit, expected): (Int, (List<Int>, Int, Int, Int)) =
+    each((6, ([0], 12, 0, 1)), (7, ([1], 14, 0, 1)))
+
+  var calls = 0
+  estimates = estimates_of([(10, 100), (9, 5)])
+  chosen = choose_by_risk_rounded(estimates, [0, 1_000_000], 0, 1, unit, _ => {
+    calls += 1
+    [if calls == 1 { 0 } else { 1 }]
+  })
+
+  expect summary(chosen) == expected
+}
+
+test "a unit below 1 fails before the solver is called, and after any other bad input" {
+  unit = each(Int.min_value(), -5, 0)
+  expect choose_by_risk_rounded(suppliers, one_in_ten, 50_000, 1, unit, never_solve) fails BadUnit {
+    unit,
+  }
+
+  expect choose_by_risk_rounded(
+    suppliers,
+    one_in_ten,
+    -1,
+    1,
+    unit,
+    never_solve,
+  ) fails BadChance.risk_out_of_range(-1)
+  expect choose_by_risk_rounded(
+    suppliers,
+    [0, 0, 0, -1],
+    -1,
+    1,
+    unit,
+    never_solve,
+  ) fails BadChance.chance_out_of_range(3, -1)
+  expect choose_by_risk_rounded(
+    suppliers,
+    [0],
+    -1,
+    1,
+    unit,
+    never_solve,
+  ) fails BadChance.wrong_count(1, 4)
+}
+
+fn never_solve(_costs: [Int]) -> List<Int> { panic("the solver was called") }
+
 // With so few different chances, many promises and risks tie.
 type Quarters = Int where 0 <= it <= 4
 
@@ -458,4 +541,55 @@ test "choosing by risk follows the levels' calls, and keeps the first of the bes
     == if not is_exact and usual.1.amount < best.1.amount { usual } else { best }
   expect chosen.promise.amount <= usual.1.amount
   expect Forecast(chosen.plan, chances).promise(accepted) == chosen.promise
+}
+
+// A solver that lists its calls. If it isn't exact, it answers with each plan in turn.
+fn record(
+  edit calls: List<List<Int>>,
+  costs: [Int],
+  plans: [List<Int>],
+  is_exact: Bool,
+) -> List<Int> {
+  calls.push(copy costs)
+  if is_exact { cheapest(plans, costs) } else { plans[calls.size % plans.size] }
+}
+
+test "a unit changes no call, and keeps the first of the candidates with the best round figure" (
+  elements: [(Small, Small, Quarters); 8],
+  masks: [u8; 7],
+  some_risk: Millionths,
+  is_exact: Bool,
+) {
+  estimates = estimates_of(elements.map(((usual, overrun, _)) => (-usual, 3 * overrun)))
+  chances = elements.map(element => element.2 * 250_000)
+  plans = masks.map(plan_of)
+  (accepted, unit) = (each(Int(some_risk), 1_000_000), each(1, 4, 15))
+
+  var level_calls = List<List<Int>>()
+  var unrounded_calls = List<List<Int>>()
+  var calls = List<List<Int>>()
+  levels = choose_up_to(estimates, 2, costs => record(edit level_calls, costs, plans, is_exact))
+  unrounded = choose_by_risk(estimates, chances, accepted, 2, costs => {
+    record(edit unrounded_calls, costs, plans, is_exact)
+  })
+
+  var answers = List<List<Int>>()
+  chosen = choose_by_risk_rounded(estimates, chances, accepted, 2, unit, costs => {
+    answer = record(edit calls, costs, plans, is_exact)
+    answers.push(answer)
+    answer
+  })
+
+  candidates = levels.map(choice => choice.plan.elements) + [answers[answers.size - 1]]
+  quotes = (candidates + [answers[0]]).map(answer => {
+    (answer, Forecast(Plan(estimates, answer), chances).promise_rounded(accepted, unit))
+  })
+
+  best = quotes[..candidates.size].sorted_by(((_, promise)) => (promise.amount, promise.risk))[0]
+  usual = quotes[candidates.size]
+  expect calls == unrounded_calls
+  expect (chosen.plan.elements, chosen.promise)
+    == if not is_exact and usual.1.amount < best.1.amount { usual } else { best }
+  expect chosen.promise.amount <= usual.1.amount and chosen.promise.risk <= accepted
+  expect unit > 1 or summary(chosen) == summary(unrounded)
 }

@@ -7,6 +7,7 @@ import ./forecast { Promise, lowest_amount, stated_risk }
 import ./odds { Odds, odds_of }
 import ./plan { Estimate, Plan }
 import ./solver { are_possible }
+import ./unit { Unit }
 
 // A plan, and what it can promise.
 pub data Quote { plan: Frozen<Plan>, promise: Promise }
@@ -21,13 +22,15 @@ pub fn average_costs(estimates: [Estimate], chances: [Int]) -> List<Int> {
   })
 }
 
-// The lowest promise wins, then the lower risk, and then the earlier candidate.
+// Each promise is rounded to the unit. The lowest wins, then the lower risk, and then the earlier
+// candidate.
 pub fn best_of(
   estimates: ProofOnly<List<Estimate>>,
   candidates: [Frozen<Plan>],
   usual_plan: Frozen<Plan>,
   chances: [Int],
   accepted: Millionths,
+  unit: Unit,
 ) -> Quote {
   proved require are_chances(estimates.size, chances), usual_plan.is_priced_by(estimates)
   proved require candidates.size > 0, every plan in candidates { plan.is_priced_by(estimates) }
@@ -48,7 +51,7 @@ pub fn best_of(
       result.promise.amount < lowest_amount(odds_of(estimates, chances, plan.elements), accepted)
     })
 
-  var best = quote_for(estimates, candidates[0], chances, accepted)
+  var best = quote_for(estimates, candidates[0], chances, accepted, unit)
   spec var winner = 0
   for at in 1..candidates.size {
     // The best so far is the candidate at `winner`.
@@ -64,7 +67,7 @@ pub fn best_of(
 
     if is_among(candidates[..at], candidates[at]) { continue }
 
-    next = quote_for(estimates, candidates[at], chances, accepted)
+    next = quote_for(estimates, candidates[at], chances, accepted, unit)
     if (next.promise.amount, next.promise.risk) < (best.promise.amount, best.promise.risk) {
       best = next
       spec winner = at
@@ -74,7 +77,7 @@ pub fn best_of(
   // A solver that isn't exact can leave the plan that ignores overruns out of the candidates. The
   // promise still mustn't be above that plan's.
   if not is_among(candidates[..1], usual_plan) {
-    usual = quote_for(estimates, usual_plan, chances, accepted)
+    usual = quote_for(estimates, usual_plan, chances, accepted, unit)
     if usual.promise.amount < best.promise.amount { best = usual }
   }
 
@@ -86,6 +89,7 @@ fn quote_for(
   plan: Frozen<Plan>,
   chances: [Int],
   accepted: Millionths,
+  unit: Unit,
 ) -> Quote {
   proved require are_chances(estimates.size, chances), plan.is_priced_by(estimates)
   claim result.plan.elements == plan.elements and result.is_right_for(estimates, chances, accepted)
@@ -93,7 +97,8 @@ fn quote_for(
   claim result.promise.risk
     == stated_risk(odds_of(estimates, chances, plan.elements), result.promise.amount)
 
-  Quote { plan, promise: forecast.promise_of(forecast.of_checked(plan, chances), accepted) }
+  promise = forecast.rounded_promise_of(forecast.of_checked(plan, chances), accepted, unit)
+  Quote { plan, promise }
 }
 
 // A forecast is slow, and a long run of levels can share a plan. So this looks from the end.
