@@ -464,39 +464,18 @@ test "the plan that ignores overruns caps a round figure too, but doesn't win a 
   expect summary(chosen) == expected
 }
 
-test "a unit below 1 fails before the solver is called, and after any other bad input" {
-  unit = each(Int.min_value(), -5, 0)
-  expect choose_by_risk_rounded(suppliers, one_in_ten, 50_000, 1, unit, never_solve) fails BadUnit {
-    unit,
-  }
-
-  expect choose_by_risk_rounded(
-    suppliers,
-    one_in_ten,
-    -1,
-    1,
-    unit,
-    never_solve,
-  ) fails BadChance.risk_out_of_range(-1)
-  expect choose_by_risk_rounded(
-    suppliers,
-    [0, 0, 0, -1],
-    -1,
-    1,
-    unit,
-    never_solve,
-  ) fails BadChance.chance_out_of_range(3, -1)
-  expect choose_by_risk_rounded(
-    suppliers,
-    [0],
-    -1,
-    1,
-    unit,
-    never_solve,
-  ) fails BadChance.wrong_count(1, 4)
+// Its solver panics, so this only returns or fails if that isn't called.
+fn without_solving(chances: [Int], accepted: Int, unit: Int) -> Quote {
+  choose_by_risk_rounded(suppliers, chances, accepted, 1, unit, _ => panic("the solver was called"))
 }
 
-fn never_solve(_costs: [Int]) -> List<Int> { panic("the solver was called") }
+test "a unit below 1 fails before the solver is called, and after any other bad input" {
+  unit = each(Int.min_value(), -5, 0)
+  expect without_solving(one_in_ten, 50_000, unit) fails BadUnit { unit }
+  expect without_solving(one_in_ten, -1, unit) fails BadChance.risk_out_of_range(-1)
+  expect without_solving([0, 0, 0, -1], -1, unit) fails BadChance.chance_out_of_range(3, -1)
+  expect without_solving([0], -1, unit) fails BadChance.wrong_count(1, 4)
+}
 
 // With so few different chances, many promises and risks tie.
 type Quarters = Int where 0 <= it <= 4
