@@ -35,6 +35,16 @@ fn check_equal_overruns(overrun: Int) {
   }
 }
 
+// Of 1,000 overruns of 100, more than 169 happen under 5% of the time, and the next round figure
+// covers 171.
+fn check_round_figure() {
+  forecast = timed_forecast(List.filled(1000, 100), 150_000)
+  promise = forecast.promise_rounded(50_000, 300)
+  if (promise.amount, promise.risk, promise.level) != (17_100, forecast.risk(17_100), 171) {
+    fail WrongAnswer { what: "{promise} in a unit of 300" }
+  }
+}
+
 // The table has its full size from the first element on, which is the slowest case.
 fn check_one_huge_overrun() {
   amounts = List.filled_by(1000, at => if at == 0 { 1 << 62 } else { at })
@@ -50,20 +60,29 @@ fn check_one_huge_overrun() {
 fn check_every_level() {
   estimates = List.filled_by(1_000_000, i => Estimate { usual: -i, overrun: 4 * i })
   chances = List.filled(estimates.size, 100_000)
-  chosen = overruns.choose_by_risk(estimates, chances, 0, Int.max_value(), costs => {
-    var elements = List.filled_by(costs.size, element => element)
-    sorted.select_nth(edit elements, 10, (a, b) => costs[a] < costs[b])
-    copy elements[..10]
-  })
-
+  chosen = overruns.choose_by_risk(estimates, chances, 0, Int.max_value(), cheapest_ten)
   if chosen.promise.amount != 3 * 45 {
     fail WrongAnswer { what: "{chosen.promise} at every level" }
   }
+
+  // If every risk is accepted, the ten with the lowest usual costs promise -9,999,945.
+  levels = Int.max_value()
+  tens = overruns.choose_by_risk_rounded(estimates, chances, 1_000_000, levels, 10, cheapest_ten)
+  if tens.promise.amount != -9_999_940 {
+    fail WrongAnswer { what: "{tens.promise} at every level, in tens" }
+  }
+}
+
+fn cheapest_ten(costs: [Int]) -> List<Int> {
+  var elements = List.filled_by(costs.size, element => element)
+  sorted.select_nth(edit elements, 10, (a, b) => costs[a] < costs[b])
+  copy elements[..10]
 }
 
 fn main() {
   check_equal_overruns(100)
   check_equal_overruns(9_000_000_000_000_001)
+  check_round_figure()
   check_one_huge_overrun()
   check_every_level()
 }
