@@ -103,6 +103,52 @@ fn main() {
 
 **Time.** Making a `Forecast` of 1,000 elements takes about 0.2 s at most, however large the overruns, and asking it questions takes almost none. That time grows in step with the plan's size up to 100,000 elements, and with its square beyond. `choose_by_risk` makes one for each different candidate. For routes of 1,400 streets among a million, it took 0.7 s with a highest level of 10, and 2.4 s with 100. The search is slower with more levels, so every level among half a million streets took 24 s.
 
+## Round figures
+Give a unit, such as 300 seconds or 10,000 cents, to get a figure that you can quote, with its own risk and level.
+
+```stet
+import local/overruns { Estimate, Forecast, Plan }
+
+fn cheapest_one(costs: [Int]) -> List<Int> {
+  [costs.find_min_by(cost => cost) else panic("there are no suppliers")]
+}
+
+fn main() {
+  estimates = [Estimate { usual: 18, overrun: 20 }, Estimate { usual: 19, overrun: 5 }]
+  chances = [40_000, 10_000]
+
+  // I accept a risk of 5%, and try the levels up to 1. In tens, both suppliers promise 20.
+  for unit in [1, 10] {
+    quote = overruns.choose_by_risk_rounded(estimates, chances, 50_000, 1, unit, cheapest_one)
+    promise = quote.promise
+    Console.print("in {unit}s, {quote.plan.elements} promises {promise.amount}")
+    Console.print("  with a risk of {promise.risk}, at level {promise.level}")
+  }
+
+  // Supplier 1 never costs more than 24, so its promise isn't rounded up to 25.
+  second = Forecast(Plan(estimates, [1]), chances)
+  Console.print("in 25s, [1] promises {second.promise_rounded(50_000, 25).amount}")
+}
+```
+```
+in 1s, [0] promises 18
+  with a risk of 40000, at level 0
+in 10s, [1] promises 20
+  with a risk of 10000, at level 1
+in 25s, [1] promises 19
+```
+
+| Call | What it returns |
+|-|-|
+| `forecast.promise_rounded(accepted, unit)` | A `Promise` whose `amount` is a multiple of `unit` where it can be, with the `risk` and `level` of that amount. |
+| `choose_by_risk_rounded(estimates, chances, accepted, highest_level, unit, solve)` | A `Quote`, from the same candidates and calls as `choose_by_risk`. The lowest figure wins, then the lower risk, then the earlier candidate. |
+
+**The figure** is the multiple that's closest to the unrounded promise, among those whose risk is accepted and that aren't above the plan's cost with every overrun. If two are as close, it's the higher. Zero and negative multiples count, and a unit of 1 changes nothing.
+- **It rounds up,** even if a lower multiple is closer, because that has more risk than you accepted. Only accepting 1,000,000 lets it round down.
+- **It may not be round.** If there's no such multiple, you get the unrounded promise, and choosing compares that with the other candidates' figures.
+
+**A unit below 1** fails with `BadUnit`, which has that `unit`, and the solver isn't called. A `BadChance` is reported ahead of it.
+
 ## How it works
 Bertsimas and Sim ("Robust discrete optimization and network flows", 2003) showed that the best plan is the cheapest one at some threshold, where each element pays the part of its overrun that's above the threshold. Trying them all takes a call of the solver for each different overrun. This package bounds a whole range of thresholds with one call, skips it if it can't improve any level, and otherwise splits it.
 

@@ -20,7 +20,7 @@ readme_block() {
   awk -v wanted="$1" '/^```/ { fences++; next } fences == 2 * wanted - 1' "$package/README.md"
 }
 
-for block in 1 3; do
+for block in 1 3 5; do
   readme_block $block > src/main.stet
   printed=$(stet run)
   [ "$printed" = "$(readme_block $((block + 1)))" ] || { echo "$printed"; exit 1; }
