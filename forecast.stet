@@ -129,11 +129,24 @@ pub fn promise_of(forecast: Forecast, accepted: Millionths) -> Promise {
 // above the cost with every overrun. If there's no such multiple, it stays as it is.
 pub fn Forecast.promise_rounded(self, accepted: Int, unit: Int) -> Promise
     fails BadChance | BadUnit {
+  claim succeeds == (0 <= accepted <= million and unit >= 1)
+  claim if succeeds { result.is_rounded_for(@odds, accepted, unit) }
+
+  // It's never broken more often than was accepted, and is never above the cost with every overrun.
+  claim if succeeds { @odds.true_risk(result.amount) <= accepted }
+  claim if succeeds { result.amount <= @odds.usual + @odds.overruns.sum() }
+
   rounded_promise_of(self, checked_risk(accepted), checked_unit(unit))
 }
 
 pub fn rounded_promise_of(forecast: Forecast, accepted: Millionths, unit: Unit) -> Promise {
+  claim result.is_rounded_for(forecast.odds, accepted, unit)
+  claim forecast.odds.true_risk(result.amount) <= accepted
+  claim if unit == 1 { result.is_right_for(forecast.odds, accepted) }
+
   plan = forecast.plan
+  proof all_overruns_are_the_largest(plan.overruns)
+  proof possible_is_within(forecast.odds)
   unrounded = promise_of(forecast, accepted)
 
   // A risk never rises with the amount, so if neither of these will do, no further multiple will.
@@ -166,6 +179,14 @@ pub spec fn Promise.is_right_for(self, odds: Odds, accepted: Int) -> Bool {
     and is_lowest_level(odds.usual, odds.overruns, @amount, @level)
 }
 
+// The amount, its risk and its level are as `promise_rounded` describes.
+pub spec fn Promise.is_rounded_for(self, odds: Odds, accepted: Int, unit: Int) -> Bool {
+  @amount == rounded_amount(odds, accepted, unit)
+    and can_promise(odds, accepted, @amount)
+    and @risk == stated_risk(odds, @amount)
+    and is_lowest_level(odds.usual, odds.overruns, @amount, @level)
+}
+
 spec fn is_lowest_amount(odds: Odds, accepted: Int, amount: Int) -> Bool {
   odds.usual <= amount <= odds.highest_bill()
     and stated_risk(odds, amount) <= accepted
@@ -184,6 +205,28 @@ pub spec fn lowest_amount(odds: Odds, accepted: Int) -> Int {
   amounts = range_list(odds.usual, odds.highest_bill())
   odds.usual
     + (amounts.find_where(amount => stated_risk(odds, amount) <= accepted) else amounts.size)
+}
+
+// The amount that it can promise in this unit. proved.stet shows that no better multiple is missed.
+pub spec fn rounded_amount(odds: Odds, accepted: Int, unit: Int) -> Int {
+  opaque
+
+  claim if unit == 1 { result == lowest_amount(odds, accepted) }
+
+  unrounded = lowest_amount(odds, accepted)
+  if unit < 1 { return unrounded }
+  (down, up) = (unrounded.floor_div(unit) * unit, unrounded.ceil_div(unit) * unit)
+  if can_promise(odds, accepted, down) {
+    if can_promise(odds, accepted, up) and up - unrounded <= unrounded - down { up } else { down }
+  } else {
+    if can_promise(odds, accepted, up) { up } else { unrounded }
+  }
+}
+
+// The amount's risk is accepted, and it's an Int that isn't above the cost with every overrun.
+spec fn can_promise(odds: Odds, accepted: Int, amount: Int) -> Bool {
+  stated_risk(odds, amount) <= accepted
+    and Int.min_value() <= amount <= odds.usual + odds.overruns.sum()
 }
 
 // The figure that `risk` gives, which depends on nothing but the odds.

@@ -5,6 +5,7 @@ import ./forecast { Forecast }
 import ./largest { excess, next_largest }
 import ./plan { Estimate, Plan, overruns_of, total_at, usual_total, worst_case }
 import ./search { Choice }
+import ./unit { Unit }
 
 // Whatever the elements really cost, if none is beyond its overrun and no more than `allowed` are
 // above their usual cost, then the bill is within the plan's worst cost.
@@ -76,4 +77,54 @@ pub proof fn risks_fall(outlook: Forecast, lower: Int, higher: Int) {
 pub proof fn promises_rise(outlook: Forecast, less: Millionths, more: Millionths) {
   require less <= more
   claim outlook.promise(less).amount >= outlook.promise(more).amount
+}
+
+// Nor does it lower a round figure, even if only one of the two promises can be rounded.
+pub proof fn round_figures_rise(outlook: Forecast, less: Millionths, more: Millionths, unit: Unit) {
+  require less <= more
+  claim outlook.promise_rounded(less, unit).amount >= outlook.promise_rounded(more, unit).amount
+
+  wary = outlook.promise_rounded(less, unit).amount
+  bold = outlook.promise_rounded(more, unit).amount
+  promises_rise(outlook, less, more)
+  forecast.rounded_is_a_multiple(outlook.odds, less, unit)
+  forecast.rounded_is_a_multiple(outlook.odds, more, unit)
+  if less < more { it_rounds_up(outlook, less, unit) }
+  if wary % unit == 0 { forecast.rounded_is_closest(outlook.odds, more, unit, wary) }
+  if bold % unit == 0 and bold >= outlook.promise(less).amount {
+    risks_fall(outlook, outlook.promise(less).amount, bold)
+    forecast.rounded_is_closest(outlook.odds, less, unit, bold)
+  }
+}
+
+// A figure that isn't round is the unrounded promise, and a unit of 1 changes nothing.
+pub proof fn round_or_unchanged(outlook: Forecast, accepted: Millionths, unit: Unit) {
+  spec rounded = outlook.promise_rounded(accepted, unit)
+  claim if unit == 1 or rounded.amount % unit != 0 { rounded == outlook.promise(accepted) }
+}
+
+// If any multiple can be promised, the figure is a multiple too. It's closer than that one to the
+// unrounded promise, or as close and no lower.
+pub proof fn no_multiple_is_closer(
+  outlook: Forecast,
+  accepted: Millionths,
+  unit: Unit,
+  other: Int,
+) {
+  require other % unit == 0 and outlook.risk(other) <= accepted
+  require other <= outlook.odds.usual + outlook.odds.overruns.sum()
+
+  spec unrounded = outlook.promise(accepted).amount
+  spec figure = outlook.promise_rounded(accepted, unit).amount
+  claim figure % unit == 0
+  claim (figure - unrounded).abs() <= (other - unrounded).abs()
+  claim if (figure - unrounded).abs() == (other - unrounded).abs() { figure >= other }
+
+  forecast.rounded_is_closest(outlook.odds, accepted, unit, other)
+}
+
+// A promise is only rounded down if every risk is accepted.
+pub proof fn it_rounds_up(outlook: Forecast, accepted: Millionths, unit: Unit) {
+  require accepted < 1_000_000
+  claim outlook.promise_rounded(accepted, unit).amount >= outlook.promise(accepted).amount
 }

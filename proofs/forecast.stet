@@ -98,3 +98,52 @@ proof fn lowest_is_unique(odds: Odds, accepted: Int, amount: Int) {
   amounts = range_list(odds.usual, odds.highest_bill())
   prove if amount < odds.highest_bill() { amounts[amount - odds.usual] == amount }
 }
+
+// No multiple lies between an amount and its nearest multiple on either side.
+proof fn multiples_are_apart(amount: Int, unit: Int, other: Int) {
+  require unit >= 1, other % unit == 0
+
+  spec down = amount.floor_div(unit) * unit
+  spec up = amount.ceil_div(unit) * unit
+  claim down <= amount <= up
+  claim if other <= amount { other <= down }
+  claim if other >= amount { other >= up }
+
+  prove other == other / unit * unit
+}
+
+proof fn products_are_multiples(count: Int, unit: Int) {
+  require unit >= 1
+  claim count * unit % unit == 0
+}
+
+pub proof fn rounded_is_a_multiple(odds: Odds, accepted: Int, unit: Int) {
+  require unit >= 1
+
+  spec figure = rounded_amount(odds, accepted, unit)
+  claim figure % unit == 0 or figure == lowest_amount(odds, accepted)
+
+  products_are_multiples(lowest_amount(odds, accepted).floor_div(unit), unit)
+  products_are_multiples(lowest_amount(odds, accepted).ceil_div(unit), unit)
+}
+
+// What can be promised has no gaps, so a multiple further out is never needed.
+pub proof fn rounded_is_closest(odds: Odds, accepted: Int, unit: Int, other: Int) {
+  spec unrounded = lowest_amount(odds, accepted)
+  spec figure = rounded_amount(odds, accepted, unit)
+
+  require odds.is_valid(), unit >= 1, can_promise(odds, accepted, unrounded)
+  require other % unit == 0, can_promise(odds, accepted, other)
+
+  claim figure % unit == 0
+  claim if other >= unrounded { figure <= other } else { figure >= other }
+  claim (figure - unrounded).abs() <= (other - unrounded).abs()
+  claim if (figure - unrounded).abs() == (other - unrounded).abs() { figure >= other }
+
+  (down, up) = (unrounded.floor_div(unit) * unit, unrounded.ceil_div(unit) * unit)
+  multiples_are_apart(unrounded, unit, other)
+  products_are_multiples(unrounded.floor_div(unit), unit)
+  products_are_multiples(unrounded.ceil_div(unit), unit)
+  stated_risk_falls(odds, unrounded, up)
+  if other <= down { stated_risk_falls(odds, other, down) }
+}
