@@ -15,7 +15,7 @@ must only panic explicitly
 must terminate
 
 import ./chance { are_chances, check_chances, checked_risk, million }
-import ./forecast { lowest_amount }
+import ./forecast { lowest_amount, rounded_amount }
 import ./odds { odds_of }
 import ./plan { fits, is_plan, total_at }
 import ./quote { are_average, average_costs }
@@ -275,10 +275,62 @@ pub fn choose_by_risk_rounded<E>(
   unit: Int,
   solve: fn([Int]) -> List<Int> fails E,
 ) -> Quote fails BadChance | BadUnit | BadPlan | E {
+  spec is_good_input =
+    are_chances(estimates.size, chances) and 0 <= accepted <= million and unit >= 1
+
+  claim if succeeds { result.is_rounded_for(estimates, chances, accepted, unit) }
+  claim if succeeds and unit == 1 { result.is_right_for(estimates, chances, accepted) }
+
+  // Bad input never reaches the solver. It gets the usual costs first and the average ones last,
+  // and never a cost that couldn't occur.
+  claim (ask called) == is_good_input
+  claim before ask(given, _) { ask called or are_usual(estimates, given) }
+  claim before ask(given, _) { are_possible(estimates, given) }
+  claim if succeeds {
+    last ask(given, _) returned _ and are_average(estimates, chances, given)
+  }
+
+  claim ask.calls.size <= most_calls(estimates) + 1
+
+  // With good input, it succeeds exactly when the solver returns only plans, and stops at the first
+  // call that doesn't.
+  claim succeeds == (is_good_input and has_given_only_plans(estimates))
+  claim before ask(_, _) { has_given_only_plans(estimates) }
+
+  // The plan is one that the solver returned.
+  claim if succeeds { has_answered(result.plan.elements) }
+
+  // Its figure is never above that of the plan that ignores overruns.
+  claim if succeeds {
+    answers().first() is some(usual)
+      and result.promise.amount
+        <= rounded_amount(odds_of(estimates, chances, usual), accepted, unit)
+  }
+
+  // Nor does it lose to the answer at average costs.
+  claim if succeeds {
+    last ask(_, _) returned average
+      and not result.loses_to_rounded(odds_of(estimates, chances, average), accepted, unit)
+  }
+
+  // For a solver that only computes, in terms that an importer's proof can use.
+  claim if succeeds {
+    solve(usual_costs(estimates)) returns usual
+      and result.promise.amount
+        <= rounded_amount(odds_of(estimates, chances, usual), accepted, unit)
+  }
+
+  claim if succeeds {
+    any given: List<Int> {
+      solve(given) returns answer and answer == result.plan.elements
+    }
+  }
+
   check_chances(estimates.size, chances)
   best_quote(estimates, chances, checked_risk(accepted), highest_level, checked_unit(unit), solve)
 }
 
+// Both ways of choosing by risk, once their input is checked. They explain these claims.
 fn best_quote<E>(
   estimates: [Estimate],
   chances: [Int],
@@ -287,6 +339,43 @@ fn best_quote<E>(
   unit: Unit,
   solve: fn([Int]) -> List<Int> fails E,
 ) -> Quote fails BadPlan | E {
+  proved require are_chances(estimates.size, chances)
+  claim if succeeds { result.is_rounded_for(estimates, chances, accepted, unit) }
+  claim if succeeds and unit == 1 { result.is_right_for(estimates, chances, accepted) }
+  claim ask called
+  claim before ask(given, _) { ask called or are_usual(estimates, given) }
+  claim before ask(given, _) { are_possible(estimates, given) }
+  claim if succeeds {
+    last ask(given, _) returned _ and are_average(estimates, chances, given)
+  }
+
+  claim ask.calls.size <= most_calls(estimates) + 1
+  claim succeeds == has_given_only_plans(estimates)
+  claim before ask(_, _) { has_given_only_plans(estimates) }
+  claim if succeeds { has_answered(result.plan.elements) }
+  claim if succeeds {
+    answers().first() is some(usual)
+      and result.promise.amount
+        <= rounded_amount(odds_of(estimates, chances, usual), accepted, unit)
+  }
+
+  claim if succeeds {
+    last ask(_, _) returned average
+      and not result.loses_to_rounded(odds_of(estimates, chances, average), accepted, unit)
+  }
+
+  claim if succeeds {
+    solve(usual_costs(estimates)) returns usual
+      and result.promise.amount
+        <= rounded_amount(odds_of(estimates, chances, usual), accepted, unit)
+  }
+
+  claim if succeeds {
+    any given: List<Int> {
+      solve(given) returns answer and answer == result.plan.elements
+    }
+  }
+
   found = search.best_choices(estimates, levels_up_to(min(highest_level, estimates.size)), solve)
   var candidates = found.choices.map(choice => choice.plan)
   candidates.push(Frozen.of(Plan(estimates, ask(average_costs(estimates, chances), solve))))

@@ -3,7 +3,7 @@
 must only panic explicitly
 
 import ./chance { Millionths, are_chances, million }
-import ./forecast { Promise, lowest_amount, stated_risk }
+import ./forecast { Promise, rounded_amount, stated_risk }
 import ./odds { Odds, odds_of }
 import ./plan { Estimate, Plan }
 import ./solver { are_possible }
@@ -34,21 +34,23 @@ pub fn best_of(
 ) -> Quote {
   proved require are_chances(estimates.size, chances), usual_plan.is_priced_by(estimates)
   proved require candidates.size > 0, every plan in candidates { plan.is_priced_by(estimates) }
-  claim result.is_right_for(estimates, chances, accepted)
+  claim result.is_rounded_for(estimates, chances, accepted, unit)
+  claim if unit == 1 { result.is_right_for(estimates, chances, accepted) }
   claim result.promise.amount
-    <= lowest_amount(odds_of(estimates, chances, usual_plan.elements), accepted)
+    <= rounded_amount(odds_of(estimates, chances, usual_plan.elements), accepted, unit)
   claim every plan in candidates {
-    not result.loses_to(odds_of(estimates, chances, plan.elements), accepted)
+    not result.loses_to_rounded(odds_of(estimates, chances, plan.elements), accepted, unit)
   }
 
   // It's the first candidate that's as good, unless it promises less than any of them.
   claim (any at in 0..candidates.size {
     result.plan.elements == candidates[at].elements and every plan in candidates[..at] {
-      result.beats(odds_of(estimates, chances, plan.elements), accepted)
+      result.beats_rounded(odds_of(estimates, chances, plan.elements), accepted, unit)
     }
   })
     or (result.plan.elements == usual_plan.elements and every plan in candidates {
-      result.promise.amount < lowest_amount(odds_of(estimates, chances, plan.elements), accepted)
+      result.promise.amount
+        < rounded_amount(odds_of(estimates, chances, plan.elements), accepted, unit)
     })
 
   var best = quote_for(estimates, candidates[0], chances, accepted, unit)
@@ -57,12 +59,12 @@ pub fn best_of(
     // The best so far is the candidate at `winner`.
     invariant 0 <= winner < at and best.plan.elements == candidates[winner].elements
     invariant every plan in candidates[..at] {
-      not best.loses_to(odds_of(estimates, chances, plan.elements), accepted)
+      not best.loses_to_rounded(odds_of(estimates, chances, plan.elements), accepted, unit)
     }
 
     // Only a better one replaces it, so it beats all of those before it.
     invariant every plan in candidates[..winner] {
-      best.beats(odds_of(estimates, chances, plan.elements), accepted)
+      best.beats_rounded(odds_of(estimates, chances, plan.elements), accepted, unit)
     }
 
     if is_among(candidates[..at], candidates[at]) { continue }
@@ -92,8 +94,11 @@ fn quote_for(
   unit: Unit,
 ) -> Quote {
   proved require are_chances(estimates.size, chances), plan.is_priced_by(estimates)
-  claim result.plan.elements == plan.elements and result.is_right_for(estimates, chances, accepted)
-  claim result.promise.amount == lowest_amount(odds_of(estimates, chances, plan.elements), accepted)
+  claim result.plan.elements == plan.elements
+  claim result.is_rounded_for(estimates, chances, accepted, unit)
+  claim if unit == 1 { result.is_right_for(estimates, chances, accepted) }
+  claim result.promise.amount
+    == rounded_amount(odds_of(estimates, chances, plan.elements), accepted, unit)
   claim result.promise.risk
     == stated_risk(odds_of(estimates, chances, plan.elements), result.promise.amount)
 
@@ -124,16 +129,41 @@ pub spec fn Quote.is_right_for(self, estimates: [Estimate], chances: [Int], acce
     and exact.true_risk(@promise.amount) <= accepted
 }
 
-// The rival's promise is higher, or is the same with a higher risk.
-pub spec fn Quote.beats(self, rival: Odds, accepted: Int) -> Bool {
-  amount = lowest_amount(rival, accepted)
+// The same, for a promise that's rounded to the unit.
+pub spec fn Quote.is_rounded_for(
+  self,
+  estimates: [Estimate],
+  chances: [Int],
+  accepted: Int,
+  unit: Int,
+) -> Bool {
+  opaque
+
+  exact = odds_of(estimates, chances, @plan.elements)
+  @plan.is_priced_by(estimates)
+    and @promise.is_rounded_for(exact, accepted, unit)
+    and exact.true_risk(@promise.amount) <= accepted
+}
+
+// The rival's figure in this unit is higher, or is the same with a higher risk.
+pub spec fn Quote.beats_rounded(self, rival: Odds, accepted: Int, unit: Int) -> Bool {
+  amount = rounded_amount(rival, accepted, unit)
   @promise.amount < amount
     or (@promise.amount == amount and @promise.risk < stated_risk(rival, amount))
 }
 
-// The rival's promise is lower, or is the same with a lower risk.
-pub spec fn Quote.loses_to(self, rival: Odds, accepted: Int) -> Bool {
-  amount = lowest_amount(rival, accepted)
+// The rival's figure in this unit is lower, or is the same with a lower risk.
+pub spec fn Quote.loses_to_rounded(self, rival: Odds, accepted: Int, unit: Int) -> Bool {
+  amount = rounded_amount(rival, accepted, unit)
   @promise.amount > amount
     or (@promise.amount == amount and @promise.risk > stated_risk(rival, amount))
+}
+
+// The same two with no rounding, which an importer's claims may name.
+pub spec fn Quote.beats(self, rival: Odds, accepted: Int) -> Bool {
+  @beats_rounded(rival, accepted, 1)
+}
+
+pub spec fn Quote.loses_to(self, rival: Odds, accepted: Int) -> Bool {
+  @loses_to_rounded(rival, accepted, 1)
 }
