@@ -88,9 +88,11 @@ pub proof fn round_figures_rise(outlook: Forecast, less: Millionths, more: Milli
   bold = outlook.promise_rounded(more, unit).amount
   promises_rise(outlook, less, more)
   forecast.rounded_is_a_multiple(outlook.odds, less, unit)
-  forecast.rounded_is_a_multiple(outlook.odds, more, unit)
-  if less < more { it_rounds_up(outlook, less, unit) }
+
+  // A multiple that I can promise at less risk, I can promise at more, so `bold` needn't pass it.
   if wary % unit == 0 { forecast.rounded_is_closest(outlook.odds, more, unit, wary) }
+
+  // And if `bold` was rounded up past both promises, there was a multiple for `wary` too.
   if bold % unit == 0 and bold >= outlook.promise(less).amount {
     risks_fall(outlook, outlook.promise(less).amount, bold)
     forecast.rounded_is_closest(outlook.odds, less, unit, bold)

@@ -108,13 +108,6 @@ proof fn multiples_are_apart(amount: Int, unit: Int, other: Int) {
   claim down <= amount <= up
   claim if other <= amount { other <= down }
   claim if other >= amount { other >= up }
-
-  prove other == other / unit * unit
-}
-
-proof fn products_are_multiples(count: Int, unit: Int) {
-  require unit >= 1
-  claim count * unit % unit == 0
 }
 
 pub proof fn rounded_is_a_multiple(odds: Odds, accepted: Int, unit: Int) {
@@ -122,9 +115,6 @@ pub proof fn rounded_is_a_multiple(odds: Odds, accepted: Int, unit: Int) {
 
   spec figure = rounded_amount(odds, accepted, unit)
   claim figure % unit == 0 or figure == lowest_amount(odds, accepted)
-
-  products_are_multiples(lowest_amount(odds, accepted).floor_div(unit), unit)
-  products_are_multiples(lowest_amount(odds, accepted).ceil_div(unit), unit)
 }
 
 // What can be promised has no gaps, so a multiple further out is never needed.
@@ -142,8 +132,6 @@ pub proof fn rounded_is_closest(odds: Odds, accepted: Int, unit: Int, other: Int
 
   (down, up) = (unrounded.floor_div(unit) * unit, unrounded.ceil_div(unit) * unit)
   multiples_are_apart(unrounded, unit, other)
-  products_are_multiples(unrounded.floor_div(unit), unit)
-  products_are_multiples(unrounded.ceil_div(unit), unit)
   stated_risk_falls(odds, unrounded, up)
   if other <= down { stated_risk_falls(odds, other, down) }
 }
