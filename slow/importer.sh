@@ -50,13 +50,16 @@ fn main() {
   Console.print("{choices.map(choice => choice.worst_cost)} after {calls} calls")
   quote = overruns.choose_by_risk(estimates, [100_000, 100_000], 50_000, 1, cheapest_one)
   Console.print("promising {quote.promise.amount}")
+  rounded = overruns.choose_by_risk_rounded(estimates, [100_000, 0], 50_000, 1, 5, cheapest_one)
+  Console.print("or {rounded.promise.amount}")
 }
 END
 
 stet prove
 printed=$(stet run)
 [ "$printed" = "[10, 21] after 4 calls
-promising 21" ] || { echo "$printed"; exit 1; }
+promising 21
+or 15" ] || { echo "$printed"; exit 1; }
 
 cat > src/main.stet <<'END'
 import local/overruns { Estimate, Forecast, Plan }
@@ -106,11 +109,29 @@ fn promise_against_usual(estimates: [Estimate], chances: [Int], accepted: Int) -
   (promise.risk, promise.amount, Forecast(usual, chances).promise(accepted).amount)
 }
 
+// The same holds of round figures, for any unit.
+fn rounded_against_usual(estimates: [Estimate], chances: [Int], unit: Int) -> (Int, Int, Int) {
+  claim if succeeds { result.0 <= 50_000 and result.1 <= result.2 }
+
+  usual = Plan(estimates, cheapest_one(estimates.map(estimate => estimate.usual)))
+  quote = overruns.choose_by_risk_rounded(estimates, chances, 50_000, 1, unit, cheapest_one)
+  usual_promise = Forecast(usual, chances).promise_rounded(50_000, unit)
+  (quote.promise.risk, quote.promise.amount, usual_promise.amount)
+}
+
+// A program that gives no unit doesn't have to handle a BadUnit.
+fn unrounded(estimates: [Estimate], chances: [Int]) -> Int
+    fails overruns.BadChance | overruns.BadPlan {
+  quote = overruns.choose_by_risk(estimates, chances, 50_000, 1, cheapest_one)
+  Forecast(quote.plan, chances).promise(50_000).amount
+}
+
 fn main() {
   estimates = [Estimate { usual: 10, overrun: 30 }, Estimate { usual: 12, overrun: 9 }]
   Console.print("{chosen(estimates, 1)} {against_usual(estimates, 1)}")
   Console.print("{against_rival(estimates, 1, 0)} {listed_against_rival(estimates, 1, 0)}")
   Console.print("{promise_against_usual(estimates, [100_000, 100_000], 50_000)}")
+  Console.print("{rounded_against_usual(estimates, [0, 0], 5)} {unrounded(estimates, [0, 0])}")
 }
 END
 
