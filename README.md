@@ -190,6 +190,13 @@ These hold for any solver, including one that keeps state or uses ports. Those a
 - The promise is never above that of the solver's first answer, which ignores overruns, or of its answer at average costs.
 - No candidate has a lower promise, or the same with a lower risk. Of those that tie, it's the earliest. That the candidates are the right ones is only tested.
 
+**Round figures**
+- A figure comes with its own stated risk, and with the lowest level whose worst cost covers it.
+- It's never broken more often than was accepted, and is never above the cost with every overrun. Accepting less risk never lowers a plan's figure (proved.stet).
+- If any multiple of the unit that fits in an Int has an accepted risk and isn't above that cost, the figure is the closest of those to the unrounded promise, and the higher in a tie. Otherwise, or with a unit of 1, the promise is unchanged. It only rounds down if every risk is accepted (proved.stet).
+- `promise_rounded` fails exactly when the accepted risk or the unit is bad.
+- What's said of `choose_by_risk`, above and below, holds of `choose_by_risk_rounded` too, with each plan's figure in place of its promise, and with a unit below 1 as bad input.
+
 **The solver's calls**
 - The first has the usual costs. Each has one cost for every element, between its usual cost and that plus its overrun.
 - There are at most two for each different overrun above 0, or one if there's no such overrun. `choose_by_risk` may make one more, and its last has the average costs.
@@ -211,6 +218,7 @@ No sum in the package overflows, and no index is out of range.
 - Which elements `worst_elements` names, and in what order.
 - Which failure you get.
 - That `choose_by_risk` makes the same calls as `choose_up_to` before its last, and that its candidates are those levels' plans, in order, and then the last answer.
+- That `choose_by_risk_rounded` has the same calls and candidates as `choose_by_risk`, and with a unit of 1 chooses the same plan.
 - That a promise for 1,000 elements is quick. test/promises.stet checks that time, and the answers at that size.
 - That the choice is the best when the solver itself calls this package.
 - That the solver is never called except through `ask`. The tests look at its calls from inside the solver: their costs, their number, and which answer is kept.
