@@ -144,7 +144,7 @@ in 25s, [1] promises 19
 | `choose_by_risk_rounded(estimates, chances, accepted, highest_level, unit, solve)` | A `Quote`, from the same candidates and calls as `choose_by_risk`. The lowest figure wins, then the lower risk, then the earlier candidate. |
 
 **The figure** is the multiple that's closest to the unrounded promise, among those whose risk is accepted and that aren't above the plan's cost with every overrun. If two are as close, it's the higher. Zero and negative multiples count, and a unit of 1 changes nothing.
-- **It rounds up,** even if a lower multiple is closer, because that has more risk than you accepted. Only accepting 1,000,000 lets it round down.
+- **It rounds up,** even if a lower multiple is closer, because its stated risk is more than you accepted. Only accepting 1,000,000 lets it round down.
 - **It may not be round.** If there's no such multiple, you get the unrounded promise, and choosing compares that with the other candidates' figures.
 
 **A unit below 1** fails with `BadUnit`, which has that `unit`, and the solver isn't called. A `BadChance` is reported ahead of it.
@@ -166,52 +166,56 @@ Bounds can't help where the best plans at most thresholds tie or nearly tie. Tha
 With large plans, `choose_up_to` can take a call or two for each level. Picking 10,000 of 20,000 took about 17,000 calls for every level, and 24 for the last alone.
 
 ## What's proved
-These hold for any solver, including one that keeps state or uses ports. Those about a result are for calls that return one.
+These hold for any solver that doesn't itself call this package, including one that keeps state or uses ports. Those about a result are for calls that return one.
 
 **The worst cost**
 - A plan's worst cost is exactly its usual cost plus its largest overruns, up to the allowed number.
 - If no more estimates go wrong than were allowed, and none by more than its overrun, the bill is never above the worst cost (proved.stet).
-- In the list from `choose_up_to`, allowing more overruns never lowers the worst cost. With an exact solver, it doesn't across separate calls of `choose` either (proved.stet).
+- In the list from `choose_up_to`, allowing more overruns never lowers the worst cost. With an exact solver, the same holds across separate calls of `choose` (proved.stet).
 
 **The choice for a level**
 - Each chosen plan is one that the solver returned during that call.
-- Its worst case is never worse than that of any plan that the solver returned, including the first, which ignores overruns. Of those that tie, it's the earliest.
+- Its worst case is never worse than that of any plan that the solver returned, including the first, which ignores overruns. Of those that tie, it's the one that was returned first.
 - If the solver is exact, no plan that it could choose has a lower worst cost. Exact means that no such plan was cheaper than its answer, at the costs that it was passed.
 
-**Risks and promises,** against the exact chances that odds.stet defines
-- A risk is never understated, and is never above 1,000,000. It's 0 exactly when no bill that can occur is above the amount, and never rises as the amount rises (proved.stet).
-- It's at most a millionth above the true risk, rounded up, of the amount or of the lower one described above. That's for plans of up to a million million elements.
+**Risks and promises**
+
+The *true risk* is the exact chance that the bill is above an amount, if your chances are right and elements overrun independently, by their whole overrun (odds.stet). The *stated risk* is the one that you're told.
+- The stated risk is never below the true risk, or above 1,000,000. It's 0 exactly when no bill that can occur is above the amount, and never rises as the amount rises (proved.stet).
+- It's the true risk rounded up, or a millionth more. But if the plan's overruns total more than 100,000, it may be as high as that for a lower amount: lower by at most a 100,000th of that total for each of the plan's elements.
 - A promise is the lowest amount, from the usual cost up, whose stated risk is accepted. It comes with that risk, and with the lowest level whose worst cost covers it.
-- It's never broken more often than was accepted, and is never above the cost with every overrun. Accepting less risk never lowers it (proved.stet).
+- A promise's true risk is never more than you accepted, and its amount is never above the cost with every overrun. Accepting less risk never lowers a plan's promise (proved.stet).
 - `Forecast` and `promise` fail exactly when their input is bad.
 
 **The choice by risk**
 - The plan is one that the solver returned during that call, and the promise is that plan's own.
 - The promise is never above that of the solver's first answer, which ignores overruns, or of its answer at average costs.
-- No candidate has a lower promise, or the same with a lower risk. Of those that tie, it's the earliest. That the candidates are the right ones is only tested.
+- Among the candidates, the lowest promise wins, then the lower stated risk, then the earlier one. That the right plans are candidates is only tested.
 
 **Round figures**
 - A figure comes with its own stated risk, and with the lowest level whose worst cost covers it.
-- It's never broken more often than was accepted, and is never above the cost with every overrun. Accepting less risk never lowers a plan's figure (proved.stet).
-- If any multiple of the unit that fits in an Int has an accepted risk and isn't above that cost, the figure is the closest of those to the unrounded promise, and the higher in a tie. Otherwise, or with a unit of 1, the promise is unchanged. It only rounds down if every risk is accepted (proved.stet).
+- Its true risk is never more than you accepted, and it's never above the cost with every overrun. Accepting less risk never lowers a plan's figure (proved.stet).
+- A multiple of the unit qualifies if its stated risk is accepted, it isn't above the cost with every overrun, and it fits in an Int. The figure is the qualifying multiple that's closest to the unrounded promise, or the higher in a tie. If none qualifies, or the unit is 1, the promise is unchanged (proved.stet).
+- A promise is only rounded down if you accept a risk of 1,000,000 (proved.stet).
 - `promise_rounded` fails exactly when the accepted risk or the unit is bad.
-- What's said of `choose_by_risk`, above and below, holds of `choose_by_risk_rounded` too, with each plan's figure in place of its promise, and with a unit below 1 as bad input.
+- All that's proved of `choose_by_risk` holds for `choose_by_risk_rounded` too. It compares round figures, and a unit below 1 counts as bad input.
 
 **The solver's calls**
 - The first has the usual costs. Each has one cost for every element, between its usual cost and that plus its overrun.
 - There are at most two for each different overrun above 0, or one if there's no such overrun. `choose_by_risk` may make one more, and its last has the average costs.
-- `choose` and `choose_up_to` fail exactly when the solver fails, or gives an answer that's a `BadPlan`, as described above. The solver isn't called again after that. So does `choose_by_risk`, which also fails on bad input, without calling the solver.
+- `choose` and `choose_up_to` fail exactly when the solver fails or gives an answer that's a `BadPlan`, and the solver isn't called again after that. `choose_by_risk` fails in the same cases, and on bad input, for which the solver is never called.
 - The search ends, as long as each call of the solver does.
 
 No sum in the package overflows, and no index is out of range.
 
 **Where the proofs stop**
+- Promises, round figures and the choice by risk all go by stated risks. So a promise is safe, but may be higher than it need be, and a candidate that's truly better may lose. This matters most if a plan's overruns total more than 100,000, as they often do in cents. A round figure can then be a whole unit too high, and one huge overrun, however unlikely, can make a promise many times too high. REVIEWS.md has examples.
 - The claims about the solver see the calls that go through `ask` in solver.stet, which is the only place that calls it. They wouldn't see a call that a later change made directly.
-- They leave out a solver that itself calls this package, since its inner calls would be counted too.
-- Your own proofs can't name `ask`. So the claims on the choice are stated again by calling the solver, apart from those on ties and on the other candidates for a choice by risk. That form covers a solver that edits nothing and uses no ports.
+- Your own proofs can't name `ask`. So the claims on the choice have a second form that you can build on, for a solver that edits nothing and uses no ports. That form leaves out ties, and compares a choice by risk only with the plan that ignores overruns.
 
 ## What's checked at run time
 - That an `Estimate` has no negative overrun, and that its highest cost fits in an Int.
+- That a level is from 0 to 2^56, or else the call panics. Only `highest_level` may be higher, so don't pass `Int.max_value()` to `choose`, `choose_up_to` or a plan's methods.
 - That each of the solver's answers is a plan. Nothing checks that it's the cheapest.
 
 ## What's only tested
