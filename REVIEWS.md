@@ -30,3 +30,21 @@ These all keep the rules as they're written, but could hurt a user.
 5. **`Int.max_value()` means every level only when choosing by risk.** `plan.worst_cost(Int.max_value())` compiles and then panics, as `choose` and `choose_up_to` do with any level above 2^56. NOTES.md only says that a negative level panics.
 6. **The allowed extra millionth can cost a whole overrun,** even with small overruns. 21 elements of (0, 1,000), each with a chance of 500,000, are above 10,000 exactly half of the time. That's stated as 500,001, so accepting 500,000 promises 11,000.
 7. **A plan outside the candidates can be far better,** as README.md warns. Pick one of (9, 1,000), (10, 1,000) and (45, 0), with chances 500,000, 40,000 and 0, accepting 50,000 at every level. The answer promises 45, though element 1 could promise 10.
+
+## 2027-01-09, at 7e0aa80
+No new bug. The code is the same as in the review above, so its bug and its seven cases still stand.
+
+### What I tried
+- 1,200 problems of up to about 290 elements, with real solvers: routes, spanning trees, assignments and knapsacks of gains, with their answers shuffled. `choose`, `choose_up_to` and `worst_elements` agreed with trying every threshold. In the 889 where the chosen plan's overruns totaled at most 100,000, the round figure's risk agreed with exact arithmetic.
+- A project that adds the package. It read estimates from JSON, chose in several tasks at once, and had solvers that fail in their own ways, change the caller's estimates or call the package. Bad estimates were refused, a plan couldn't be altered, and `stet release` of the package passes.
+- Changing one argument: the highest level, minutes to seconds, and the order of a plan's elements, which changed no promise in 2 million plans.
+- Time and memory with ties, near ties, one plan shared by 200,000 levels, and plans of up to 8 million elements.
+
+### For the owner to decide
+These keep the rules too. The numbers carry on from the list above.
+
+8. **Trying more levels can give a worse promise.** Pick two of (50, 30), (30, 50), (10, 20) and (20, 70), with chances 500,000, 40,000, 10,000 and 100,000, accepting 50,000. A highest level of 1 gives elements 1 and 2, promising 40. A highest level of 2, or every level, gives 0 and 2, promising 90, though the solver returned 1 and 2 twice during that call. The two plans tie at level 1, and which of them becomes the candidate depends on the highest level. It happened in about 1 in 1,000 small problems with round costs, and on 2 of the 200 grids in case 9. README.md doesn't say that it can.
+9. **Counting in a large unit can hide the chances from the search.** Pick one of two elements that are both (10, 9) in minutes, with chances 100,000 and 1, accepting 50,000 at every level. The answer is the riskier one, promising 19 minutes. In seconds it's the safer one, promising 10 minutes. Both average costs round down to 10, and no other call of the solver depends on the chances. On 200 grids with routes of 48 roads (1 to 5 minutes, up to 9 more, and chances of 10,000 or 100,000), minutes gave a higher promise than seconds on 144, and never a lower one. It was 2 minutes higher on average, in about 112, and 11 at worst. README.md does advise a small unit, but case 1 shows that a small unit has its own cost.
+10. **Every level of a large plan takes gigabytes.** With the estimates of the bug above, `choose_up_to` for every level took 12 s and 0.6 GB to pick 10,000 of 20,000, and 90 s and 4.3 GB to pick 30,000 of 60,000. Four fifths of that time was the package's own. README.md gives the calls for the first of these, but of memory it only says that each level takes some.
+11. **Under a price cap, one level is 500 times slower than its neighbors.** Picking 10 of 100,000 elements that all have a highest cost of 1,000,000, `choose` took 0.14 s allowing 9 or 11. Allowing 10, it took 78 s and 130,977 calls. Asking for every level always includes that one. An earlier ticket accepted this many calls for ties, and README.md warns of them, but gives no time.
+12. **A program that says `must not panic` can't use the package's ways of choosing, or its forecasts.** `stet prove` refuses those calls there, even with good constant input. README.md says that no sum overflows and no index is out of range, and doesn't mention this.
