@@ -85,6 +85,24 @@ test "huge overruns are rounded up, but never past their total" {
   expect promised(forecast, 0) == (7_000_000_000_000_000_001, 0, 2)
 }
 
+// A route along 48 roads, and then some crossings that have these overruns and chances.
+fn route_with(crossings: [(Int, Int)]) -> Forecast {
+  legs = List.filled(48, (60, 150_000)) + crossings
+  Forecast(whole_plan(legs.map(((overrun, _)) => (100, overrun))), legs.map(leg => leg.1))
+}
+
+test "a bridge that almost never fails doesn't spoil the promise" {
+  forecast = route_with([(1_000_000_000, 1)])
+  expect promised(forecast, 50_000) == (5_560, 47_782, 1)
+  expect forecast.risk(5_559) == 95_592
+  expect promised(forecast, 0) == (1_000_007_780, 0, 49)
+}
+
+test "nor do two huge overruns, whether they're alike or far apart" {
+  ferry = each(4_000_000_000_000_000_001, 1_000_000_007)
+  expect promised(route_with([(1_000_000_007, 1), (ferry, 10_000)]), 50_000) == (5_720, 31_550, 1)
+}
+
 test "a promise may be further from the usual cost than an Int can count" {
   (least, most) = (Int.min_value(), Int.max_value())
   forecast = Forecast(whole_plan([(least, most), (0, most), (0, 1)]), List.filled(3, 500_000))

@@ -358,6 +358,17 @@ test "the average of a huge overrun is rounded down without overflow" {
   expect chosen.promise.amount == 7_000_000_000_000_000_001
 }
 
+test "a route whose bridge almost never fails beats a dear fixed price" {
+  estimates = estimates_of(List.filled(48, (100, 60)) + [(100, 1_000_000_000), (20_000, 0)])
+  chances = List.filled(48, 150_000) + [1, 0]
+  route = List.filled_by(49, element => element)
+  chosen = choose_by_risk(estimates, chances, 50_000, Int.max_value(), costs => {
+    cheapest([route, [49]], costs)
+  })
+
+  expect summary(chosen) == (route, 5_560, 47_782, 1)
+}
+
 test "with no elements, the empty plan promises 0" {
   expect summary(choose_by_risk([], [], 0, 5, _ => [])) == ([], 0, 0, 0)
 }
