@@ -87,6 +87,15 @@ pub fn Forecast.risk(self, amount: Int) -> Millionths {
     result <= @odds.true_risk(amount - @odds.slack()) + 1
   }
 
+  // If a huge overrun would break the amount alone, only the smaller ones loosen its risk.
+  claim every overrun in @odds.overruns {
+    if @odds.overruns.size <= million * million
+        and @odds.is_huge(overrun)
+        and @odds.usual + overrun > amount {
+      result <= @odds.true_risk(amount - @odds.slack_for(@odds.total_below(overrun))) + 1
+    }
+  }
+
   proof grid_is_sound(@odds)
   proof stated_risk_is_never_low(@odds, amount)
   proof stated_risk_is_close(@odds, amount)

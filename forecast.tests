@@ -236,13 +236,23 @@ fn telling_amounts(outcomes: [Outcome]) -> List<Int> {
   outcomes.flat_map(outcome => [Int(outcome.bill) - 1, Int(outcome.bill)]).sorted()
 }
 
+// The risk of this amount may be that of one which is lower by this much.
+fn model_slack(plan: Plan, amount: Int) -> i128 {
+  var total = plan.overruns.sum(overrun => i128(overrun))
+  for overrun in plan.overruns {
+    smaller = plan.overruns.filter(other => other < overrun).sum(other => i128(other))
+    if overrun > 10 * smaller and plan.usual_cost + overrun > amount { total = min(total, smaller) }
+  }
+
+  if total > 100_000 { total * plan.elements.size / 100_000 } else { 0 }
+}
+
 fn expect_true_risks(plan: Plan, chances: [Int]) {
   forecast = Forecast(plan, chances)
   outcomes = outcomes_of(plan, chances)
-  total = plan.overruns.sum(overrun => i128(overrun))
-  slack = if total > 100_000 { total * plan.elements.size / 100_000 } else { 0 }
   var before = 1_000_000
   for amount in telling_amounts(outcomes) {
+    slack = model_slack(plan, amount)
     risk = forecast.risk(amount)
     expect model_risk(outcomes, amount) <= risk <= model_risk(outcomes, amount - slack) + 1
     expect (risk == 0) == (model_risk(outcomes, amount) == 0)
@@ -314,6 +324,15 @@ test "large overruns have risks and promises within the allowed slack" (
 ) {
   plan = whole_plan(elements.map(((usual, overrun, _)) => (Int(usual), overrun >> shift)))
   chances = elements.map(element => Int(element.2))
+  expect_true_risks(plan, chances)
+  expect_lowest_promises(plan, chances)
+}
+
+test "overruns of very different sizes have risks and promises within the allowed slack" (
+  elements: Few<(i32, Large, Shift, Millionths)>,
+) {
+  plan = whole_plan(elements.map(((usual, overrun, shift, _)) => (Int(usual), overrun >> shift)))
+  chances = elements.map(element => Int(element.3))
   expect_true_risks(plan, chances)
   expect_lowest_promises(plan, chances)
 }

@@ -66,10 +66,19 @@ pub spec fn Odds.highest_bill(self) -> Int { @usual + @possible().sum() }
 
 // A stated risk may be that of an amount which is lower by this much: a 100,000th of the overruns'
 // total for each element, if that total is above 100,000.
-pub spec fn Odds.slack(self) -> Int {
-  total = @overruns.sum()
+pub spec fn Odds.slack(self) -> Int { @slack_for(@overruns.sum()) }
+
+// The same, if only overruns with this total count.
+pub spec fn Odds.slack_for(self, total: Int) -> Int {
   if total > 100_000 { @overruns.size * (total / 100_000) } else { 0 }
 }
+
+// The total of the overruns that are smaller than this one.
+pub spec fn Odds.total_below(self, overrun: Int) -> Int {
+  @overruns.sum(other => if other < overrun { other } else { 0 })
+}
+
+pub spec fn Odds.is_huge(self, overrun: Int) -> Bool { overrun > 10 * @total_below(overrun) }
 
 // The true risk is certain below the usual cost, and is 0 exactly from the highest bill up.
 pub proof fn Odds.true_risk_at_the_ends(self, amount: Int) {
