@@ -3,6 +3,7 @@
 must only panic explicitly
 
 import ./chance { BadChance, Millionths, are_chances, check_chances, checked_risk, million }
+import ./hazards { hazards_of, odds_with }
 import ./largest { largest_total }
 import ./odds { Odds, odds_of_plan }
 import ./plan { Plan }
@@ -30,7 +31,9 @@ pub type Forecast {
   claim @odds.is_valid() and @odds.usual == @plan.usual_cost and @odds.overruns == @plan.overruns
   claim @highest_bill == @odds.highest_bill() and @step == step_of(@odds)
   claim @risks.size == steps_of(@odds).sum()
-  claim every at, risk in @risks { risk == table_risk(steps_of(@odds), @odds.chances, at) }
+  claim every at, risk in @risks {
+    risk == table_risk(steps_of(@odds), in_order(@odds).chances, at)
+  }
 
 // An amount to quote, the risk that the bill is above it, and the lowest level of caution at which
 // the plan's worst cost is at least that amount.
@@ -51,12 +54,11 @@ pub fn of_checked(plan: Plan, chances: [Int]) -> Forecast {
   claim result.odds == odds_of_plan(plan, chances)
 
   spec exact = odds_of_plan(plan, chances)
-  own_chances = plan.elements.map(element => chances[element])
-  possible: List<Int> = List.filled_by(plan.overruns.size, at => {
-    if own_chances[at] > 0 { plan.overruns[at] } else { 0 }
-  })
-
-  prove own_chances == exact.chances and possible == exact.possible() and exact.is_valid()
+  ascending = hazards.ascending(plan, chances)
+  own_chances = ascending.map(hazard => hazard.1)
+  possible = ascending.map(hazard => hazard.0)
+  prove exact.is_valid()
+  proof hazards.hazards_are_sound(exact)
   proof highest_bill_is_a_cost(plan, exact)
 
   // This may not fit in an Int, if the usual cost is negative.
@@ -244,7 +246,7 @@ pub spec fn stated_risk(odds: Odds, amount: Int) -> Int {
 
   if amount < odds.usual { return million }
   if amount >= odds.highest_bill() { return 0 }
-  table_risk(steps_of(odds), odds.chances, (amount - odds.usual) / step_of(odds))
+  table_risk(steps_of(odds), in_order(odds).chances, (amount - odds.usual) / step_of(odds))
 }
 
 spec fn step_of(odds: Odds) -> Int {
@@ -258,5 +260,8 @@ spec fn step_of(odds: Odds) -> Int {
 spec fn steps_of(odds: Odds) -> [Int] {
   opaque
 
-  odds.possible().map(overrun => overrun.ceil_div(step_of(odds)))
+  in_order(odds).overruns.map(overrun => overrun.ceil_div(step_of(odds)))
 }
+
+// The table only grows as far as the overruns so far, so it's quickest to take the smallest first.
+spec fn in_order(odds: Odds) -> Odds { odds_with(odds.usual, hazards_of(odds)) }

@@ -22,10 +22,11 @@ proof fn highest_bill_is_a_cost(plan: Plan, odds: Odds) {
 // The steps are the overruns rounded up, so the table reaches the highest bill.
 proof fn grid_is_sound(odds: Odds) {
   require odds.is_valid()
-  claim is_rounded_up(odds, step_of(odds), steps_of(odds))
+  claim is_rounded_up(in_order(odds), step_of(odds), steps_of(odds))
   claim odds.usual <= odds.highest_bill() <= odds.usual + steps_of(odds).sum() * step_of(odds)
 
-  steps_cover(odds.possible(), step_of(odds))
+  hazards.hazards_are_sound(odds)
+  steps_cover(in_order(odds).overruns, step_of(odds))
 }
 
 proof fn steps_cover(overruns: [Int], step: Int) {
@@ -42,7 +43,15 @@ proof fn stated_risk_is_never_low(odds: Odds, amount: Int) {
   odds.true_risk_at_the_ends(amount)
   if amount >= odds.usual {
     step = step_of(odds)
-    tail.table_is_never_low(odds, step, steps_of(odds), (amount - odds.usual) / step, amount)
+    grid_is_sound(odds)
+    hazards.any_order_has_the_same_risk(odds, hazards_of(odds), amount)
+    tail.table_is_never_low(
+      in_order(odds),
+      step,
+      steps_of(odds),
+      (amount - odds.usual) / step,
+      amount,
+    )
   }
 }
 
@@ -58,7 +67,8 @@ proof fn stated_risk_is_close(odds: Odds, amount: Int) {
   if amount >= odds.usual and odds.overruns.size <= million * million {
     step = step_of(odds)
     at = (amount - odds.usual) / step
-    tail.table_is_close(odds, step, steps_of(odds), at, amount - odds.slack())
+    hazards.any_order_has_the_same_risk(odds, hazards_of(odds), amount - odds.slack())
+    tail.table_is_close(in_order(odds), step, steps_of(odds), at, amount - odds.slack())
   }
 }
 
@@ -72,10 +82,13 @@ pub proof fn stated_risk_falls(odds: Odds, lower: Int, higher: Int) {
   require odds.is_valid(), lower <= higher
   claim 0 <= stated_risk(odds, higher) <= stated_risk(odds, lower) <= million
 
+  grid_is_sound(odds)
   step = step_of(odds)
   (from, to) = ((lower - odds.usual) / step, (higher - odds.usual) / step)
-  tail.table_falls(steps_of(odds), odds.chances, to, to)
-  if lower >= odds.usual { tail.table_falls(steps_of(odds), odds.chances, from, to) }
+  tail.table_falls(steps_of(odds), in_order(odds).chances, to, to)
+  if lower >= odds.usual {
+    tail.table_falls(steps_of(odds), in_order(odds).chances, from, to)
+  }
 }
 
 // A risk only changes at a whole step or at the highest bill, so no other amount can be the lowest.

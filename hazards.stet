@@ -1,0 +1,64 @@
+// A plan's overruns with their chances, smallest first. Its stated risks are worked out from these.
+
+must only panic explicitly
+
+import ./chance { are_chances, million }
+import ./odds { Odds, odds_of_plan }
+import ./plan { Plan }
+
+part proofs/hazards
+
+// An overrun and its chance. One that has no chance counts as 0.
+pub type Hazard = (Int, Int)
+
+pub fn ascending(plan: Plan, chances: [Int]) -> List<Hazard> {
+  proved require are_chances(chances.size, chances)
+  proved require every element in plan.elements { 0 <= element < chances.size }
+  claim result == hazards_of(odds_of_plan(plan, chances))
+
+  spec exact = odds_of_plan(plan, chances)
+  var found: List<Hazard> = List.filled_by(plan.elements.size, at => {
+    chance = chances[plan.elements[at]]
+    (if chance > 0 { plan.overruns[at] } else { 0 }, chance)
+  })
+
+  prove found == as_given(exact)
+  found.sort()
+  proof permutation_sorted(hazards_of(exact), found, (a, b) => a < b)
+  found
+}
+
+pub spec fn hazards_of(odds: Odds) -> [Hazard] { in_order(as_given(odds)) }
+
+// The hazards in the plan's order.
+spec fn as_given(odds: Odds) -> [Hazard] {
+  range_list(0, odds.overruns.size).map(at => (odds.possible()[at], odds.chances.get(at) else 0))
+}
+
+// This can't call `sorted`, which only takes lists that code can hold.
+spec fn in_order(hazards: [Hazard]) -> [Hazard] {
+  opaque
+
+  claim result.size == hazards.size and is_permutation(result, hazards)
+  claim result.sorted((a, b) => a < b)
+
+  last = hazards.last() else return []
+  earlier = in_order(hazards[..hazards.size - 1])
+  at = earlier.find_where(hazard => hazard > last) else earlier.size
+  earlier[..at] + [last] + earlier[at..]
+}
+
+pub spec fn are_hazards(hazards: [Hazard]) -> Bool {
+  every hazard in hazards { hazard.0 >= 0 and 0 <= hazard.1 <= million }
+}
+
+pub spec fn total_of(hazards: [Hazard]) -> Int { hazards.sum(hazard => hazard.0) }
+
+// The odds of a plan that has these hazards, in this order.
+pub spec fn odds_with(usual: Int, hazards: [Hazard]) -> Odds {
+  Odds {
+    usual,
+    overruns: hazards.map(hazard => hazard.0),
+    chances: hazards.map(hazard => hazard.1),
+  }
+}

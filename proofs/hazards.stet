@@ -1,0 +1,113 @@
+// The lemmas that let a plan's hazards stand for it, in any order.
+
+part of hazards
+
+pub proof fn hazards_are_sound(odds: Odds) {
+  require odds.is_valid()
+  claim are_hazards(hazards_of(odds)) and hazards_of(odds).size == odds.overruns.size
+  claim odds.usual + total_of(hazards_of(odds)) == odds.highest_bill()
+
+  permutation_all(hazards_of(odds), as_given(odds), hazard => {
+    hazard.0 >= 0 and 0 <= hazard.1 <= million
+  })
+
+  permutation_sum(hazards_of(odds), as_given(odds), hazard => hazard.0)
+}
+
+pub proof fn any_order_has_the_same_risk(odds: Odds, hazards: [Hazard], amount: Int) {
+  require odds.is_valid(), is_permutation(hazards, hazards_of(odds))
+  claim odds_with(odds.usual, hazards).true_risk(amount) == odds.true_risk(amount)
+
+  permutation_transitive(hazards, hazards_of(odds), as_given(odds))
+  permutation_size(hazards, as_given(odds))
+  weights_agree(odds, as_given(odds), hazards.size, amount)
+  weights_agree(odds_with(odds.usual, hazards), hazards, hazards.size, amount)
+  order_keeps_the_weight(hazards, as_given(odds), amount - odds.usual)
+}
+
+// `Odds.weight_above` for a list of hazards, and an amount that's this far above the usual cost.
+spec fn weight_of(hazards: [Hazard], excess: Int) -> Int {
+  decreases hazards.size
+
+  if hazards.size == 0 {
+    return if excess < 0 { 1 } else { 0 }
+  }
+
+  (overrun, chance) = hazards[hazards.size - 1]
+  earlier = hazards[..hazards.size - 1]
+  mixed(chance, weight_of(earlier, excess - overrun), weight_of(earlier, excess))
+}
+
+spec fn mixed(chance: Int, if_late: Int, if_not: Int) -> Int {
+  opaque
+
+  chance * if_late + (million - chance) * if_not
+}
+
+proof fn weights_agree(odds: Odds, hazards: [Hazard], count: Int, amount: Int) {
+  require 0 <= count <= hazards.size
+  require odds.overruns.size == hazards.size, odds.chances.size == hazards.size
+  require every at, hazard in hazards {
+    hazard.1 == odds.chances[at] and (hazard.1 == 0 or hazard.0 == odds.overruns[at])
+  }
+
+  claim odds.weight_above(count, amount) == weight_of(hazards[..count], amount - odds.usual)
+
+  if count > 0 {
+    weights_agree(odds, hazards, count - 1, amount)
+    weights_agree(odds, hazards, count - 1, amount - odds.overruns[count - 1])
+    prove hazards[..count][..count - 1] == hazards[..count - 1]
+  }
+}
+
+// Any one of the hazards can be taken last.
+proof fn any_can_be_last(hazards: [Hazard], at: Int, excess: Int) {
+  require 0 <= at < hazards.size
+
+  spec others = hazards.without(at)
+  claim weight_of(hazards, excess)
+    == mixed(hazards[at].1, weight_of(others, excess - hazards[at].0), weight_of(others, excess))
+
+  decreases hazards.size
+
+  earlier = hazards[..hazards.size - 1]
+  if at == hazards.size - 1 {
+    prove others == earlier
+  } else {
+    (moved, last) = (hazards[at], hazards[hazards.size - 1])
+    rest = earlier.without(at)
+    prove others[..others.size - 1] == rest and others[others.size - 1] == last
+    any_can_be_last(earlier, at, excess)
+    any_can_be_last(earlier, at, excess - last.0)
+    mixing_commutes(
+      moved.1,
+      last.1,
+      weight_of(rest, excess - last.0 - moved.0),
+      weight_of(rest, excess - moved.0),
+      weight_of(rest, excess - last.0),
+      weight_of(rest, excess),
+    )
+  }
+}
+
+proof fn mixing_commutes(a: Int, b: Int, both: Int, only_a: Int, only_b: Int, neither: Int) {
+  claim mixed(a, mixed(b, both, only_a), mixed(b, only_b, neither))
+    == mixed(b, mixed(a, both, only_b), mixed(a, only_a, neither))
+}
+
+proof fn order_keeps_the_weight(a: [Hazard], b: [Hazard], excess: Int) {
+  require is_permutation(a, b)
+  claim weight_of(a, excess) == weight_of(b, excess)
+  decreases a.size
+
+  permutation_size(a, b)
+  if a.last() is some(last) {
+    permutation_count_of(a, b, last)
+    at = b.find_where(hazard => hazard == last) else 0
+    prove b[at] == last
+    prove is_permutation(a[..a.size - 1], b.without(at))
+    any_can_be_last(b, at, excess)
+    order_keeps_the_weight(a[..a.size - 1], b.without(at), excess)
+    order_keeps_the_weight(a[..a.size - 1], b.without(at), excess - last.0)
+  }
+}
