@@ -26,6 +26,6 @@
 - Any answer that isn't a plan fails the whole call, even if it wouldn't have been chosen.
 - If several things are wrong with the input, the number of chances is reported first, then a chance, then the accepted risk, and then the unit.
 - A multiple that doesn't fit in an Int is never a round figure.
-- A stated risk may lie between the risks of two amounts, if the plan's overruns total more than 100,000.
+- A stated risk may lie between the risks of two amounts, if the plan's overruns total more than 100,000. For an amount that a huge overrun would break alone, only the smaller overruns count toward that total.
 - Choosing by risk always makes its call at average costs, even if the solver has already been passed the same costs.
 - A negative highest level is the caller's mistake and panics, as a negative level does in the other calls.

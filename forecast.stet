@@ -3,20 +3,14 @@
 must only panic explicitly
 
 import ./chance { BadChance, Millionths, are_chances, check_chances, checked_risk, million }
-import ./hazards { hazards_of, odds_with }
+import ./hazards { hazards_of }
 import ./largest { largest_total }
 import ./odds { Odds, odds_of_plan }
 import ./plan { Plan }
-import ./tail { is_rounded_up, table_risk }
+import ./tiers { Table, are_tables_of, tiered_risk }
 import ./unit { BadUnit, Unit, checked_unit, multiples_around }
 
 part proofs/forecast
-
-// Overruns that total more than this are each rounded up to a whole number of larger steps, which
-// keeps the table of risks to about this size.
-const most_steps = 100_000
-
-type Step = Int where it >= 1
 
 // A plan's risks. Making one takes the time, and asking it about an amount takes almost none.
 pub type Forecast {
@@ -24,16 +18,10 @@ pub type Forecast {
   pub readonly odds: ProofOnly<Odds>,
   // The highest bill that can occur, which leaves out the overruns that have no chance.
   highest_bill: Int,
-  step: Step,
-  // The risk of the usual cost, of one step more, of two, and so on until the highest bill.
-  risks: List<Millionths>,
+  tables: List<Table>,
 }
   claim @odds.is_valid() and @odds.usual == @plan.usual_cost and @odds.overruns == @plan.overruns
-  claim @highest_bill == @odds.highest_bill() and @step == step_of(@odds)
-  claim @risks.size == steps_of(@odds).sum()
-  claim every at, risk in @risks {
-    risk == table_risk(steps_of(@odds), in_order(@odds).chances, at)
-  }
+  claim @highest_bill == @odds.highest_bill() and are_tables_of(hazards_of(@odds), @tables)
 
 // An amount to quote, the risk that the bill is above it, and the lowest level of caution at which
 // the plan's worst cost is at least that amount.
@@ -55,26 +43,14 @@ pub fn of_checked(plan: Plan, chances: [Int]) -> Forecast {
 
   spec exact = odds_of_plan(plan, chances)
   ascending = hazards.ascending(plan, chances)
-  own_chances = ascending.map(hazard => hazard.1)
-  possible = ascending.map(hazard => hazard.0)
   prove exact.is_valid()
   proof hazards.hazards_are_sound(exact)
   proof highest_bill_is_a_cost(plan, exact)
-
-  // This may not fit in an Int, if the usual cost is negative.
-  total = possible.sum(overrun => i128(overrun))
-  step = Int(max(total - 1, 0) / most_steps + 1)
-  prove total == exact.possible().sum() and step == step_of(exact)
-  steps = possible.map(overrun => overrun.ceil_div(step))
-  prove steps == steps_of(exact)
-  proof grid_is_sound(exact)
-  risks = tail.risks_of(steps, own_chances)
   Forecast {
     plan,
     odds: proof_only(exact),
-    highest_bill: Int(plan.usual_cost + total),
-    step,
-    risks,
+    highest_bill: Int(plan.usual_cost + ascending.sum(hazard => i128(hazard.0))),
+    tables: tiers.tables_of(ascending),
   }
 }
 
@@ -98,13 +74,15 @@ pub fn Forecast.risk(self, amount: Int) -> Millionths {
     }
   }
 
-  proof grid_is_sound(@odds)
+  proof hazards.hazards_are_sound(@odds)
   proof stated_risk_is_never_low(@odds, amount)
   proof stated_risk_is_close(@odds, amount)
+  proof stated_risk_is_closer(@odds, amount)
   proof @odds.true_risk_at_the_ends(amount)
   if amount < @plan.usual_cost { return million }
   if amount >= @highest_bill { return 0 }
-  @risks[Int((i128(amount) - @plan.usual_cost) / @step)]
+  proof tiers.tables_give_the_risk(hazards_of(@odds), @tables, amount - @plan.usual_cost)
+  tiers.lowest_risk(@tables, i128(amount) - @plan.usual_cost)
 }
 
 // The lowest amount, from the usual cost up, whose risk is at most `accepted` millionths.
@@ -127,11 +105,20 @@ pub fn promise_of(forecast: Forecast, accepted: Millionths) -> Promise {
 
   plan = forecast.plan
   proof highest_bill_is_a_cost(plan, forecast.odds)
-  steps = forecast.risks.find_where(risk => risk <= accepted) else forecast.risks.size
 
-  // Rounding the overruns up can take the steps past any bill that can occur.
-  amount = Int(min(plan.usual_cost + i128(steps) * forecast.step, forecast.highest_bill))
-  proof first_step_is_lowest(forecast, accepted, steps, amount)
+  // A risk never rises with the amount, so the range that holds the promise can be halved.
+  var low = plan.usual_cost, amount = forecast.highest_bill
+  while low < amount {
+    decreases amount - low
+    invariant plan.usual_cost <= low <= amount <= forecast.highest_bill
+    invariant stated_risk(forecast.odds, amount) <= accepted
+    invariant low == plan.usual_cost or stated_risk(forecast.odds, low - 1) > accepted
+
+    middle = Int((i128(low) + amount) >> 1)
+    if forecast.risk(middle) <= accepted { amount = middle } else { low = middle + 1 }
+  }
+
+  proof first_accepted_is_lowest(forecast.odds, accepted, amount)
   proof lowest_is_unique(forecast.odds, accepted, amount)
   Promise { amount, risk: forecast.risk(amount), level: level_covering(plan, amount) }
 }
@@ -246,22 +233,5 @@ pub spec fn stated_risk(odds: Odds, amount: Int) -> Int {
 
   if amount < odds.usual { return million }
   if amount >= odds.highest_bill() { return 0 }
-  table_risk(steps_of(odds), in_order(odds).chances, (amount - odds.usual) / step_of(odds))
+  tiered_risk(hazards_of(odds), amount - odds.usual)
 }
-
-spec fn step_of(odds: Odds) -> Int {
-  opaque
-
-  claim result >= 1
-
-  max(odds.possible().sum() - 1, 0) / most_steps + 1
-}
-
-spec fn steps_of(odds: Odds) -> [Int] {
-  opaque
-
-  in_order(odds).overruns.map(overrun => overrun.ceil_div(step_of(odds)))
-}
-
-// The table only grows as far as the overruns so far, so it's quickest to take the smallest first.
-spec fn in_order(odds: Odds) -> Odds { odds_with(odds.usual, hazards_of(odds)) }

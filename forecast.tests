@@ -103,6 +103,13 @@ test "nor do two huge overruns, whether they're alike or far apart" {
   expect promised(route_with([(1_000_000_007, 1), (ferry, 10_000)]), 50_000) == (5_720, 31_550, 1)
 }
 
+test "a risk doesn't rise where a huge overrun stops breaking the amount alone" {
+  // Only 100 is huge. Past it, the steps are over 1,000, and 1 is rounded up to a whole one.
+  growing = List.filled_by(21, at => (0, 100 << at))
+  forecast = Forecast(whole_plan([(0, 1)] + growing), [900_000] + List.filled(21, 1))
+  expect [0, 1, 99, 100, 101].map(amount => Int(forecast.risk(amount))) == [900_003, 21, 21, 21, 21]
+}
+
 test "a promise may be further from the usual cost than an Int can count" {
   (least, most) = (Int.min_value(), Int.max_value())
   forecast = Forecast(whole_plan([(least, most), (0, most), (0, 1)]), List.filled(3, 500_000))
@@ -179,8 +186,8 @@ test "accepting any risk lets a promise round down, though not in a tie" {
 test "a multiple beyond either end of an Int is passed over" {
   (least, most) = (Int.min_value(), Int.max_value())
   forecast = Forecast(whole_plan([(least, most), (0, most), (0, 1)]), List.filled(3, 500_000))
-  expect rounded(forecast, 1_000_000, 10) == (least + 8, 875_000, 1)
-  expect rounded(forecast, 1_000_000, most) == (-most, 875_000, 1)
+  expect rounded(forecast, 1_000_000, 10) == (least + 8, 750_000, 1)
+  expect rounded(forecast, 1_000_000, most) == (-most, 750_000, 1)
   expect rounded(forecast, 0, each(2, 10, most)) == (most, 0, 3)
   expect rounded(Forecast(whole_plan([(least, 1)]), [0]), 1_000_000, 10) == (least, 0, 0)
 }

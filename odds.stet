@@ -87,26 +87,25 @@ pub proof fn Odds.true_risk_at_the_ends(self, amount: Int) {
   claim if amount < @usual { @true_risk(amount) == million }
   claim (@true_risk(amount) == 0) == (amount >= @highest_bill())
 
-  weight_at_the_ends(self, @overruns.size, amount)
+  @weight_at_the_ends(@overruns.size, amount)
 }
 
-proof fn weight_at_the_ends(odds: Odds, count: Int, amount: Int) {
-  require odds.is_valid(), 0 <= count <= odds.overruns.size
-  claim 0 <= odds.weight_above(count, amount) <= million.power(count)
-  claim if amount < odds.usual { odds.weight_above(count, amount) == million.power(count) }
-  claim (odds.weight_above(count, amount) == 0)
-    == (amount >= odds.usual + odds.possible()[..count].sum())
+pub proof fn Odds.weight_at_the_ends(self, count: Int, amount: Int) {
+  require @is_valid(), 0 <= count <= @overruns.size
+  claim 0 <= @weight_above(count, amount) <= million.power(count)
+  claim if amount < @usual { @weight_above(count, amount) == million.power(count) }
+  claim (@weight_above(count, amount) == 0) == (amount >= @usual + @possible()[..count].sum())
 
   if count > 0 {
     last = count - 1
-    left = amount - odds.overruns[last]
-    weight_at_the_ends(odds, last, left)
-    weight_at_the_ends(odds, last, amount)
+    left = amount - @overruns[last]
+    @weight_at_the_ends(last, left)
+    @weight_at_the_ends(last, amount)
     weighted_sum(
-      odds.chances[last],
+      @chances[last],
       million.power(last),
-      odds.weight_above(last, left),
-      odds.weight_above(last, amount),
+      @weight_above(last, left),
+      @weight_above(last, amount),
     )
   }
 }

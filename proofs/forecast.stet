@@ -19,40 +19,12 @@ proof fn highest_bill_is_a_cost(plan: Plan, odds: Odds) {
   possible_is_within(odds)
 }
 
-// The steps are the overruns rounded up, so the table reaches the highest bill.
-proof fn grid_is_sound(odds: Odds) {
-  require odds.is_valid()
-  claim is_rounded_up(in_order(odds), step_of(odds), steps_of(odds))
-  claim odds.usual <= odds.highest_bill() <= odds.usual + steps_of(odds).sum() * step_of(odds)
-
-  hazards.hazards_are_sound(odds)
-  steps_cover(in_order(odds).overruns, step_of(odds))
-}
-
-proof fn steps_cover(overruns: [Int], step: Int) {
-  require step >= 1
-  claim overruns.sum() <= overruns.map(overrun => overrun.ceil_div(step)).sum() * step
-
-  if overruns.size > 0 { steps_cover(overruns[..overruns.size - 1], step) }
-}
-
 proof fn stated_risk_is_never_low(odds: Odds, amount: Int) {
   require odds.is_valid()
   claim odds.true_risk(amount) <= stated_risk(odds, amount)
 
   odds.true_risk_at_the_ends(amount)
-  if amount >= odds.usual {
-    step = step_of(odds)
-    grid_is_sound(odds)
-    hazards.any_order_has_the_same_risk(odds, hazards_of(odds), amount)
-    tail.table_is_never_low(
-      in_order(odds),
-      step,
-      steps_of(odds),
-      (amount - odds.usual) / step,
-      amount,
-    )
-  }
+  if amount >= odds.usual { tiers.tiered_risk_is_never_low(odds, amount) }
 }
 
 proof fn stated_risk_is_close(odds: Odds, amount: Int) {
@@ -62,46 +34,45 @@ proof fn stated_risk_is_close(odds: Odds, amount: Int) {
   }
 
   odds.true_risk_at_the_ends(amount - odds.slack())
-  grid_is_sound(odds)
-  slack_covers_rounding(odds)
   if amount >= odds.usual and odds.overruns.size <= million * million {
-    step = step_of(odds)
-    at = (amount - odds.usual) / step
-    hazards.any_order_has_the_same_risk(odds, hazards_of(odds), amount - odds.slack())
-    tail.table_is_close(in_order(odds), step, steps_of(odds), at, amount - odds.slack())
+    tiers.tiered_risk_is_close(odds, amount)
   }
 }
 
-// Rounding adds less than a step to each overrun.
-proof fn slack_covers_rounding(odds: Odds) {
+proof fn stated_risk_is_closer(odds: Odds, amount: Int) {
   require odds.is_valid()
-  claim 0 <= odds.overruns.size * (step_of(odds) - 1) <= odds.slack()
+  claim every overrun in odds.overruns {
+    if odds.overruns.size <= million * million
+        and odds.is_huge(overrun)
+        and odds.usual + overrun > amount {
+      stated_risk(odds, amount)
+        <= odds.true_risk(amount - odds.slack_for(odds.total_below(overrun))) + 1
+    }
+  } by {
+    odds.true_risk_at_the_ends(amount - odds.slack_for(odds.total_below(overrun)))
+    if amount >= odds.usual { tiers.tiered_risk_is_closer(odds, overrun, amount) }
+  }
 }
 
 pub proof fn stated_risk_falls(odds: Odds, lower: Int, higher: Int) {
   require odds.is_valid(), lower <= higher
   claim 0 <= stated_risk(odds, higher) <= stated_risk(odds, lower) <= million
 
-  grid_is_sound(odds)
-  step = step_of(odds)
-  (from, to) = ((lower - odds.usual) / step, (higher - odds.usual) / step)
-  tail.table_falls(steps_of(odds), in_order(odds).chances, to, to)
-  if lower >= odds.usual {
-    tail.table_falls(steps_of(odds), in_order(odds).chances, from, to)
+  hazards.hazards_are_sound(odds)
+  if higher >= odds.usual {
+    tiers.tiered_risk_falls(hazards_of(odds), max(lower - odds.usual, 0), higher - odds.usual)
   }
 }
 
-// A risk only changes at a whole step or at the highest bill, so no other amount can be the lowest.
-proof fn first_step_is_lowest(forecast: Forecast, accepted: Int, steps: Int, amount: Int) {
-  require 0 <= accepted, 0 <= steps <= forecast.risks.size
-  require steps == forecast.risks.size or forecast.risks[steps] <= accepted
-  require every at in 0..steps { forecast.risks[at] > accepted }
-  require amount == min(forecast.odds.usual + steps * forecast.step, forecast.highest_bill)
-  claim is_lowest_amount(forecast.odds, accepted, amount)
+proof fn first_accepted_is_lowest(odds: Odds, accepted: Int, amount: Int) {
+  require odds.is_valid(), odds.usual <= amount <= odds.highest_bill()
+  require stated_risk(odds, amount) <= accepted
+  require amount == odds.usual or stated_risk(odds, amount - 1) > accepted
+  claim is_lowest_amount(odds, accepted, amount)
 
-  odds = forecast.odds
-  grid_is_sound(odds)
-  prove steps * forecast.step / forecast.step == steps
+  prove every lower in odds.usual..amount { stated_risk(odds, lower) > accepted } by {
+    stated_risk_falls(odds, lower, amount - 1)
+  }
 }
 
 proof fn lowest_is_unique(odds: Odds, accepted: Int, amount: Int) {

@@ -14,6 +14,33 @@ pub proof fn hazards_are_sound(odds: Odds) {
   permutation_sum(hazards_of(odds), as_given(odds), hazard => hazard.0)
 }
 
+pub proof fn smaller_come_first(odds: Odds, overrun: Int, cut: Int) {
+  spec all = hazards_of(odds)
+
+  require odds.is_valid(), cut == (all.find_where(hazard => hazard.0 >= overrun) else all.size)
+
+  claim total_of(all[..cut]) <= odds.total_below(overrun)
+  claim every hazard in all[cut..] { hazard.0 >= overrun }
+
+  hazards_are_sound(odds)
+  prove total_of(all[..cut]) == all[..cut].sum(hazard => if_below(hazard.0, overrun))
+  prove total_of(all[..cut]) <= all.sum(hazard => if_below(hazard.0, overrun))
+  permutation_sum(all, as_given(odds), hazard => if_below(hazard.0, overrun))
+  possible_is_no_more(odds, overrun, all.size)
+}
+
+spec fn if_below(overrun: Int, limit: Int) -> Int {
+  if overrun < limit { overrun } else { 0 }
+}
+
+proof fn possible_is_no_more(odds: Odds, limit: Int, count: Int) {
+  require odds.is_valid(), 0 <= count <= odds.overruns.size
+  claim as_given(odds)[..count].sum(hazard => if_below(hazard.0, limit))
+    <= odds.overruns[..count].sum(other => if other < limit { other } else { 0 })
+
+  if count > 0 { possible_is_no_more(odds, limit, count - 1) }
+}
+
 pub proof fn any_order_has_the_same_risk(odds: Odds, hazards: [Hazard], amount: Int) {
   require odds.is_valid(), is_permutation(hazards, hazards_of(odds))
   claim odds_with(odds.usual, hazards).true_risk(amount) == odds.true_risk(amount)

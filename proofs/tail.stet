@@ -3,73 +3,111 @@
 part of tail
 
 // The table's entry, or what it would be if the table went on in both directions.
-spec fn entry(table: [Fine], at: Int) -> Int {
-  if at < 0 { certain } else if at < table.size { table[at] } else { 0 }
+spec fn entry(table: [Fine], beyond: Int, at: Int) -> Int {
+  if at < 0 { certain } else if at < table.size { table[at] } else { beyond }
 }
 
-spec fn is_taken_in(before: [Fine], steps: Int, chance: Int, after: [Fine]) -> Bool {
+spec fn is_taken_in(before: [Fine], steps: Int, chance: Int, beyond: Int, after: [Fine]) -> Bool {
   after.size == before.size + steps and every at in 0..after.size {
-    after[at] == blended(chance, entry(before, at - steps), entry(before, at))
+    after[at] == blended(chance, entry(before, beyond, at - steps), entry(before, beyond, at))
   }
 }
 
-proof fn fine_risk_at_the_ends(steps: [Int], chances: [Int], count: Int, at: Int) {
-  require are_overruns(steps, chances), 0 <= count <= steps.size
-  claim 0 <= fine_risk(steps, chances, count, at) <= certain
-  claim if at < 0 { fine_risk(steps, chances, count, at) == certain }
-  claim if at >= steps[..count].sum() { fine_risk(steps, chances, count, at) == 0 }
+pub proof fn fine_risk_at_the_ends(steps: [Int], chances: [Int], beyond: Int, count: Int, at: Int) {
+  require are_overruns(steps, chances, beyond), 0 <= count <= steps.size
+  claim beyond <= fine_risk(steps, chances, beyond, count, at) <= certain
+  claim if at < 0 { fine_risk(steps, chances, beyond, count, at) == certain }
+  claim if at >= steps[..count].sum() { fine_risk(steps, chances, beyond, count, at) == beyond }
 
   if count > 0 {
     left = at - steps[count - 1]
-    fine_risk_at_the_ends(steps, chances, count - 1, left)
-    fine_risk_at_the_ends(steps, chances, count - 1, at)
+    fine_risk_at_the_ends(steps, chances, beyond, count - 1, left)
+    fine_risk_at_the_ends(steps, chances, beyond, count - 1, at)
   }
 }
 
-proof fn entry_is_fine_risk(steps: [Int], chances: [Int], done: Int, table: [Fine], at: Int) {
-  require are_overruns(steps, chances), 0 <= done <= steps.size, table.size == steps[..done].sum()
-  require every i, risk in table { risk == fine_risk(steps, chances, done, i) }
-  claim entry(table, at) == fine_risk(steps, chances, done, at)
+proof fn entry_is_fine_risk(
+  steps: [Int],
+  chances: [Int],
+  beyond: Int,
+  done: Int,
+  table: [Fine],
+  at: Int,
+) {
+  require are_overruns(steps, chances, beyond),
+    0 <= done <= steps.size,
+    table.size == steps[..done].sum()
+  require every i, risk in table { risk == fine_risk(steps, chances, beyond, done, i) }
+  claim entry(table, beyond, at) == fine_risk(steps, chances, beyond, done, at)
 
-  fine_risk_at_the_ends(steps, chances, done, at)
+  fine_risk_at_the_ends(steps, chances, beyond, done, at)
 }
 
-proof fn one_more_overrun(steps: [Int], chances: [Int], done: Int, before: [Fine], after: [Fine]) {
-  require are_overruns(steps, chances), 0 <= done < steps.size, before.size == steps[..done].sum()
-  require every at, risk in before { risk == fine_risk(steps, chances, done, at) }
+proof fn one_more_overrun(
+  steps: [Int],
+  chances: [Int],
+  beyond: Int,
+  done: Int,
+  before: [Fine],
+  after: [Fine],
+) {
+  require are_overruns(steps, chances, beyond),
+    0 <= done < steps.size,
+    before.size == steps[..done].sum()
+  require every at, risk in before { risk == fine_risk(steps, chances, beyond, done, at) }
   require if steps[done] > 0 {
-    is_taken_in(before, steps[done], chances[done], after)
+    is_taken_in(before, steps[done], chances[done], beyond, after)
   } else {
     after == before
   }
 
-  claim every at in 0..after.size { after[at] == fine_risk(steps, chances, done + 1, at) } by {
-    entry_is_fine_risk(steps, chances, done, before, at - steps[done])
-    entry_is_fine_risk(steps, chances, done, before, at)
+  claim every at in 0..after.size {
+    after[at] == fine_risk(steps, chances, beyond, done + 1, at)
+  } by {
+    entry_is_fine_risk(steps, chances, beyond, done, before, at - steps[done])
+    entry_is_fine_risk(steps, chances, beyond, done, before, at)
   }
 }
 
-// Each overrun that has a chance has been rounded up to a whole number of steps.
-pub spec fn is_rounded_up(odds: Odds, step: Int, steps: [Int]) -> Bool {
-  odds.is_valid()
-    and step >= 1
-    and are_overruns(steps, odds.chances)
-    and every at in 0..steps.size {
-      if odds.chances[at] > 0 {
-        odds.overruns[at] <= steps[at] * step < odds.overruns[at] + step
-      }
-    }
+pub proof fn any_late_is_a_risk(chances: [Int]) {
+  require are_chances(chances.size, chances)
+  claim 0 <= any_late(chances) <= certain
+
+  if chances.size > 0 { any_late_is_a_risk(chances[..chances.size - 1]) }
 }
 
-pub proof fn table_is_never_low(odds: Odds, step: Int, steps: [Int], at: Int, amount: Int) {
-  require is_rounded_up(odds, step, steps), odds.usual + at * step <= amount
-  claim odds.true_risk(amount) <= table_risk(steps, odds.chances, at)
+// The last of the overruns have each been rounded up to a whole number of steps, by at most `loss`.
+// Those before them count as above any number.
+pub spec fn is_rounded_up(odds: Odds, step: Int, loss: Int, steps: [Int]) -> Bool {
+  endless = odds.overruns.size - steps.size
+  odds.is_valid() and step >= 1 and loss >= 0 and endless >= 0 and every at in 0..steps.size {
+    steps[at] >= 0
+      and odds.overruns[endless + at] <= steps[at] * step <= odds.overruns[endless + at] + loss
+  }
+}
 
-  fine_risk_is_never_low(odds, step, steps, steps.size, at, amount)
+// `fine_risk` for the steps of some odds that are rounded up.
+spec fn rounded_risk(odds: Odds, steps: [Int], count: Int, at: Int) -> Int {
+  endless = (odds.chances.size - steps.size).clamp(0, odds.chances.size)
+  fine_risk(steps, odds.chances[endless..], any_late(odds.chances[..endless]), count, at)
+}
+
+pub proof fn table_is_never_low(
+  odds: Odds,
+  step: Int,
+  loss: Int,
+  steps: [Int],
+  at: Int,
+  amount: Int,
+) {
+  require is_rounded_up(odds, step, loss, steps), odds.usual + at * step <= amount
+  claim odds.true_risk(amount) <= rounded_risk(odds, steps, steps.size, at).ceil_div(fine)
+
+  fine_risk_is_never_low(odds, step, loss, steps, steps.size, at, amount)
   rounding_keeps_above(
-    odds.weight_above(steps.size, amount),
-    million.power(steps.size),
-    fine_risk(steps, odds.chances, steps.size, at),
+    odds.weight_above(odds.overruns.size, amount),
+    million.power(odds.overruns.size),
+    rounded_risk(odds, steps, steps.size, at),
   )
 }
 
@@ -80,42 +118,62 @@ proof fn rounding_keeps_above(weight: Int, whole: Int, risk: Int) {
   mul_monotonic(risk, risk.ceil_div(fine) * fine, whole)
 }
 
+proof fn any_late_is_never_low(odds: Odds, count: Int, amount: Int) {
+  require odds.is_valid(), 0 <= count <= odds.overruns.size, odds.usual <= amount
+  claim odds.weight_above(count, amount) * certain
+    <= any_late(odds.chances[..count]) * million.power(count)
+
+  if count > 0 {
+    last = count - 1
+    left = amount - odds.overruns[last]
+    any_late_is_never_low(odds, last, amount)
+    odds.weight_at_the_ends(last, left)
+    prove odds.chances[..count][..last] == odds.chances[..last]
+    blend_keeps_above(
+      odds.chances[last],
+      million.power(last),
+      odds.weight_above(last, left),
+      odds.weight_above(last, amount),
+      certain,
+      any_late(odds.chances[..last]),
+    )
+  }
+}
+
 proof fn fine_risk_is_never_low(
   odds: Odds,
   step: Int,
+  loss: Int,
   steps: [Int],
   count: Int,
   at: Int,
   amount: Int,
 ) {
-  require is_rounded_up(odds, step, steps), 0 <= count <= steps.size
+  spec taken = odds.overruns.size - steps.size + count
+
+  require is_rounded_up(odds, step, loss, steps), 0 <= count <= steps.size
   require odds.usual + at * step <= amount
-  claim odds.weight_above(count, amount) * certain
-    <= fine_risk(steps, odds.chances, count, at) * million.power(count)
+
+  claim odds.weight_above(taken, amount) * certain
+    <= rounded_risk(odds, steps, count, at) * million.power(taken)
 
   if count > 0 {
-    last = count - 1
-    chance = odds.chances[last]
-    fine_risk_is_never_low(odds, step, steps, last, at, amount)
-    if chance > 0 {
-      fine_risk_is_never_low(
-        odds,
-        step,
-        steps,
-        last,
-        at - steps[last],
-        amount - odds.overruns[last],
-      )
-    }
-
+    (last, element) = (count - 1, taken - 1)
+    (fewer, left) = (at - steps[last], amount - odds.overruns[element])
+    fine_risk_is_never_low(odds, step, loss, steps, last, at, amount)
+    fine_risk_is_never_low(odds, step, loss, steps, last, fewer, left)
     blend_keeps_above(
-      chance,
-      million.power(last),
-      odds.weight_above(last, amount - odds.overruns[last]),
-      odds.weight_above(last, amount),
-      fine_risk(steps, odds.chances, last, at - steps[last]),
-      fine_risk(steps, odds.chances, last, at),
+      odds.chances[element],
+      million.power(element),
+      odds.weight_above(element, left),
+      odds.weight_above(element, amount),
+      rounded_risk(odds, steps, last, fewer),
+      rounded_risk(odds, steps, last, at),
     )
+  } else if at >= 0 {
+    any_late_is_never_low(odds, taken, amount)
+  } else {
+    odds.weight_at_the_ends(taken, amount)
   }
 }
 
@@ -128,14 +186,11 @@ proof fn blend_keeps_above(
   if_not: Int,
 ) {
   require 0 <= chance <= million, whole >= 1, other_weight * certain <= if_not * whole
-  require chance == 0 or late_weight * certain <= if_late * whole
+  require late_weight * certain <= if_late * whole
   claim (chance * late_weight + (million - chance) * other_weight) * certain
     <= blended(chance, if_late, if_not) * (million * whole)
 
-  if chance > 0 {
-    mul_monotonic(late_weight * certain, if_late * whole, chance)
-  }
-
+  mul_monotonic(late_weight * certain, if_late * whole, chance)
   mul_monotonic(
     chance * if_late + (million - chance) * if_not,
     million * blended(chance, if_late, if_not),
@@ -143,19 +198,25 @@ proof fn blend_keeps_above(
   )
 }
 
-// The amount is lower than the entry's by all that rounding can have added to the overruns.
-pub proof fn table_is_close(odds: Odds, step: Int, steps: [Int], at: Int, amount: Int) {
-  require is_rounded_up(odds, step, steps), steps.size <= million * million
-  require amount + steps.size * (step - 1) < odds.usual + (at + 1) * step
-  claim table_risk(steps, odds.chances, at) <= odds.true_risk(amount) + 1
+// The amount is lower than the entry's by all that rounding can have added to the overruns, and
+// each overrun that counts as above any number would break it alone.
+pub proof fn table_is_close(odds: Odds, step: Int, loss: Int, steps: [Int], at: Int, amount: Int) {
+  require is_rounded_up(odds, step, loss, steps), odds.overruns.size <= million * million
+  require amount + steps.size * loss < odds.usual + (at + 1) * step
+  require each_breaks(odds, odds.overruns.size - steps.size, amount)
+  claim rounded_risk(odds, steps, steps.size, at).ceil_div(fine) <= odds.true_risk(amount) + 1
 
-  fine_risk_is_close(odds, step, steps, steps.size, at, amount)
+  fine_risk_is_close(odds, step, loss, steps, steps.size, at, amount)
   rounding_keeps_close(
-    odds.weight_above(steps.size, amount),
-    million.power(steps.size),
-    fine_risk(steps, odds.chances, steps.size, at),
-    steps.size,
+    odds.weight_above(odds.overruns.size, amount),
+    million.power(odds.overruns.size),
+    rounded_risk(odds, steps, steps.size, at),
+    odds.overruns.size,
   )
+}
+
+spec fn each_breaks(odds: Odds, count: Int, amount: Int) -> Bool {
+  every at in 0..count { odds.usual + (odds.overruns.get(at) else 0) > amount }
 }
 
 proof fn rounding_keeps_close(weight: Int, whole: Int, risk: Int, error: Int) {
@@ -166,28 +227,67 @@ proof fn rounding_keeps_close(weight: Int, whole: Int, risk: Int, error: Int) {
   prove (risk - error) * whole <= exact * fine * whole
 }
 
-// Each overrun adds at most one fine unit.
-proof fn fine_risk_is_close(odds: Odds, step: Int, steps: [Int], count: Int, at: Int, amount: Int) {
-  require is_rounded_up(odds, step, steps), 0 <= count <= steps.size
-  require amount + count * (step - 1) < odds.usual + (at + 1) * step
-  claim (fine_risk(steps, odds.chances, count, at) - count) * million.power(count)
+proof fn any_late_is_close(odds: Odds, count: Int, amount: Int) {
+  require odds.is_valid(), 0 <= count <= odds.overruns.size, each_breaks(odds, count, amount)
+  claim (any_late(odds.chances[..count]) - count) * million.power(count)
     <= odds.weight_above(count, amount) * certain
 
   if count > 0 {
     last = count - 1
-    chance = odds.chances[last]
-    (fewer, left) = (at - steps[last], amount - odds.overruns[last])
-    fine_risk_is_close(odds, step, steps, last, at, amount)
-    if chance > 0 { fine_risk_is_close(odds, step, steps, last, fewer, left) }
+    left = amount - odds.overruns[last]
+    any_late_is_close(odds, last, amount)
+    odds.weight_at_the_ends(last, left)
+    prove odds.chances[..count][..last] == odds.chances[..last]
     blend_keeps_close(
-      chance,
+      odds.chances[last],
       million.power(last),
       odds.weight_above(last, left),
       odds.weight_above(last, amount),
-      fine_risk(steps, odds.chances, last, fewer),
-      fine_risk(steps, odds.chances, last, at),
+      certain,
+      any_late(odds.chances[..last]),
       last,
     )
+  }
+}
+
+// Each overrun adds at most one fine unit.
+proof fn fine_risk_is_close(
+  odds: Odds,
+  step: Int,
+  loss: Int,
+  steps: [Int],
+  count: Int,
+  at: Int,
+  amount: Int,
+) {
+  spec taken = odds.overruns.size - steps.size + count
+
+  require is_rounded_up(odds, step, loss, steps), 0 <= count <= steps.size
+  require amount + count * loss < odds.usual + (at + 1) * step
+  require each_breaks(odds, odds.overruns.size - steps.size, amount)
+
+  claim (rounded_risk(odds, steps, count, at) - taken) * million.power(taken)
+    <= odds.weight_above(taken, amount) * certain
+
+  if count > 0 {
+    (last, element) = (count - 1, taken - 1)
+    (fewer, left) = (at - steps[last], amount - odds.overruns[element])
+    fine_risk_is_close(odds, step, loss, steps, last, at, amount)
+    fine_risk_is_close(odds, step, loss, steps, last, fewer, left)
+    blend_keeps_close(
+      odds.chances[element],
+      million.power(element),
+      odds.weight_above(element, left),
+      odds.weight_above(element, amount),
+      rounded_risk(odds, steps, last, fewer),
+      rounded_risk(odds, steps, last, at),
+      element,
+    )
+  } else if at >= 0 {
+    any_late_is_close(odds, taken, amount)
+  } else {
+    prove amount < odds.usual
+    odds.weight_at_the_ends(taken, amount)
   }
 }
 
@@ -201,7 +301,7 @@ proof fn blend_keeps_close(
   error: Int,
 ) {
   require 0 <= chance <= million, whole >= 1, (if_not - error) * whole <= other_weight * certain
-  require chance == 0 or (if_late - error) * whole <= late_weight * certain
+  require (if_late - error) * whole <= late_weight * certain
   claim (blended(chance, if_late, if_not) - error - 1) * (million * whole)
     <= (chance * late_weight + (million - chance) * other_weight) * certain
 
@@ -212,22 +312,33 @@ proof fn blend_keeps_close(
   )
 }
 
-pub proof fn table_falls(steps: [Int], chances: [Int], lower: Int, higher: Int) {
-  require are_overruns(steps, chances), lower <= higher
-  claim 0 <= table_risk(steps, chances, higher) <= table_risk(steps, chances, lower) <= million
+pub proof fn table_falls(steps: [Int], chances: [Int], beyond: Int, lower: Int, higher: Int) {
+  require are_overruns(steps, chances, beyond), lower <= higher
+  claim 0
+    <= table_risk(steps, chances, beyond, higher)
+    <= table_risk(steps, chances, beyond, lower)
+    <= million
 
-  fine_risk_falls(steps, chances, steps.size, lower, higher)
-  fine_risk_at_the_ends(steps, chances, steps.size, lower)
-  fine_risk_at_the_ends(steps, chances, steps.size, higher)
+  fine_risk_falls(steps, chances, beyond, steps.size, lower, higher)
+  fine_risk_at_the_ends(steps, chances, beyond, steps.size, lower)
+  fine_risk_at_the_ends(steps, chances, beyond, steps.size, higher)
 }
 
-proof fn fine_risk_falls(steps: [Int], chances: [Int], count: Int, lower: Int, higher: Int) {
-  require are_overruns(steps, chances), 0 <= count <= steps.size, lower <= higher
-  claim fine_risk(steps, chances, count, higher) <= fine_risk(steps, chances, count, lower)
+proof fn fine_risk_falls(
+  steps: [Int],
+  chances: [Int],
+  beyond: Int,
+  count: Int,
+  lower: Int,
+  higher: Int,
+) {
+  require are_overruns(steps, chances, beyond), 0 <= count <= steps.size, lower <= higher
+  claim fine_risk(steps, chances, beyond, count, higher)
+    <= fine_risk(steps, chances, beyond, count, lower)
 
   if count > 0 {
     last = count - 1
-    fine_risk_falls(steps, chances, last, lower, higher)
-    fine_risk_falls(steps, chances, last, lower - steps[last], higher - steps[last])
+    fine_risk_falls(steps, chances, beyond, last, lower, higher)
+    fine_risk_falls(steps, chances, beyond, last, lower - steps[last], higher - steps[last])
   }
 }

@@ -45,7 +45,6 @@ fn check_round_figure() {
   }
 }
 
-// The table has its full size from the first element on, which is the slowest case.
 fn check_one_huge_overrun() {
   amounts = List.filled_by(1000, at => if at == 0 { 1 << 62 } else { at })
   forecast = timed_forecast(amounts, 150_000)
@@ -53,6 +52,19 @@ fn check_one_huge_overrun() {
   if not 1 << 62 <= forecast.promise(50_000).amount <= (1 << 62) + slack
       or forecast.promise(0).amount != amounts.sum() {
     fail WrongAnswer { what: "a promise with one huge overrun" }
+  }
+}
+
+// Each huge overrun takes a table of its own. This has 1,000 elements, and about as many full
+// tables as fit in an Int, with most of the elements either below all of them or above.
+fn check_many_huge_overruns(is_most_small: Bool) {
+  var amounts = List.filled_by(if is_most_small { 991 } else { 1 }, at => 100_001 + at)
+  for _ in 0..9 { amounts.push(10 * amounts.sum() + 1) }
+  amounts.grow_to(1000, 10 * amounts.sum() + 1)
+  amounts.reverse()
+  forecast = timed_forecast(amounts, 1)
+  if forecast.promise(50_000).amount != 0 or forecast.promise(0).amount != amounts.sum() {
+    fail WrongAnswer { what: "a promise with many huge overruns" }
   }
 }
 
@@ -84,5 +96,7 @@ fn main() {
   check_equal_overruns(9_000_000_000_000_001)
   check_round_figure()
   check_one_huge_overrun()
+  check_many_huge_overruns(true)
+  check_many_huge_overruns(false)
   check_every_level()
 }

@@ -1,0 +1,167 @@
+// A plan's tables of risks: one for all of its overruns, and one for those below each huge overrun.
+//
+// A table rounds each overrun up to a whole number of steps, and the steps grow with their total.
+// So one huge overrun would blur all the rest. A tier cuts the hazards off before it, and counts
+// each one past the cut as breaking any amount. That's never too low, and for an amount that the
+// huge overrun would break alone, it's right. The stated risk is the lowest that any tier gives.
+
+must only panic explicitly
+
+import ./chance { Millionths, million }
+import ./hazards { Hazard, are_hazards, hazards_of, odds_with, total_of }
+import ./odds { Odds }
+import ./tail { any_late, fine, is_rounded_up, table_risk }
+
+part proofs/tiers
+
+// Overruns that total more than this are each rounded up to a whole number of larger steps, which
+// keeps a table of risks to about this size.
+const most_steps = 100_000
+
+// An overrun is huge if it's over this many times the total of the smaller ones.
+const huge_ratio = 10
+
+// How far an amount is above the usual cost. This may not fit in an Int, if that cost is negative.
+pub type Excess = i128 where 0 <= it < 1 << 64
+
+type Step = Int where it >= 1
+
+pub data Table {
+  step: Step,
+  // The risk of the usual cost, of one step more, of two, and so on.
+  risks: List<Millionths>,
+  // The risk of any amount past those, which only an overrun past the cut can break.
+  beyond: Millionths,
+}
+
+pub fn tables_of(hazards: [Hazard]) -> List<Table> {
+  proved require are_hazards(hazards), total_of(hazards) < 1 << 64
+  claim are_tables_of(hazards, result)
+
+  find_cuts(hazards).map(cut => table_of(hazards, cut))
+}
+
+// The position of each huge overrun, and then the end. The hazards are in ascending order.
+fn find_cuts(hazards: [Hazard]) -> List<Size> {
+  proved require are_hazards(hazards)
+  claim result == cuts_of(hazards)
+
+  var cuts = List<Size>(), total: i128 = 0
+  for at, (overrun, _) in hazards {
+    invariant total == total_of(hazards[..at]) and 0 <= total <= at * Int.max_value()
+    invariant cuts == range_list(0, at).filter(cut => is_cut(hazards, cut))
+
+    if overrun > huge_ratio * total { cuts.push(at) }
+    total += overrun
+  }
+
+  cuts.push(hazards.size)
+  cuts
+}
+
+fn table_of(hazards: [Hazard], cut: Size) -> Table {
+  proved require are_hazards(hazards), total_of(hazards) < 1 << 64, cut <= hazards.size
+  claim result.is_for(hazards, cut)
+
+  small = hazards[..cut]
+  step = find_step(small)
+  steps = small.map(hazard => hazard.0.ceil_div(step))
+  beyond = tail.risk_of_any(hazards[cut..].map(hazard => hazard.1))
+  prove small == below(hazards, cut) and steps == steps_of(small)
+  prove beyond == beyond_of(hazards, cut)
+  risks = tail.risks_of(steps, small.map(hazard => hazard.1), beyond)
+  Table { step, risks, beyond: beyond.ceil_div(fine) }
+}
+
+fn find_step(hazards: [Hazard]) -> Step {
+  proved require are_hazards(hazards), total_of(hazards) < 1 << 64
+  claim result == step_of(hazards)
+
+  total = hazards.sum(hazard => i128(hazard.0))
+  Int(max(total - 1, 0) / most_steps + 1)
+}
+
+pub fn lowest_risk(tables: [Table], excess: Excess) -> Millionths {
+  claim result == lowest_of(tables.map(table => table.risk_at(excess)))
+
+  tables.map(table => table.risk(excess)).min() else million
+}
+
+fn Table.risk(self, excess: Excess) -> Millionths {
+  claim result == @risk_at(excess)
+
+  at = excess / @step
+  if at < @risks.size { @risks[Int(at)] } else { @beyond }
+}
+
+spec fn Table.risk_at(self, excess: Int) -> Int { @risks.get(excess / @step) else @beyond }
+
+pub spec fn are_tables_of(hazards: [Hazard], tables: [Table]) -> Bool {
+  opaque
+
+  cuts = cuts_of(hazards)
+  tables.size == cuts.size and every at, table in tables { table.is_for(hazards, cuts[at]) }
+}
+
+spec fn Table.is_for(self, hazards: [Hazard], cut: Int) -> Bool {
+  @step == step_of(below(hazards, cut))
+    and @beyond == beyond_of(hazards, cut).ceil_div(fine)
+    and @risks.size == steps_of(below(hazards, cut)).sum()
+    and every at, risk in @risks { risk == risk_of_steps(hazards, cut, at) }
+}
+
+// The lowest risk that any tier gives for an amount that's this far above the usual cost.
+pub spec fn tiered_risk(hazards: [Hazard], excess: Int) -> Int {
+  opaque
+
+  lowest_of(cuts_of(hazards).map(cut => tier_risk(hazards, cut, excess)))
+}
+
+// This can't call `min`, which only takes lists that code can hold.
+spec fn lowest_of(risks: [Int]) -> Int {
+  opaque
+
+  claim every risk in risks { result <= risk }
+  claim if risks.size > 0 { risks.has(result) } else { result == million }
+
+  last = risks.last() else return million
+  if risks.size == 1 { last } else { min(lowest_of(risks[..risks.size - 1]), last) }
+}
+
+spec fn cuts_of(hazards: [Hazard]) -> [Int] {
+  range_list(0, hazards.size + 1).filter(cut => is_cut(hazards, cut))
+}
+
+spec fn is_cut(hazards: [Hazard], cut: Int) -> Bool {
+  cut == hazards.size
+    or (0 <= cut < hazards.size and hazards[cut].0 > huge_ratio * total_of(hazards[..cut]))
+}
+
+spec fn tier_risk(hazards: [Hazard], cut: Int, excess: Int) -> Int {
+  opaque
+
+  risk_of_steps(hazards, cut, excess / step_of(below(hazards, cut)))
+}
+
+spec fn risk_of_steps(hazards: [Hazard], cut: Int, at: Int) -> Int {
+  small = below(hazards, cut)
+  table_risk(steps_of(small), small.map(hazard => hazard.1), beyond_of(hazards, cut), at)
+}
+
+spec fn below(hazards: [Hazard], cut: Int) -> [Hazard] { hazards[..cut.clamp(0, hazards.size)] }
+
+spec fn beyond_of(hazards: [Hazard], cut: Int) -> Int {
+  any_late(hazards[cut.clamp(0, hazards.size)..].map(hazard => hazard.1))
+}
+
+spec fn step_of(hazards: [Hazard]) -> Int {
+  opaque
+
+  claim result >= 1
+
+  max(total_of(hazards) - 1, 0) / most_steps + 1
+}
+
+spec fn steps_of(hazards: [Hazard]) -> [Int] {
+  hazards.map(hazard => hazard.0.ceil_div(step_of(hazards)))
+}
