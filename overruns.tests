@@ -320,6 +320,17 @@ test "accepting less risk leads to safer suppliers, however high the highest lev
   expect quoted_suppliers(5_000, highest_level) == ([1, 3], 43, 0, 1)
 }
 
+test "a plan that the solver returned can win, though no level keeps it" {
+  estimates = estimates_of([(50, 30), (30, 50), (10, 20), (20, 70)])
+  chances = [500_000, 40_000, 10_000, 100_000]
+  highest_level = each(1, 2, Int.max_value())
+  expect summary(choose_by_risk(estimates, chances, 50_000, highest_level, cheapest_two))
+    == ([1, 2], 40, 49_600, 0)
+  expect summary(
+    choose_by_risk_rounded(estimates, chances, 50_000, highest_level, 10, cheapest_two)
+  ) == ([1, 2], 40, 49_600, 0)
+}
+
 test "a plan that's only best above the highest level isn't a candidate" {
   expect quoted_suppliers(0, 0) == ([0, 1], 61, 0, 2)
 }
