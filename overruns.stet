@@ -243,10 +243,11 @@ pub fn choose_by_risk<E>(
       and result.promise.amount <= lowest_amount(odds_of(estimates, chances, usual), accepted)
   }
 
-  // Nor does it lose to the answer at average costs.
+  // Nor does it lose to any other plan that the solver returned.
   claim if succeeds {
-    last ask(_, _) returned average
-      and not result.loses_to(odds_of(estimates, chances, average), accepted)
+    every ask(_, _) returned answer {
+      not result.loses_to(odds_of(estimates, chances, answer), accepted)
+    }
   }
 
   // For a solver that only computes, in terms that an importer's proof can use.
@@ -307,10 +308,11 @@ pub fn choose_by_risk_rounded<E>(
         <= rounded_amount(odds_of(estimates, chances, usual), accepted, unit)
   }
 
-  // Nor does it lose to the answer at average costs.
+  // Nor does it lose to any other plan that the solver returned.
   claim if succeeds {
-    last ask(_, _) returned average
-      and not result.loses_to_rounded(odds_of(estimates, chances, average), accepted, unit)
+    every ask(_, _) returned answer {
+      not result.loses_to_rounded(odds_of(estimates, chances, answer), accepted, unit)
+    }
   }
 
   // For a solver that only computes, in terms that an importer's proof can use.
@@ -360,8 +362,9 @@ fn best_quote<E>(
   }
 
   claim if succeeds {
-    last ask(_, _) returned average
-      and not result.loses_to_rounded(odds_of(estimates, chances, average), accepted, unit)
+    every ask(_, _) returned answer {
+      not result.loses_to_rounded(odds_of(estimates, chances, answer), accepted, unit)
+    }
   }
 
   claim if succeeds {

@@ -502,7 +502,7 @@ test "a unit below 1 fails before the solver is called, and after any other bad 
 // With so few different chances, many promises and risks tie.
 type Quarters = Int where 0 <= it <= 4
 
-test "choosing by risk follows the levels' calls, and keeps the first of the best candidates" (
+test "choosing by risk follows the levels' calls, and keeps the first of the best answers" (
   elements: [(Small, Small, Quarters); 8],
   masks: [u8; 7],
   accepted: Millionths,
@@ -514,14 +514,14 @@ test "choosing by risk follows the levels' calls, and keeps the first of the bes
   highest_level = each(0, 2, 99)
 
   var expected_calls = List<List<Int>>()
-  var candidates = choose_up_to(estimates, min(highest_level, 8), costs => {
+  _ = choose_up_to(estimates, min(highest_level, 8), costs => {
     expected_calls.push(copy costs)
     if is_exact { cheapest(plans, costs) } else { plans[expected_calls.size % 7] }
-  }).map(choice => choice.plan.elements)
+  })
 
-  averages = elements.map(((usual, overrun, quarters)) => -usual + 3 * overrun * quarters / 4)
-  expected_calls.push(averages)
-  candidates.push(if is_exact { cheapest(plans, averages) } else { plans[expected_calls.size % 7] })
+  expected_calls.push(
+    elements.map(((usual, overrun, quarters)) => -usual + 3 * overrun * quarters / 4)
+  )
 
   var calls = List<List<Int>>(), answers = List<List<Int>>()
   chosen = choose_by_risk(estimates, chances, accepted, highest_level, costs => {
@@ -531,16 +531,13 @@ test "choosing by risk follows the levels' calls, and keeps the first of the bes
     answer
   })
 
-  quotes = (candidates + [answers[0]]).map(answer => {
+  quotes = answers.map(answer => {
     (answer, Forecast(Plan(estimates, answer), chances).promise(accepted))
   })
 
-  best = quotes[..candidates.size].sorted_by(((_, promise)) => (promise.amount, promise.risk))[0]
-  usual = quotes[candidates.size]
   expect calls == expected_calls
   expect (chosen.plan.elements, chosen.promise)
-    == if not is_exact and usual.1.amount < best.1.amount { usual } else { best }
-  expect chosen.promise.amount <= usual.1.amount
+    == quotes.sorted_by(((_, promise)) => (promise.amount, promise.risk))[0]
   expect Forecast(chosen.plan, chances).promise(accepted) == chosen.promise
 }
 
@@ -555,7 +552,7 @@ fn record(
   if is_exact { cheapest(plans, costs) } else { plans[calls.size % plans.size] }
 }
 
-test "a unit changes no call, and keeps the first of the candidates with the best round figure" (
+test "a unit changes no call, and keeps the first of the answers with the best round figure" (
   elements: [(Small, Small, Quarters); 8],
   masks: [u8; 7],
   some_risk: Millionths,
@@ -566,10 +563,8 @@ test "a unit changes no call, and keeps the first of the candidates with the bes
   plans = masks.map(plan_of)
   (accepted, unit) = (each(Int(some_risk), 1_000_000), each(1, 4, 15))
 
-  var level_calls = List<List<Int>>()
   var unrounded_calls = List<List<Int>>()
   var calls = List<List<Int>>()
-  levels = choose_up_to(estimates, 2, costs => record(edit level_calls, costs, plans, is_exact))
   unrounded = choose_by_risk(estimates, chances, accepted, 2, costs => {
     record(edit unrounded_calls, costs, plans, is_exact)
   })
@@ -581,16 +576,13 @@ test "a unit changes no call, and keeps the first of the candidates with the bes
     answer
   })
 
-  candidates = levels.map(choice => choice.plan.elements) + [answers[answers.size - 1]]
-  quotes = (candidates + [answers[0]]).map(answer => {
+  quotes = answers.map(answer => {
     (answer, Forecast(Plan(estimates, answer), chances).promise_rounded(accepted, unit))
   })
 
-  best = quotes[..candidates.size].sorted_by(((_, promise)) => (promise.amount, promise.risk))[0]
-  usual = quotes[candidates.size]
   expect calls == unrounded_calls
   expect (chosen.plan.elements, chosen.promise)
-    == if not is_exact and usual.1.amount < best.1.amount { usual } else { best }
-  expect chosen.promise.amount <= usual.1.amount and chosen.promise.risk <= accepted
+    == quotes.sorted_by(((_, promise)) => (promise.amount, promise.risk))[0]
+  expect chosen.promise.risk <= accepted
   expect unit > 1 or summary(chosen) == summary(unrounded)
 }
