@@ -99,7 +99,7 @@ fn main() {
 
 **A huge overrun** is one that's over ten times the total of the plan's smaller overruns. For an amount that it would break alone, it and every overrun at least as large are left out of the total above. So a bridge that almost never fails doesn't blur the risks of the roads.
 
-**The candidates** are the plans that `choose_up_to` gives for `highest_level`, and then the solver's answer at average costs, which takes one more call. An element's average cost is its usual cost plus its overrun times its chance, rounded down. The lowest promise wins, then the lower risk, then the earlier candidate. **A plan outside the candidates may be better,** even if the solver is exact. A `highest_level` above the number of elements counts as that number, so `Int.max_value()` means every level. If the solver isn't exact, its first answer, which ignores overruns, may not be a candidate. It's still chosen if its promise is lower than all of theirs.
+**The candidates** are all the plans that the solver returns. It gets the calls that `choose_up_to` makes for `highest_level`, and then one more, at average costs. An element's average cost is its usual cost plus its overrun times its chance, rounded down. The lowest promise wins, then the lower risk, then the plan that was returned first. **A plan outside the candidates may be better,** even if the solver is exact. **More levels aren't always better,** since another `highest_level` may lead the solver to other plans. A `highest_level` above the number of elements counts as that number, so `Int.max_value()` means every level.
 
 **Bad input** fails with `BadChance`, and the solver isn't called. That's `wrong_count(given, expected)`, `chance_out_of_range(element, chance)` for the first such element, or `risk_out_of_range(accepted)`. The solver's own failures and `BadPlan` are as above.
 
@@ -143,7 +143,7 @@ in 25s, [1] promises 19
 | Call | What it returns |
 |-|-|
 | `forecast.promise_rounded(accepted, unit)` | A `Promise` whose `amount` is a multiple of `unit` where it can be, with the `risk` and `level` of that amount. |
-| `choose_by_risk_rounded(estimates, chances, accepted, highest_level, unit, solve)` | A `Quote`, from the same candidates and calls as `choose_by_risk`. The lowest figure wins, then the lower risk, then the earlier candidate. |
+| `choose_by_risk_rounded(estimates, chances, accepted, highest_level, unit, solve)` | A `Quote`, from the same candidates and calls as `choose_by_risk`. The lowest figure wins, then the lower risk, then the plan that was returned first. |
 
 **The figure** is the multiple that's closest to the unrounded promise, among those whose risk is accepted and that aren't above the plan's cost with every overrun. If two are as close, it's the higher. Zero and negative multiples count, and a unit of 1 changes nothing.
 - **It rounds up,** even if a lower multiple is closer, because its stated risk is more than you accepted. Only accepting 1,000,000 lets it round down.
@@ -191,8 +191,7 @@ The *true risk* is the exact chance that the bill is above an amount, if your ch
 
 **The choice by risk**
 - The plan is one that the solver returned during that call, and the promise is that plan's own.
-- The promise is never above that of the solver's first answer, which ignores overruns, or of its answer at average costs.
-- Among the candidates, the lowest promise wins, then the lower stated risk, then the earlier one. That the right plans are candidates is only tested.
+- No plan that the solver returned has a lower promise, including the first, which ignores overruns. Of those that tie, it's the one with the lowest stated risk, and then the one that was returned first.
 
 **Round figures**
 - A figure comes with its own stated risk, and with the lowest level whose worst cost covers it.
@@ -223,8 +222,8 @@ No sum in the package overflows, and no index is out of range.
 ## What's only tested
 - Which elements `worst_elements` names, and in what order.
 - Which failure you get.
-- That `choose_by_risk` makes the same calls as `choose_up_to` before its last, and that its candidates are those levels' plans, in order, and then the last answer.
-- That `choose_by_risk_rounded` has the same calls and candidates as `choose_by_risk`, and with a unit of 1 chooses the same plan.
+- That `choose_by_risk` makes the same calls as `choose_up_to` before its last.
+- That `choose_by_risk_rounded` makes the same calls as `choose_by_risk`, and with a unit of 1 chooses the same plan.
 - That a promise for 1,000 elements is quick. test/promises.stet checks that time, and the answers at that size.
 - That the choice is the best when the solver itself calls this package.
 - That the solver is never called except through `ask`. The tests look at its calls from inside the solver: their costs, their number, and which answer is kept.

@@ -108,7 +108,7 @@ pub fn choose<E>(
     succeeds
   }
 
-  found = search.best_choices(estimates, [allowed], solve)
+  found = search.best_choices(estimates, [allowed], keeps_answers: false, solve)
   [choice] = found.choices else panic("one level has one choice")
   choice
 }
@@ -201,12 +201,12 @@ pub fn choose_up_to<E>(
     succeeds
   }
 
-  search.best_choices(estimates, levels_up_to(max_allowed), solve).choices
+  search.best_choices(estimates, levels_up_to(max_allowed), keeps_answers: false, solve).choices
 }
 
-// Returns the candidate that can promise the least, at a risk of at most `accepted` millionths. The
-// candidates are the plans that `choose_up_to` gives, and then the solver's answer at average
-// costs. Some other plan may be better.
+// Returns the solver's answer that can promise the least, at a risk of at most `accepted`
+// millionths. The solver gets the calls that `choose_up_to` makes, and then one at average costs. A
+// plan that it didn't return may be better.
 pub fn choose_by_risk<E>(
   estimates: [Estimate],
   chances: [Int],
@@ -250,6 +250,11 @@ pub fn choose_by_risk<E>(
     }
   }
 
+  // In a tie, the plan that the solver returned first is kept.
+  claim if succeeds {
+    result.is_first_best_of(estimates, chances, accepted, 1, answers())
+  }
+
   // For a solver that only computes, in terms that an importer's proof can use.
   claim if succeeds {
     solve(usual_costs(estimates)) returns usual
@@ -266,7 +271,7 @@ pub fn choose_by_risk<E>(
   best_quote(estimates, chances, checked_risk(accepted), highest_level, 1, solve)
 }
 
-// The same as `choose_by_risk`, with the same calls of the solver, but it compares the candidates'
+// The same as `choose_by_risk`, with the same calls of the solver, but it compares the answers'
 // promises after rounding them as `Forecast.promise_rounded` does.
 pub fn choose_by_risk_rounded<E>(
   estimates: [Estimate],
@@ -313,6 +318,11 @@ pub fn choose_by_risk_rounded<E>(
     every ask(_, _) returned answer {
       not result.loses_to_rounded(odds_of(estimates, chances, answer), accepted, unit)
     }
+  }
+
+  // In a tie, the plan that the solver returned first is kept.
+  claim if succeeds {
+    result.is_first_best_of(estimates, chances, accepted, unit, answers())
   }
 
   // For a solver that only computes, in terms that an importer's proof can use.
@@ -368,6 +378,10 @@ fn best_quote<E>(
   }
 
   claim if succeeds {
+    result.is_first_best_of(estimates, chances, accepted, unit, answers())
+  }
+
+  claim if succeeds {
     solve(usual_costs(estimates)) returns usual
       and result.promise.amount
         <= rounded_amount(odds_of(estimates, chances, usual), accepted, unit)
@@ -379,10 +393,10 @@ fn best_quote<E>(
     }
   }
 
-  found = search.best_choices(estimates, levels_up_to(min(highest_level, estimates.size)), solve)
-  var candidates = found.choices.map(choice => choice.plan)
-  candidates.push(Frozen.of(Plan(estimates, ask(average_costs(estimates, chances), solve))))
-  quote.best_of(proof_only(estimates), candidates, found.usual_plan, chances, accepted, unit)
+  levels = levels_up_to(min(highest_level, estimates.size))
+  var returned = search.best_choices(estimates, levels, keeps_answers: true, solve).returned
+  returned.add(Frozen.of(Plan(estimates, ask(average_costs(estimates, chances), solve))))
+  quote.best_of(proof_only(estimates), returned, chances, accepted, unit)
 }
 
 fn levels_up_to(max_allowed: Size) -> List<Size> {

@@ -331,7 +331,7 @@ test "a plan that the solver returned can win, though no level keeps it" {
   ) == ([1, 2], 40, 49_600, 0)
 }
 
-test "a plan that's only best above the highest level isn't a candidate" {
+test "a plan that the solver never returned isn't a candidate" {
   expect quoted_suppliers(0, 0) == ([0, 1], 61, 0, 2)
 }
 
@@ -426,7 +426,7 @@ test "after a failure among the levels, there's no call at average costs" {
 
 test "the plan that ignores overruns still caps the promise when no level keeps it" {
   // The solver first misses element 1, which is then better at both levels, but always overruns.
-  (overrun, expected): (Int, List<Int>) = each((5, [0]), (1, [1]))
+  (overrun, expected): (Int, (List<Int>, Int)) = each((5, ([0], 10)), (1, ([0], 10)), (0, ([1], 9)))
   estimates = estimates_of([(10, 100), (9, overrun)])
   var calls = 0
   chosen = choose_by_risk(estimates, [0, 1_000_000], 0, 1, _ => {
@@ -434,7 +434,7 @@ test "the plan that ignores overruns still caps the promise when no level keeps 
     [if calls == 1 { 0 } else { 1 }]
   })
 
-  expect chosen.plan.elements == expected and chosen.promise.amount == 10
+  expect (chosen.plan.elements, chosen.promise.amount) == expected
 }
 
 test "a unit rounds the chosen promise, and leaves the solver's calls as they were" {
@@ -471,10 +471,10 @@ test "a promise that can't be rounded is compared as it is" {
   expect rounded_pick([(18, 20), (21, 0)], [40_000, 0], 10) == ([0], 20, 40_000, 1)
 }
 
-test "the plan that ignores overruns caps a round figure too, but doesn't win a tie" {
+test "the plan that ignores overruns caps a round figure too, and wins a tie" {
   // The solver first misses element 1, which is then better at both levels, but always overruns.
   (unit, expected): (Int, (List<Int>, Int, Int, Int)) =
-    each((6, ([0], 12, 0, 1)), (7, ([1], 14, 0, 1)))
+    each((6, ([0], 12, 0, 1)), (7, ([0], 14, 0, 1)))
 
   var calls = 0
   estimates = estimates_of([(10, 100), (9, 5)])

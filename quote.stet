@@ -2,6 +2,7 @@
 
 must only panic explicitly
 
+import ./candidates { Candidates }
 import ./chance { Millionths, are_chances, million }
 import ./forecast { Promise, rounded_amount, stated_risk }
 import ./odds { Odds, odds_of }
@@ -22,68 +23,25 @@ pub fn average_costs(estimates: [Estimate], chances: [Int]) -> List<Int> {
   })
 }
 
-// Each promise is rounded to the unit. The lowest wins, then the lower risk, and then the earlier
-// candidate.
+// Each promise is rounded to the unit. The lowest wins, then the lower risk, and then the plan that
+// was returned first.
 pub fn best_of(
   estimates: ProofOnly<List<Estimate>>,
-  candidates: [Frozen<Plan>],
-  usual_plan: Frozen<Plan>,
+  returned: Candidates,
   chances: [Int],
   accepted: Millionths,
   unit: Unit,
 ) -> Quote {
-  proved require are_chances(estimates.size, chances), usual_plan.is_priced_by(estimates)
-  proved require candidates.size > 0, every plan in candidates { plan.is_priced_by(estimates) }
+  proved require are_chances(estimates.size, chances)
+  proved require returned.answers.size > 0, returned.are_priced_by(estimates)
   claim result.is_rounded_for(estimates, chances, accepted, unit)
   claim if unit == 1 { result.is_right_for(estimates, chances, accepted) }
-  claim result.promise.amount
-    <= rounded_amount(odds_of(estimates, chances, usual_plan.elements), accepted, unit)
-  claim every plan in candidates {
-    not result.loses_to_rounded(odds_of(estimates, chances, plan.elements), accepted, unit)
-  }
+  claim any candidate in returned.kept { candidate.plan.elements == result.plan.elements }
+  claim result.is_first_best_of(estimates, chances, accepted, unit, returned.answers)
 
-  // It's the first candidate that's as good, unless it promises less than any of them.
-  claim (any at in 0..candidates.size {
-    result.plan.elements == candidates[at].elements and every plan in candidates[..at] {
-      result.beats_rounded(odds_of(estimates, chances, plan.elements), accepted, unit)
-    }
-  })
-    or (result.plan.elements == usual_plan.elements and every plan in candidates {
-      result.promise.amount
-        < rounded_amount(odds_of(estimates, chances, plan.elements), accepted, unit)
-    })
-
-  var best = quote_for(estimates, candidates[0], chances, accepted, unit)
-  spec var winner = 0
-  for at in 1..candidates.size {
-    // The best so far is the candidate at `winner`.
-    invariant 0 <= winner < at and best.plan.elements == candidates[winner].elements
-    invariant every plan in candidates[..at] {
-      not best.loses_to_rounded(odds_of(estimates, chances, plan.elements), accepted, unit)
-    }
-
-    // Only a better one replaces it, so it beats all of those before it.
-    invariant every plan in candidates[..winner] {
-      best.beats_rounded(odds_of(estimates, chances, plan.elements), accepted, unit)
-    }
-
-    if is_among(candidates[..at], candidates[at]) { continue }
-
-    next = quote_for(estimates, candidates[at], chances, accepted, unit)
-    if (next.promise.amount, next.promise.risk) < (best.promise.amount, best.promise.risk) {
-      best = next
-      spec winner = at
-    }
-  }
-
-  // A solver that isn't exact can leave the plan that ignores overruns out of the candidates. The
-  // promise still mustn't be above that plan's.
-  if not is_among(candidates[..1], usual_plan) {
-    usual = quote_for(estimates, usual_plan, chances, accepted, unit)
-    if usual.promise.amount < best.promise.amount { best = usual }
-  }
-
-  best
+  quotes =
+    returned.kept.map(candidate => quote_for(estimates, candidate.plan, chances, accepted, unit))
+  quotes.min_by(next => (next.promise.amount, next.promise.risk)) else panic("there's an answer")
 }
 
 fn quote_for(
@@ -104,13 +62,6 @@ fn quote_for(
 
   promise = forecast.rounded_promise_of(forecast.of_checked(plan, chances), accepted, unit)
   Quote { plan, promise }
-}
-
-// A forecast is slow, and a long run of levels can share a plan. So this looks from the end.
-fn is_among(plans: [Frozen<Plan>], plan: Plan) -> Bool {
-  claim result == any known in plans { known.elements == plan.elements }
-
-  plans.find_last_where(known => known.elements == plan.elements) is not none
 }
 
 pub spec fn are_average(estimates: [Estimate], chances: [Int], costs: [Int]) -> Bool {
@@ -143,6 +94,27 @@ pub spec fn Quote.is_rounded_for(
   @plan.is_priced_by(estimates)
     and @promise.is_rounded_for(exact, accepted, unit)
     and exact.true_risk(@promise.amount) <= accepted
+}
+
+// No plan in the list is better, and every one before the chosen plan is worse.
+pub spec fn Quote.is_first_best_of(
+  self,
+  estimates: [Estimate],
+  chances: [Int],
+  accepted: Int,
+  unit: Int,
+  plans: [List<Int>],
+) -> Bool {
+  opaque
+
+  (every rival in plans {
+    not @loses_to_rounded(odds_of(estimates, chances, rival), accepted, unit)
+  })
+    and any at in 0..plans.size {
+      plans[at] == @plan.elements and every rival in plans[..at] {
+        @beats_rounded(odds_of(estimates, chances, rival), accepted, unit)
+      }
+    }
 }
 
 // The rival's figure in this unit is higher, or is the same with a higher risk.

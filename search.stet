@@ -5,6 +5,7 @@
 
 must only panic explicitly
 
+import ./candidates { Candidates }
 import ./largest { excess, largest_total, next_largest }
 import ./plan {
   BadPlan, Estimate, Plan, fits, is_plan, overruns_of, total_at, usual_total, worst_case,
@@ -20,16 +21,18 @@ part proofs/search
 // go wrong. Levels that have the same plan share it.
 pub data Choice { allowed: Size, plan: Frozen<Plan>, worst_cost: Int }
 
-// The choices, and the solver's first answer, which is the plan that ignores overruns.
-pub data Found { choices: List<Choice>, usual_plan: Frozen<Plan> }
+// The choices, and the solver's answers if they were asked for.
+pub data Found { choices: List<Choice>, returned: Candidates }
 
 // A range that's waiting its turn, with the solver's answer for a wider range around it.
 data Pending { range: Range, plan: Frozen<Plan> }
 
-// Returns a choice for each of `levels`, in their order.
+// Returns a choice for each of `levels`, in their order. Keeping the solver's answers takes time
+// and memory, and only choosing by risk needs them.
 pub fn best_choices<E>(
   estimates: [Estimate],
   levels: [Size],
+  keeps_answers: Bool,
   solve: fn([Int]) -> List<Int> fails E,
 ) -> Found fails BadPlan | E {
   claim ask called
@@ -37,8 +40,8 @@ pub fn best_choices<E>(
   claim before ask(given, _) { are_possible(estimates, given) }
   claim ask.calls.size <= most_calls(estimates)
   claim if succeeds { are_priced(estimates, levels, result.choices) }
-  claim if succeeds {
-    result.usual_plan.is_priced_by(estimates) and answers().first() == result.usual_plan.elements
+  claim if succeeds and keeps_answers {
+    result.returned.are_priced_by(estimates) and result.returned.answers == answers()
   }
 
   claim if succeeds { rise_with_caution(result.choices) }
@@ -65,7 +68,7 @@ pub fn best_choices<E>(
   // These are for a solver that only computes.
   claim if succeeds {
     solve(usual_costs(estimates)) returns usual
-      and usual == result.usual_plan.elements
+      and answers().first() == usual
       and every choice in result.choices { choice.is_no_worse_than(estimates, usual) }
   }
 
@@ -87,6 +90,14 @@ pub fn best_choices<E>(
     }
   }
 
+  claim if succeeds {
+    every candidate in result.returned.kept {
+      any given: List<Int> {
+        solve(given) returns answer and answer == candidate.plan.elements
+      }
+    }
+  }
+
   claim if every given: List<Int> {
     if are_possible(estimates, given) {
       solve(given) returns answer and is_plan(estimates.size, answer) and fits(estimates, answer)
@@ -98,6 +109,8 @@ pub fn best_choices<E>(
   var costs = usual_costs(estimates)
   prove are_possible(estimates, costs)
   usual_plan = Frozen.of(Plan(estimates, ask(costs, solve)))
+  var returned = Candidates()
+  if keeps_answers { returned.add(usual_plan) }
   var choices = levels.map(allowed => Choice(usual_plan, allowed))
   proof first_choices_rise(choices, usual_plan)
   proof nothing_is_below_zero(estimates, choices)
@@ -143,6 +156,10 @@ pub fn best_choices<E>(
     }
 
     invariant answers().first() == usual_plan.elements
+    invariant if keeps_answers {
+      returned.are_priced_by(estimates) and returned.answers == answers()
+    }
+
     invariant every choice in choices { has_answered(choice.plan.elements) }
     invariant every choice in choices { choice.is_no_worse_than_any_answer(estimates) }
     invariant every choice in choices { choice.is_first_best_of(estimates, answers()) }
@@ -153,6 +170,12 @@ pub fn best_choices<E>(
     invariant every choice in choices {
       any given: List<Int> {
         solve(given) returns answer and answer == choice.plan.elements
+      }
+    }
+
+    invariant every candidate in returned.kept {
+      any given: List<Int> {
+        solve(given) returns answer and answer == candidate.plan.elements
       }
     }
 
@@ -180,6 +203,7 @@ pub fn best_choices<E>(
       prove are_possible(estimates, costs)
       spec earlier = answers()
       plan = Frozen.of(Plan(estimates, ask(costs, solve)))
+      if keeps_answers { returned.add(plan) }
       spec before = choices
       offer(edit choices, plan)
       proof offering_keeps_the_rules(estimates, levels, before, plan, choices)
@@ -207,7 +231,7 @@ pub fn best_choices<E>(
 
   proof top_is_ruled_out(estimates, choices, usual_plan, low)
   proof skipping_the_rest_is_safe(estimates, choices, low, usual_costs(estimates), usual_plan)
-  Found { choices, usual_plan }
+  Found { choices, returned }
 }
 
 pub fn usual_costs(estimates: [Estimate]) -> List<Int> {

@@ -31,7 +31,7 @@ fn market(seed: u64, count: Size, spread: Int) -> List<Estimate> {
 
 fn search_teams(estimates: [Estimate], team_size: Size, levels: [Size]) -> (List<Int>, Int) {
   var calls = 0
-  found = best_choices(estimates, levels, costs => {
+  found = best_choices(estimates, levels, false, costs => {
     calls += 1
     cheapest_team(team_size, costs)
   })
