@@ -152,6 +152,17 @@ test "a round figure may be negative or zero" {
   expect rounded(Forecast(whole_plan([]), []), 100_000, 300) == (0, 0, 0)
 }
 
+test "counting in cents doesn't raise a promise" {
+  forecast = Forecast(whole_plan([(1_000_000, 500_000), (0, 200_000)]), [100_000, 100_000])
+  expect promised(forecast, 50_000) == (1_500_000, 10_000, 1)
+  expect rounded(forecast, 50_000, each(10_000, 100_000)) == (1_500_000, 10_000, 1)
+}
+
+test "nor that of a route with a bridge" {
+  route = whole_plan(List.filled(48, (10_000, 6_000)) + [(10_000, 100_000_000_000)])
+  expect promised(Forecast(route, List.filled(48, 150_000) + [1]), 50_000) == (556_000, 47_782, 1)
+}
+
 test "a huge promise is rounded exactly" {
   forecast = Forecast(whole_plan([(4_000_000_000_000_000_600, 5_000)]), [10_000])
   expect rounded(forecast, 50_000, 1_000) == (4_000_000_000_000_001_000, 10_000, 1)

@@ -466,6 +466,16 @@ test "of two plans that round alike, the safer wins, and then the earlier" {
   expect rounded_pick(costs, [40_000, 40_000], 10) == ([0], 20, 40_000, 1)
 }
 
+test "a plan that's counted in cents beats a dearer fixed price" {
+  estimates = estimates_of([(1_000_000, 500_000), (0, 200_000), (1_510_000, 0)])
+  chances = [100_000, 100_000, 0]
+  chosen = choose_by_risk_rounded(estimates, chances, 50_000, Int.max_value(), 10_000, costs => {
+    cheapest([[0, 1], [2]], costs)
+  })
+
+  expect summary(chosen) == ([0, 1], 1_500_000, 10_000, 1)
+}
+
 test "a promise that can't be rounded is compared as it is" {
   expect rounded_pick([(18, 20), (19, 0)], [40_000, 0], 10) == ([1], 19, 0, 0)
   expect rounded_pick([(18, 20), (21, 0)], [40_000, 0], 10) == ([0], 20, 40_000, 1)
