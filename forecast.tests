@@ -371,3 +371,25 @@ test "a large round figure is the closest multiple that can be promised" (
   plan = whole_plan(elements.map(((usual, overrun, _)) => (Int(usual), overrun >> shift)))
   expect_round_promises(plan, elements.map(element => Int(element.2)), (unit >> shift) / 2 + 1)
 }
+
+type Factor = Int where 1 <= it <= 1 << 20
+
+test "a plan's risks, promises and levels don't depend on the unit that it's counted in" (
+  elements: Few<(i32, Large, Shift, Millionths)>,
+  factor: Factor,
+  unit: u32,
+) {
+  costs = elements.map(((usual, overrun, shift, _)) => (Int(usual), overrun >> (20 + shift / 2)))
+  chances = elements.map(element => Int(element.3))
+  plan = whole_plan(costs)
+  scaled_plan = whole_plan(costs.map(((usual, overrun)) => (factor * usual, factor * overrun)))
+  (dollars, cents) = (Forecast(plan, chances), Forecast(scaled_plan, chances))
+  for amount in telling_amounts(outcomes_of(plan, chances)) {
+    risk = dollars.risk(amount)
+    expect cents.risk(factor * amount) == risk
+    (unrounded, its_risk, level) = promised(dollars, risk)
+    expect promised(cents, risk) == (factor * unrounded, its_risk, level)
+    figure = rounded(dollars, risk, Int(unit) + 1)
+    expect rounded(cents, risk, factor * (Int(unit) + 1)) == (factor * figure.0, figure.1, figure.2)
+  }
+}

@@ -80,6 +80,11 @@ pub spec fn Odds.total_below(self, overrun: Int) -> Int {
 
 pub spec fn Odds.is_huge(self, overrun: Int) -> Bool { overrun > 10 * @total_below(overrun) }
 
+// The same plan, with each cost multiplied by this.
+pub spec fn Odds.times(self, factor: Int) -> Odds {
+  Odds { ..self, usual: factor * @usual, overruns: @overruns.map(overrun => factor * overrun) }
+}
+
 // The true risk is certain below the usual cost, and is 0 exactly from the highest bill up.
 pub proof fn Odds.true_risk_at_the_ends(self, amount: Int) {
   require @is_valid()

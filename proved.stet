@@ -73,6 +73,13 @@ pub proof fn risks_fall(outlook: Forecast, lower: Int, higher: Int) {
   forecast.stated_risk_falls(outlook.odds, lower, higher)
 }
 
+// A plan's risks don't depend on the unit that it's counted in.
+pub proof fn risks_have_no_unit(dollars: Forecast, cents: Forecast, factor: Int, amount: Int) {
+  require factor >= 1, cents.odds == dollars.odds.times(factor)
+  require Int.min_value() <= factor * amount <= Int.max_value()
+  claim cents.risk(factor * amount) == dollars.risk(amount)
+}
+
 // Accepting less risk never lowers the promise.
 pub proof fn promises_rise(outlook: Forecast, less: Millionths, more: Millionths) {
   require less <= more
