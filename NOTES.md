@@ -13,12 +13,13 @@
 6. Every plan that I'm given is one that my solver returned.
 7. My solver is only ever passed one cost for each element, between its usual cost and that plus its overrun.
 8. The search ends, after at most two calls of my solver for each different overrun above 0, or one call if there's none. Choosing by risk takes one call more.
-9. A risk is never understated, so a promise is never broken more often than I accepted.
+9. A risk is never understated, so a promise is never broken more often than I accepted. It never rises as the amount rises.
 10. Accepting less risk never lowers the promise, and no promise is above the plan's cost with every overrun.
 11. No plan that my solver returned during the call has a lower figure than the one chosen by risk, with the same unit if I gave one. That includes the plan that ignores overruns.
 12. The wrong number of chances, a chance or accepted risk outside 0 to 1,000,000, or a unit below 1, is a failure and never a panic, and my solver isn't called.
 13. The risk and the level that I'm told are those of the figure that I'm given.
 14. A unit of 1 changes nothing, and no unit of 1 or more changes the calls that my solver gets.
+15. A plan's risks and levels don't depend on the unit that I count in. Multiplying its costs and any unit by a positive whole number multiplies its promise by that number, so long as everything fits.
 
 ## Other rules
 - The solver's first call has the usual costs, and its answer is "the plan that ignores overruns".

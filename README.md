@@ -99,6 +99,8 @@ fn main() {
 
 **A huge overrun** is one that's over ten times the total of the plan's smaller overruns. For an amount that it would break alone, it and every overrun at least as large are left out of the total above. So a bridge that almost never fails doesn't blur the risks of the roads.
 
+**Dollars or cents** make no difference to a plan. If you multiply its costs, an amount and any unit by the same positive whole number, its risks and levels stay the same and its promise is multiplied by that number, so long as everything fits in an Int.
+
 **The candidates** are all the plans that the solver returns. It gets the calls that `choose_up_to` makes for `highest_level`, and then one more, at average costs. An element's average cost is its usual cost plus its overrun times its chance, rounded down. The lowest promise wins, then the lower risk, then the plan that was returned first. **A plan outside the candidates may be better,** even if the solver is exact. **More levels aren't always better,** since another `highest_level` may lead the solver to other plans. A `highest_level` above the number of elements counts as that number, so `Int.max_value()` means every level.
 
 **Bad input** fails with `BadChance`, and the solver isn't called. That's `wrong_count(given, expected)`, `chance_out_of_range(element, chance)` for the first such element, or `risk_out_of_range(accepted)`. The solver's own failures and `BadPlan` are as above.
@@ -187,6 +189,7 @@ The *true risk* is the exact chance that the bill is above an amount, if your ch
 - It's the true risk rounded up, or a millionth more. But if the plan's overruns total more than 100,000, it may be as high as that for a lower amount: lower by at most a 100,000th of that total for each of the plan's elements. If a huge overrun would break the amount alone, that total has only the smaller overruns.
 - A promise is the lowest amount, from the usual cost up, whose stated risk is accepted. It comes with that risk, and with the lowest level whose worst cost covers it.
 - A promise's true risk is never more than you accepted, and its amount is never above the cost with every overrun. Accepting less risk never lowers a plan's promise (proved.stet).
+- Multiplying a plan's costs and an amount by the same positive whole number leaves the stated risk as it was, and multiplies the promise's amount by that number (proved.stet). That its level and its round figures follow is only tested.
 - `Forecast` and `promise` fail exactly when their input is bad.
 
 **The choice by risk**
@@ -210,7 +213,7 @@ The *true risk* is the exact chance that the bill is above an amount, if your ch
 No sum in the package overflows, and no index is out of range.
 
 **Where the proofs stop**
-- Promises, round figures and the choice by risk all go by stated risks. So a promise is safe, but may be higher than it need be, and a candidate that's truly better may lose. This matters most if a plan's overruns total more than 100,000, as they often do in cents. A round figure can then be a whole unit too high. REVIEWS.md has examples.
+- Promises, round figures and the choice by risk all go by stated risks. So a promise is safe, but may be higher than it need be, and a candidate that's truly better may lose. This matters most if a plan's overruns total more than 100,000 and aren't round numbers. A round figure can then be a whole unit too high. REVIEWS.md has examples.
 - The claims about the solver see the calls that go through `ask` in solver.stet, which is the only place that calls it. They wouldn't see a call that a later change made directly.
 - Your own proofs can't name `ask`. So the claims on the choice have a second form that you can build on, for a solver that edits nothing and uses no ports. That form leaves out ties, and compares a choice by risk only with the plan that ignores overruns.
 

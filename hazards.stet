@@ -54,6 +54,10 @@ pub spec fn are_hazards(hazards: [Hazard]) -> Bool {
 
 pub spec fn total_of(hazards: [Hazard]) -> Int { hazards.sum(hazard => hazard.0) }
 
+pub spec fn scaled(hazards: [Hazard], factor: Int) -> [Hazard] {
+  hazards.map(hazard => (factor * hazard.0, hazard.1))
+}
+
 // The odds of a plan that has these hazards, in this order.
 pub spec fn odds_with(usual: Int, hazards: [Hazard]) -> Odds {
   Odds {

@@ -78,6 +78,21 @@ pub proof fn risks_have_no_unit(dollars: Forecast, cents: Forecast, factor: Int,
   require factor >= 1, cents.odds == dollars.odds.times(factor)
   require Int.min_value() <= factor * amount <= Int.max_value()
   claim cents.risk(factor * amount) == dollars.risk(amount)
+
+  forecast.stated_risk_scales(dollars.odds, factor, factor * amount)
+}
+
+// So its promise is the same sum of money in either unit, with the same risk.
+pub proof fn promises_scale(dollars: Forecast, cents: Forecast, factor: Int, accepted: Millionths) {
+  require factor >= 1, cents.odds == dollars.odds.times(factor)
+  claim cents.promise(accepted).amount == factor * dollars.promise(accepted).amount
+  claim cents.promise(accepted).risk == dollars.promise(accepted).risk
+
+  (in_dollars, in_cents) = (dollars.promise(accepted).amount, cents.promise(accepted).amount)
+  forecast.stated_risk_scales(dollars.odds, factor, factor * in_dollars)
+  forecast.stated_risk_scales(dollars.odds, factor, in_cents)
+  prove in_cents <= factor * in_dollars
+  prove in_cents.floor_div(factor) >= in_dollars
 }
 
 // Accepting less risk never lowers the promise.

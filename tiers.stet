@@ -8,14 +8,15 @@
 must only panic explicitly
 
 import ./chance { Millionths, million }
-import ./hazards { Hazard, are_hazards, hazards_of, odds_with, total_of }
+import ./divisor { common_divisor }
+import ./hazards { Hazard, are_hazards, hazards_of, odds_with, scaled, total_of, total_scales }
 import ./odds { Odds }
 import ./tail { any_late, fine, is_rounded_up, table_risk }
 
 part proofs/tiers
 
-// Overruns that total more than this are each rounded up to a whole number of larger steps, which
-// keeps a table of risks to about this size.
+// Overruns that total more than this many of their common divisor are each rounded up to a whole
+// number of larger steps, which keeps a table of risks to about this size.
 const most_steps = 100_000
 
 // An overrun is huge if it's over this many times the total of the smaller ones.
@@ -73,12 +74,16 @@ fn table_of(hazards: [Hazard], cut: Size) -> Table {
   Table { step, risks, beyond: beyond.ceil_div(fine) }
 }
 
+// The step is a multiple of the overruns' common divisor, so a plan gets the same table whatever
+// unit it's counted in.
 fn find_step(hazards: [Hazard]) -> Step {
   proved require are_hazards(hazards), total_of(hazards) < 1 << 64
   claim result == step_of(hazards)
 
   total = hazards.sum(hazard => i128(hazard.0))
-  Int(max(total - 1, 0) / most_steps + 1)
+  grain = max(divisor.find(hazards.map(hazard => hazard.0)), 1)
+  proof step_is_close(hazards)
+  Int((max(total - 1, 0) / (most_steps * i128(grain)) + 1) * grain)
 }
 
 pub fn lowest_risk(tables: [Table], excess: Excess) -> Millionths {
@@ -159,7 +164,11 @@ spec fn step_of(hazards: [Hazard]) -> Int {
 
   claim result >= 1
 
-  max(total_of(hazards) - 1, 0) / most_steps + 1
+  (max(total_of(hazards) - 1, 0) / (most_steps * grain_of(hazards)) + 1) * grain_of(hazards)
+}
+
+spec fn grain_of(hazards: [Hazard]) -> Int {
+  max(common_divisor(hazards.map(hazard => hazard.0)), 1)
 }
 
 spec fn steps_of(hazards: [Hazard]) -> [Int] {

@@ -64,6 +64,21 @@ pub proof fn stated_risk_falls(odds: Odds, lower: Int, higher: Int) {
   }
 }
 
+pub proof fn stated_risk_scales(odds: Odds, factor: Int, amount: Int) {
+  require odds.is_valid(), factor >= 1
+  claim stated_risk(odds.times(factor), amount) == stated_risk(odds, amount.floor_div(factor))
+
+  hazards.hazards_scale(odds, factor)
+  hazards.hazards_are_sound(odds)
+  hazards.hazards_are_sound(odds.times(factor))
+  hazards.total_scales(hazards_of(odds), factor)
+  prove odds.times(factor).highest_bill() == factor * odds.highest_bill()
+  if amount >= factor * odds.usual {
+    prove (amount - factor * odds.usual) / factor == amount.floor_div(factor) - odds.usual
+    tiers.tiered_risk_scales(hazards_of(odds), factor, amount - factor * odds.usual)
+  }
+}
+
 proof fn first_accepted_is_lowest(odds: Odds, accepted: Int, amount: Int) {
   require odds.is_valid(), odds.usual <= amount <= odds.highest_bill()
   require stated_risk(odds, amount) <= accepted

@@ -138,3 +138,21 @@ proof fn order_keeps_the_weight(a: [Hazard], b: [Hazard], excess: Int) {
     order_keeps_the_weight(a[..a.size - 1], b.without(at), excess - last.0)
   }
 }
+
+pub proof fn total_scales(hazards: [Hazard], factor: Int) {
+  claim total_of(scaled(hazards, factor)) == factor * total_of(hazards)
+
+  if hazards.size > 0 { total_scales(hazards[..hazards.size - 1], factor) }
+}
+
+pub proof fn hazards_scale(odds: Odds, factor: Int) {
+  require odds.is_valid(), factor >= 1
+  claim odds.times(factor).is_valid()
+  claim hazards_of(odds.times(factor)) == scaled(hazards_of(odds), factor)
+
+  (all, larger) = (hazards_of(odds), odds.times(factor))
+  prove as_given(larger) == scaled(as_given(odds), factor)
+  permutation_map(all, as_given(odds), hazard => (factor * hazard.0, hazard.1))
+  permutation_transitive(hazards_of(larger), as_given(larger), scaled(all, factor))
+  permutation_sorted(hazards_of(larger), scaled(all, factor), (a, b) => a < b)
+}

@@ -65,6 +65,37 @@ pub proof fn tables_give_the_risk(hazards: [Hazard], tables: [Table], excess: In
     == cuts.map(cut => tier_risk(hazards, cut, excess))
 }
 
+// The most that rounding adds to an overrun.
+spec fn loss_of(hazards: [Hazard]) -> Int { step_of(hazards) - grain_of(hazards) }
+
+proof fn step_is_close(hazards: [Hazard]) {
+  claim 0 <= loss_of(hazards) <= max(total_of(hazards) - 1, 0) / most_steps
+  claim loss_of(hazards) == 0 or grain_of(hazards) <= loss_of(hazards)
+}
+
+proof fn rounding_is_within_the_loss(hazards: [Hazard]) {
+  require are_hazards(hazards)
+  claim every at, hazard in hazards {
+    hazard.0 <= steps_of(hazards)[at] * step_of(hazards) <= hazard.0 + loss_of(hazards)
+  } by {
+    divisor.it_divides_each(hazards.map(other => other.0), at)
+    grain = grain_of(hazards)
+    rounding_in_grains(hazard.0, grain, max(total_of(hazards) - 1, 0) / (most_steps * grain) + 1)
+  }
+}
+
+proof fn rounding_in_grains(overrun: Int, grain: Int, grains: Int) {
+  require grain >= 1, grains >= 1, overrun % grain == 0
+
+  spec step = grains * grain
+  claim overrun <= overrun.ceil_div(step) * step <= overrun + step - grain
+
+  added = overrun.ceil_div(step) * grains - overrun / grain
+  prove added * grain == overrun.ceil_div(step) * step - overrun
+  prove added < grains
+  mul_monotonic(added, grains - 1, grain)
+}
+
 // A tier takes in the hazards past its cut first, and then the rest.
 spec fn tier_odds(odds: Odds, cut: Int) -> Odds {
   all = hazards_of(odds)
@@ -78,11 +109,13 @@ proof fn tier_has_the_same_risk(odds: Odds, cut: Int, amount: Int) {
   require odds.is_valid(), 0 <= cut <= all.size
 
   claim tier_odds(odds, cut).true_risk(amount) == odds.true_risk(amount)
-  claim is_rounded_up(tier_odds(odds, cut), step_of(small), step_of(small) - 1, steps_of(small))
+  claim is_rounded_up(tier_odds(odds, cut), step_of(small), loss_of(small), steps_of(small))
   claim tier_odds(odds, cut).chances[all.size - cut..] == small.map(hazard => hazard.1)
   claim tier_odds(odds, cut).chances[..all.size - cut] == all[cut..].map(hazard => hazard.1)
 
   hazards.hazards_are_sound(odds)
+  step_is_close(small)
+  rounding_is_within_the_loss(small)
   prove all == small + all[cut..]
   prove is_permutation(all[cut..] + small, small + all[cut..])
   hazards.any_order_has_the_same_risk(odds, all[cut..] + small, amount)
@@ -100,7 +133,7 @@ pub proof fn tiered_risk_is_never_low(odds: Odds, amount: Int) {
   tail.table_is_never_low(
     tier_odds(odds, cut),
     step,
-    step - 1,
+    loss_of(below(all, cut)),
     steps_of(below(all, cut)),
     excess / step,
     amount,
@@ -123,13 +156,12 @@ proof fn tier_is_close(odds: Odds, cut: Int, total: Int, amount: Int) {
   hazards.hazards_are_sound(odds)
   no_tier_is_lower(all, cut, excess)
   tier_has_the_same_risk(odds, cut, lower)
-
-  // Rounding adds less than a step to each overrun.
-  prove 0 <= cut * (step - 1) <= odds.slack_for(total)
+  step_is_close(below(all, cut))
+  prove 0 <= cut * loss_of(below(all, cut)) <= odds.slack_for(total)
   tail.table_is_close(
     tier_odds(odds, cut),
     step,
-    step - 1,
+    loss_of(below(all, cut)),
     steps_of(below(all, cut)),
     excess / step,
     lower,
@@ -183,4 +215,89 @@ proof fn tier_falls(hazards: [Hazard], cut: Int, lower: Int, higher: Int) {
     lower / step_of(small),
     higher / step_of(small),
   )
+}
+
+// Counting in a smaller unit changes no tier's risk.
+pub proof fn tiered_risk_scales(hazards: [Hazard], factor: Int, excess: Int) {
+  require are_hazards(hazards), factor >= 1, excess >= 0
+  claim tiered_risk(scaled(hazards, factor), excess) == tiered_risk(hazards, excess / factor)
+
+  larger = scaled(hazards, factor)
+  some_tier_gives_the_risk(hazards, excess / factor)
+  some_tier_gives_the_risk(larger, excess)
+  tier_scales(hazards, factor, best_cut(hazards, excess / factor), excess)
+  tier_scales(hazards, factor, best_cut(larger, excess), excess)
+  no_tier_is_lower(larger, best_cut(hazards, excess / factor), excess)
+  no_tier_is_lower(hazards, best_cut(larger, excess), excess / factor)
+}
+
+proof fn tier_scales(hazards: [Hazard], factor: Int, cut: Int, excess: Int) {
+  require are_hazards(hazards), factor >= 1, 0 <= cut <= hazards.size, excess >= 0
+
+  spec larger = scaled(hazards, factor)
+  claim is_cut(larger, cut) == is_cut(hazards, cut)
+  claim tier_risk(larger, cut, excess) == tier_risk(hazards, cut, excess / factor)
+
+  (small, step) = (below(hazards, cut), step_of(below(hazards, cut)))
+  prove below(larger, cut) == scaled(small, factor)
+  total_scales(small, factor)
+  steps_scale(small, factor)
+  prove larger[cut..].map(hazard => hazard.1) == hazards[cut..].map(hazard => hazard.1)
+  prove below(larger, cut).map(hazard => hazard.1) == small.map(hazard => hazard.1)
+  if total_of(small) > 0 {
+    prove excess / (factor * step) == excess / factor / step
+  } else {
+    tier_is_flat(hazards, cut, excess / factor)
+    tier_is_flat(larger, cut, excess)
+  }
+}
+
+proof fn tier_is_flat(hazards: [Hazard], cut: Int, excess: Int) {
+  require are_hazards(hazards), 0 <= cut <= hazards.size, excess >= 0
+  require total_of(below(hazards, cut)) <= 0
+  claim tier_risk(hazards, cut, excess) == beyond_of(hazards, cut).ceil_div(fine)
+
+  small = below(hazards, cut)
+  prove every hazard in small { hazard.0 == 0 }
+  prove every steps in steps_of(small) { steps == 0 }
+  tier_is_sound(hazards, cut)
+  tail.fine_risk_at_the_ends(
+    steps_of(small),
+    small.map(hazard => hazard.1),
+    beyond_of(hazards, cut),
+    cut,
+    excess / step_of(small),
+  )
+}
+
+proof fn steps_scale(hazards: [Hazard], factor: Int) {
+  require are_hazards(hazards), factor >= 1
+
+  spec larger = scaled(hazards, factor)
+  claim if total_of(hazards) > 0 { step_of(larger) == factor * step_of(hazards) }
+  claim steps_of(larger) == steps_of(hazards)
+
+  overruns = hazards.map(hazard => hazard.0)
+  if total_of(hazards) > 0 {
+    total_scales(hazards, factor)
+    divisor.it_scales(overruns, larger.map(hazard => hazard.0), factor)
+    divisor.it_divides_each(overruns, overruns.find_where(overrun => overrun > 0) else 0)
+    prove grain_of(larger) == factor * grain_of(hazards)
+    quotients_scale(total_of(hazards), most_steps * grain_of(hazards), factor)
+    prove step_of(larger) == factor * step_of(hazards)
+    prove every at, hazard in hazards { steps_of(larger)[at] == steps_of(hazards)[at] } by {
+      quotients_scale(hazard.0, step_of(hazards), factor)
+    }
+  } else {
+    prove every hazard in hazards { hazard.0 == 0 }
+    prove larger == hazards
+  }
+}
+
+proof fn quotients_scale(number: Int, divisor: Int, factor: Int) {
+  require number >= 0, divisor >= 1, factor >= 1
+  claim (factor * number).ceil_div(factor * divisor) == number.ceil_div(divisor)
+  claim if number > 0 {
+    (factor * number - 1) / (factor * divisor) == (number - 1) / divisor
+  }
 }
