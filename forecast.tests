@@ -180,6 +180,24 @@ test "a promise stays unrounded rather than go above the cost with every overrun
   expect rounded(forecast, 50_000, each(31, 62, 100, Int.max_value())) == (52, 10_000, 1)
 }
 
+test "a short, steady plan gets a round figure" {
+  plan = whole_plan([(101_300, 4_000), (98_450, 0), (110_000, 5_500)])
+  forecast = Forecast(plan, List.filled(3, 150_000))
+  expect promised(forecast, 50_000) == (315_250, 22_500, 1)
+  expect rounded(forecast, 50_000, 10_000) == (320_000, 0, 2)
+}
+
+test "so does a fixed price, unless that wouldn't fit in an Int" {
+  (price, accepted, unit, expected): (Int, Int, Int, (Int, Int, Int)) = each(
+    (22, 50_000, 10, (30, 0, 0)),
+    (22, 1_000_000, 10, (20, 1_000_000, 0)),
+    (27, 1_000_000, 10, (30, 0, 0)),
+    (9_223_372_036_854_775_800, 50_000, 1_000, (9_223_372_036_854_775_800, 0, 0)),
+  )
+
+  expect rounded(Forecast(whole_plan([(price, 0)]), [0]), accepted, unit) == expected
+}
+
 test "an overrun that has no chance still leaves room to round up" {
   forecast = Forecast(whole_plan([(7, 1), (0, 2)]), [500_000, 0])
   expect rounded(forecast, 0, 10) == (10, 0, 2)

@@ -476,6 +476,11 @@ test "a plan that's counted in cents beats a dearer fixed price" {
   expect summary(chosen) == ([0, 1], 1_500_000, 10_000, 1)
 }
 
+test "a plan can't win by a figure that isn't round" {
+  expect rounded_pick([(11, 9), (15, 4)], [1_000, 40_000], 10) == ([0], 20, 0, 1)
+  expect rounded_pick([(10, 20), (11, 8)], [1, 50_000], 20) == ([1], 20, 0, 1)
+}
+
 test "a promise that can't be rounded is compared as it is" {
   expect rounded_pick([(18, 20), (19, 0)], [40_000, 0], 10) == ([1], 19, 0, 0)
   expect rounded_pick([(18, 20), (21, 0)], [40_000, 0], 10) == ([0], 20, 40_000, 1)
