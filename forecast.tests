@@ -316,9 +316,8 @@ fn expect_lowest_promises(plan: Plan, chances: [Int]) {
 // The model tries the multiples on both sides of the unrounded promise, and some further out.
 fn model_round_figure(forecast: Forecast, accepted: Int, unit: Unit) -> Int {
   unrounded = forecast.promise(accepted).amount
-  dearest = forecast.plan.usual_cost + forecast.plan.overruns.sum()
   multiples = List.filled_by(7, at => (unrounded / unit + at - 3) * unit)
-  allowed = multiples.filter(amount => forecast.risk(amount) <= accepted and amount <= dearest)
+  allowed = multiples.filter(amount => forecast.risk(amount) <= accepted)
   allowed.min_by(amount => ((amount - unrounded).abs(), -amount)) else unrounded
 }
 
@@ -330,10 +329,13 @@ fn expect_round_promises(plan: Plan, chances: [Int], unit: Unit) {
   var before = Int.min_value()
   for accepted in reverse stated.flat_map(risk => [max(risk - 1, 0), risk]).sorted() {
     Promise { amount, risk, level } = forecast.promise_rounded(accepted, unit)
-    expect amount == model_round_figure(forecast, accepted, unit)
+    expect amount % unit == 0 and amount == model_round_figure(forecast, accepted, unit)
     expect model_risk(outcomes, amount) <= risk <= accepted and risk == forecast.risk(amount)
-    expect before <= amount <= plan.usual_cost + plan.overruns.sum()
-    expect plan.worst_cost(level) >= amount and (level == 0 or plan.worst_cost(level - 1) < amount)
+    dearest = plan.usual_cost + plan.overruns.sum()
+    expect before <= amount < dearest + unit
+    covered = min(amount, dearest)
+    expect plan.worst_cost(level) >= covered
+      and (level == 0 or plan.worst_cost(level - 1) < covered)
     expect forecast.promise_rounded(accepted, 1) == forecast.promise(accepted)
     before = amount
   }

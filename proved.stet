@@ -127,8 +127,8 @@ pub proof fn round_or_unchanged(outlook: Forecast, accepted: Millionths, unit: U
   claim if unit == 1 or rounded.amount % unit != 0 { rounded == outlook.promise(accepted) }
 }
 
-// If any multiple can be promised, the figure is a multiple too. It's closer than that one to the
-// unrounded promise, or as close and no lower.
+// If any multiple fits in an Int and has a risk that's accepted, the figure is a multiple too. It's
+// closer than that one to the unrounded promise, or as close and no lower.
 pub proof fn no_multiple_is_closer(
   outlook: Forecast,
   accepted: Millionths,
@@ -136,7 +136,7 @@ pub proof fn no_multiple_is_closer(
   other: Int,
 ) {
   require other % unit == 0 and outlook.risk(other) <= accepted
-  require other <= outlook.odds.usual + outlook.odds.overruns.sum()
+  require Int.min_value() <= other <= Int.max_value()
 
   spec unrounded = outlook.promise(accepted).amount
   spec figure = outlook.promise_rounded(accepted, unit).amount
