@@ -129,9 +129,9 @@ fn main() {
     Console.print("  with a risk of {promise.risk}, at level {promise.level}")
   }
 
-  // Supplier 1 never costs more than 24, so its promise isn't rounded up to 25.
-  second = Forecast(Plan(estimates, [1]), chances)
-  Console.print("in 25s, [1] promises {second.promise_rounded(50_000, 25).amount}")
+  // Supplier 1 never costs more than 24, so a figure of 25 has no risk.
+  second = Forecast(Plan(estimates, [1]), chances).promise_rounded(50_000, 25)
+  Console.print("in 25s, [1] promises {second.amount}, with a risk of {second.risk}")
 }
 ```
 ```
@@ -139,17 +139,18 @@ in 1s, [0] promises 18
   with a risk of 40000, at level 0
 in 10s, [1] promises 20
   with a risk of 10000, at level 1
-in 25s, [1] promises 19
+in 25s, [1] promises 25, with a risk of 0
 ```
 
 | Call | What it returns |
 |-|-|
-| `forecast.promise_rounded(accepted, unit)` | A `Promise` whose `amount` is a multiple of `unit` where it can be, with the `risk` and `level` of that amount. |
+| `forecast.promise_rounded(accepted, unit)` | A `Promise` whose `amount` is a multiple of `unit`, with the `risk` and `level` of that amount. |
 | `choose_by_risk_rounded(estimates, chances, accepted, highest_level, unit, solve)` | A `Quote`, from the same candidates and calls as `choose_by_risk`. The lowest figure wins, then the lower risk, then the plan that was returned first. |
 
-**The figure** is the multiple that's closest to the unrounded promise, among those whose risk is accepted and that aren't above the plan's cost with every overrun. If two are as close, it's the higher. Zero and negative multiples count, and a unit of 1 changes nothing.
+**The figure** is the multiple that's closest to the unrounded promise, among those whose risk is accepted. If two are as close, it's the higher. Zero and negative multiples count, and a unit of 1 changes nothing.
 - **It rounds up,** even if a lower multiple is closer, because its stated risk is more than you accepted. Only accepting 1,000,000 lets it round down.
-- **It may not be round.** If there's no such multiple, you get the unrounded promise, and choosing compares that with the other candidates' figures.
+- **It may be above the plan's cost with every overrun,** by less than one unit. Its risk is then 0, and its level is the lowest whose worst cost is that cost.
+- **It's always round,** unless no such multiple fits in an Int. Then you get the unrounded promise, and choosing compares that with the other candidates' figures.
 
 **A unit below 1** fails with `BadUnit`, which has that `unit`, and the solver isn't called. A `BadChance` is reported ahead of it.
 
@@ -197,9 +198,9 @@ The *true risk* is the exact chance that the bill is above an amount, if your ch
 - No plan that the solver returned has a lower promise, including the first, which ignores overruns. Of those that tie, it's the one with the lowest stated risk, and then the one that was returned first.
 
 **Round figures**
-- A figure comes with its own stated risk, and with the lowest level whose worst cost covers it.
-- Its true risk is never more than you accepted, and it's never above the cost with every overrun. Accepting less risk never lowers a plan's figure (proved.stet).
-- A multiple of the unit qualifies if its stated risk is accepted, it isn't above the cost with every overrun, and it fits in an Int. The figure is the qualifying multiple that's closest to the unrounded promise, or the higher in a tie. If none qualifies, or the unit is 1, the promise is unchanged (proved.stet).
+- A figure comes with its own stated risk, and with the lowest level whose worst cost covers it or is the cost with every overrun.
+- Its true risk is never more than you accepted, and it's never a whole unit above the cost with every overrun. Accepting less risk never lowers a plan's figure (proved.stet).
+- A multiple of the unit qualifies if its stated risk is accepted and it fits in an Int. The figure is the qualifying multiple that's closest to the unrounded promise, or the higher in a tie. If none qualifies, or the unit is 1, the promise is unchanged (proved.stet).
 - A promise is only rounded down if you accept a risk of 1,000,000 (proved.stet).
 - `promise_rounded` fails exactly when the accepted risk or the unit is bad.
 - All that's proved of `choose_by_risk` holds for `choose_by_risk_rounded` too. It compares round figures, and a unit below 1 counts as bad input.

@@ -8,7 +8,7 @@ import ./largest { largest_total }
 import ./odds { Odds, odds_of_plan }
 import ./plan { Plan }
 import ./tiers { Table, are_tables_of, tiered_risk }
-import ./unit { BadUnit, Unit, checked_unit, multiples_around }
+import ./unit { BadUnit, Unit, checked_unit, round_to, rounded_to }
 
 part proofs/forecast
 
@@ -24,7 +24,7 @@ pub type Forecast {
   claim @highest_bill == @odds.highest_bill() and are_tables_of(hazards_of(@odds), @tables)
 
 // An amount to quote, the risk that the bill is above it, and the lowest level of caution at which
-// the plan's worst cost is at least that amount.
+// the plan's worst cost is at least that amount, or is the cost with every overrun.
 pub data Promise { amount: Int, risk: Millionths, level: Size }
 
 // There's a chance for each estimate that the plan was priced by, in the same order.
@@ -123,16 +123,17 @@ pub fn promise_of(forecast: Forecast, accepted: Millionths) -> Promise {
   Promise { amount, risk: forecast.risk(amount), level: level_covering(plan, amount) }
 }
 
-// The same promise, moved to the closest multiple of `unit` whose risk is accepted and that isn't
-// above the cost with every overrun. If there's no such multiple, it stays as it is.
+// The same promise, moved to the closest multiple of `unit` whose risk is accepted. It only stays
+// unrounded if no such multiple fits in an Int.
 pub fn Forecast.promise_rounded(self, accepted: Int, unit: Int) -> Promise
     fails BadChance | BadUnit {
   claim succeeds == (0 <= accepted <= million and unit >= 1)
   claim if succeeds { result.is_rounded_for(@odds, accepted, unit) }
 
-  // It's never broken more often than was accepted, and is never above the cost with every overrun.
+  // It's never broken more often than was accepted, and is never a whole unit above the cost with
+  // every overrun.
   claim if succeeds { @odds.true_risk(result.amount) <= accepted }
-  claim if succeeds { result.amount <= @odds.usual + @odds.overruns.sum() }
+  claim if succeeds { result.amount < @odds.usual + @odds.overruns.sum() + unit }
 
   rounded_promise_of(self, checked_risk(accepted), checked_unit(unit))
 }
@@ -140,6 +141,7 @@ pub fn Forecast.promise_rounded(self, accepted: Int, unit: Int) -> Promise
 pub fn rounded_promise_of(forecast: Forecast, accepted: Millionths, unit: Unit) -> Promise {
   claim result.is_rounded_for(forecast.odds, accepted, unit)
   claim forecast.odds.true_risk(result.amount) <= accepted
+  claim result.amount < forecast.odds.usual + forecast.odds.overruns.sum() + unit
   claim if unit == 1 { result.is_right_for(forecast.odds, accepted) }
 
   plan = forecast.plan
@@ -147,16 +149,13 @@ pub fn rounded_promise_of(forecast: Forecast, accepted: Millionths, unit: Unit) 
   proof possible_is_within(forecast.odds)
   unrounded = promise_of(forecast, accepted)
 
-  // A risk never rises with the amount, so if neither of these will do, no further multiple will.
-  for multiple in multiples_around(unrounded.amount, unit) {
-    amount = Int.of(multiple) else continue
-    risk = forecast.risk(amount)
-    if risk <= accepted and amount <= plan.worst_cost(plan.elements.size) {
-      return Promise { amount, risk, level: level_covering(plan, amount) }
-    }
-  }
+  // Any lower amount has more risk than was accepted, unless every risk is.
+  amount = round_to(unit, unrounded.amount, may_go_down: accepted == million)
+  proof rounding_needs_no_risks(forecast.odds, accepted, unit)
 
-  unrounded
+  // No level covers a figure that's above the cost with every overrun.
+  covered = min(amount, plan.worst_cost(plan.elements.size))
+  Promise { amount, risk: forecast.risk(amount), level: level_covering(plan, covered) }
 }
 
 fn level_covering(plan: Plan, amount: Int) -> Size {
@@ -179,10 +178,11 @@ pub spec fn Promise.is_right_for(self, odds: Odds, accepted: Int) -> Bool {
 
 // The amount, its risk and its level are as `promise_rounded` describes.
 pub spec fn Promise.is_rounded_for(self, odds: Odds, accepted: Int, unit: Int) -> Bool {
+  covered = min(@amount, odds.usual + odds.overruns.sum())
   @amount == rounded_amount(odds, accepted, unit)
     and can_promise(odds, accepted, @amount)
     and @risk == stated_risk(odds, @amount)
-    and is_lowest_level(odds.usual, odds.overruns, @amount, @level)
+    and is_lowest_level(odds.usual, odds.overruns, covered, @level)
 }
 
 spec fn is_lowest_amount(odds: Odds, accepted: Int, amount: Int) -> Bool {
@@ -221,10 +221,9 @@ pub spec fn rounded_amount(odds: Odds, accepted: Int, unit: Int) -> Int {
   }
 }
 
-// The amount's risk is accepted, and it's an Int that isn't above the cost with every overrun.
+// The amount's risk is accepted, and it fits in an Int.
 spec fn can_promise(odds: Odds, accepted: Int, amount: Int) -> Bool {
-  stated_risk(odds, amount) <= accepted
-    and Int.min_value() <= amount <= odds.usual + odds.overruns.sum()
+  stated_risk(odds, amount) <= accepted and Int.min_value() <= amount <= Int.max_value()
 }
 
 // The figure that `risk` gives, which depends on nothing but the odds.

@@ -174,10 +174,13 @@ test "a closer multiple is passed over if its risk isn't accepted" {
   expect rounded(forecast, 999_999, 10) == (30, 190_000, 1)
 }
 
-test "a promise stays unrounded rather than go above the cost with every overrun" {
+test "a figure may be above the cost with every overrun, and has that cost's level" {
   forecast = Forecast(Plan(suppliers, [0, 1]), one_in_ten)
   expect rounded(forecast, 50_000, 61) == (61, 0, 2)
-  expect rounded(forecast, 50_000, each(31, 62, 100, Int.max_value())) == (52, 10_000, 1)
+  expect rounded(forecast, 50_000, each(31, 62)) == (62, 0, 2)
+  expect rounded(forecast, 50_000, 100) == (100, 0, 2)
+  expect rounded(forecast, 50_000, Int.max_value()) == (Int.max_value(), 0, 2)
+  expect rounded(forecast, 0, 10) == (70, 0, 2)
 }
 
 test "a short, steady plan gets a round figure" {
@@ -198,7 +201,7 @@ test "so does a fixed price, unless that wouldn't fit in an Int" {
   expect rounded(Forecast(whole_plan([(price, 0)]), [0]), accepted, unit) == expected
 }
 
-test "an overrun that has no chance still leaves room to round up" {
+test "a figure's level counts an overrun that has no chance" {
   forecast = Forecast(whole_plan([(7, 1), (0, 2)]), [500_000, 0])
   expect rounded(forecast, 0, 10) == (10, 0, 2)
 }
@@ -208,8 +211,8 @@ test "accepting any risk lets a promise round down, though not in a tie" {
   expect rounded(forecast, 1_000_000, 10) == (20, 1_000_000, 0)
   expect rounded(forecast, 1_000_000, 4) == (24, 190_000, 1)
 
-  // 20 is closer, but is above the cost with every overrun.
-  expect rounded(Forecast(whole_plan([(18, 1)]), [1]), 1_000_000, 10) == (10, 1_000_000, 0)
+  // 20 is closer, though it's above the cost with every overrun.
+  expect rounded(Forecast(whole_plan([(18, 1)]), [1]), 1_000_000, 10) == (20, 0, 1)
 }
 
 test "a multiple beyond either end of an Int is passed over" {
@@ -218,7 +221,7 @@ test "a multiple beyond either end of an Int is passed over" {
   expect rounded(forecast, 1_000_000, 10) == (least + 8, 750_000, 1)
   expect rounded(forecast, 1_000_000, most) == (-most, 750_000, 1)
   expect rounded(forecast, 0, each(2, 10, most)) == (most, 0, 3)
-  expect rounded(Forecast(whole_plan([(least, 1)]), [0]), 1_000_000, 10) == (least, 0, 0)
+  expect rounded(Forecast(whole_plan([(least, 1)]), [0]), 1_000_000, 10) == (least + 8, 0, 1)
 }
 
 test "a unit below 1 is refused, after the accepted risk" {

@@ -481,9 +481,15 @@ test "a plan can't win by a figure that isn't round" {
   expect rounded_pick([(10, 20), (11, 8)], [1, 50_000], 20) == ([1], 20, 0, 1)
 }
 
-test "a promise that can't be rounded is compared as it is" {
-  expect rounded_pick([(18, 20), (19, 0)], [40_000, 0], 10) == ([1], 19, 0, 0)
+test "a fixed price is rounded like any other promise" {
+  expect rounded_pick([(18, 20), (19, 0)], [40_000, 0], 10) == ([1], 20, 0, 0)
   expect rounded_pick([(18, 20), (21, 0)], [40_000, 0], 10) == ([0], 20, 40_000, 1)
+}
+
+test "a promise that's too large to be rounded is compared as it is" {
+  most = Int.max_value()
+  expect rounded_pick([(most - 900, 899), (most - 7, 0)], [500_000, 0], 1_000)
+    == ([1], most - 7, 0, 0)
 }
 
 test "the plan that ignores overruns caps a round figure too, and wins a tie" {

@@ -109,6 +109,30 @@ proof fn multiples_are_apart(amount: Int, unit: Int, other: Int) {
   claim if other >= amount { other >= up }
 }
 
+// The multiple above a promise is always accepted, and the one below only if every risk is.
+proof fn rounding_needs_no_risks(odds: Odds, accepted: Int, unit: Int) {
+  spec unrounded = lowest_amount(odds, accepted)
+  spec figure = rounded_amount(odds, accepted, unit)
+
+  require odds.is_valid(),
+    unit >= 1,
+    accepted <= million,
+    is_lowest_amount(odds, accepted, unrounded)
+  require Int.min_value() <= unrounded <= Int.max_value()
+
+  claim figure == rounded_to(unit, unrounded, accepted == million)
+  claim can_promise(odds, accepted, figure) and figure < unrounded + unit
+
+  (down, up) = (unrounded.floor_div(unit) * unit, unrounded.ceil_div(unit) * unit)
+  prove down == unrounded - unrounded.floor_mod(unit)
+  prove up == if down == unrounded { unrounded } else { down + unit }
+  stated_risk_falls(odds, unrounded, up)
+  stated_risk_falls(odds, down, unrounded)
+  prove if down < unrounded {
+    (stated_risk(odds, down) <= accepted) == (accepted == million)
+  }
+}
+
 pub proof fn rounded_is_a_multiple(odds: Odds, accepted: Int, unit: Int) {
   require unit >= 1
 
