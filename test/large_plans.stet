@@ -1,5 +1,6 @@
 // Chooses large plans by risk at every level, where the solver returns thousands of plans.
-import overruns { Estimate }
+import overruns { Estimate, Forecast }
+import random
 import sorted
 
 data WrongAnswer { what: Text }
@@ -27,4 +28,44 @@ fn check_half_of_ten_thousand() {
   }
 }
 
-fn main() { check_half_of_ten_thousand() }
+// The solver returns about 300 different plans here. Choosing among them mustn't take as long as
+// 100 forecasts, whether the figures differ or all tie, and wherever in the search the best plan
+// comes.
+fn check_few_forecasts(seed: u64, highest_chance: Int, accepted: Int, unit: Int) {
+  var rng = random.new(seed)
+  estimates = List.filled_by(2_000, _ => {
+    Estimate { usual: rng.below(1_000_000), overrun: rng.below(1_000_000) }
+  })
+
+  chances = List.filled_by(estimates.size, _ => 1 + rng.below(highest_chance))
+  started = Clock.monotonic()
+  chosen = overruns.choose_by_risk_rounded(
+    estimates,
+    chances,
+    accepted,
+    Int.max_value(),
+    unit,
+    cheapest_half,
+  )
+  took = Clock.monotonic() - started
+
+  what = "accepting {accepted} in {unit}s, with chances up to {highest_chance}"
+  if Forecast(chosen.plan, chances).promise_rounded(accepted, unit) != chosen.promise {
+    fail WrongAnswer { what }
+  }
+
+  one_forecast = Clock.monotonic() - started - took
+  if took > one_forecast * 100 { fail TooSlow { what, took } }
+}
+
+fn main() {
+  var seed: u64 = 0
+  for accepted in [0, 1, 50_000, 999_999, 1_000_000] {
+    for (highest_chance, unit) in [(10_000, 1), (1_000_000, 1), (300_000, 1_000_000_000)] {
+      seed += 1
+      check_few_forecasts(seed, highest_chance, accepted, unit)
+    }
+  }
+
+  check_half_of_ten_thousand()
+}
