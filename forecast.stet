@@ -3,25 +3,21 @@
 must only panic explicitly
 
 import ./chance { BadChance, Millionths, are_chances, check_chances, checked_risk, million }
+import ./curve { Curve }
 import ./hazards { hazards_of }
 import ./largest { largest_total }
 import ./odds { Odds, odds_of_plan }
 import ./plan { Plan }
-import ./tiers { Table, are_tables_of, tiered_risk }
+import ./tiers { are_tables_of, tiered_risk }
 import ./unit { BadUnit, Unit, checked_unit, round_to, rounded_to }
 
 part proofs/forecast
 
 // A plan's risks. Making one takes the time, and asking it about an amount takes almost none.
-pub type Forecast {
-  plan: Plan,
-  pub readonly odds: ProofOnly<Odds>,
-  // The highest bill that can occur, which leaves out the overruns that have no chance.
-  highest_bill: Int,
-  tables: List<Table>,
-}
+pub type Forecast { plan: Plan, pub readonly odds: ProofOnly<Odds>, curve: Curve }
   claim @odds.is_valid() and @odds.usual == @plan.usual_cost and @odds.overruns == @plan.overruns
-  claim @highest_bill == @odds.highest_bill() and are_tables_of(hazards_of(@odds), @tables)
+  claim @curve.usual == @odds.usual and @curve.highest_bill == @odds.highest_bill()
+  claim are_tables_of(hazards_of(@odds), @curve.tables)
 
 // An amount to quote, the risk that the bill is above it, and the lowest level of caution at which
 // the plan's worst cost is at least that amount, or is the cost with every overrun.
@@ -46,12 +42,13 @@ pub fn of_checked(plan: Plan, chances: [Int]) -> Forecast {
   prove exact.is_valid()
   proof hazards.hazards_are_sound(exact)
   proof highest_bill_is_a_cost(plan, exact)
-  Forecast {
-    plan,
-    odds: proof_only(exact),
+  curve = Curve {
+    usual: plan.usual_cost,
     highest_bill: Int(plan.usual_cost + ascending.sum(hazard => i128(hazard.0))),
     tables: tiers.tables_of(ascending),
   }
+
+  Forecast { plan, odds: proof_only(exact), curve }
 }
 
 // The chance that the bill is above `amount`, in millionths. It's never understated.
@@ -74,15 +71,12 @@ pub fn Forecast.risk(self, amount: Int) -> Millionths {
     }
   }
 
-  proof hazards.hazards_are_sound(@odds)
   proof stated_risk_is_never_low(@odds, amount)
   proof stated_risk_is_close(@odds, amount)
   proof stated_risk_is_closer(@odds, amount)
   proof @odds.true_risk_at_the_ends(amount)
-  if amount < @plan.usual_cost { return million }
-  if amount >= @highest_bill { return 0 }
-  proof tiers.tables_give_the_risk(hazards_of(@odds), @tables, amount - @plan.usual_cost)
-  tiers.lowest_risk(@tables, i128(amount) - @plan.usual_cost)
+  proof curve_gives_the_risk(self, amount)
+  @curve.risk(amount)
 }
 
 // The lowest amount, from the usual cost up, whose risk is at most `accepted` millionths.
@@ -105,19 +99,9 @@ pub fn promise_of(forecast: Forecast, accepted: Millionths) -> Promise {
 
   plan = forecast.plan
   proof highest_bill_is_a_cost(plan, forecast.odds)
-
-  // A risk never rises with the amount, so the range that holds the promise can be halved.
-  var low = plan.usual_cost, amount = forecast.highest_bill
-  while low < amount {
-    decreases amount - low
-    invariant plan.usual_cost <= low <= amount <= forecast.highest_bill
-    invariant stated_risk(forecast.odds, amount) <= accepted
-    invariant low == plan.usual_cost or stated_risk(forecast.odds, low - 1) > accepted
-
-    middle = Int((i128(low) + amount) >> 1)
-    if forecast.risk(middle) <= accepted { amount = middle } else { low = middle + 1 }
-  }
-
+  amount = forecast.curve.first_accepted(accepted)
+  proof curve_gives_the_risk(forecast, amount)
+  proof curve_gives_the_risk(forecast, amount - 1)
   proof first_accepted_is_lowest(forecast.odds, accepted, amount)
   proof lowest_is_unique(forecast.odds, accepted, amount)
   Promise { amount, risk: forecast.risk(amount), level: level_covering(plan, amount) }

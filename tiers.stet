@@ -11,7 +11,7 @@ import ./chance { Millionths, million }
 import ./divisor { common_divisor }
 import ./hazards { Hazard, are_hazards, hazards_of, odds_with, scaled, total_of, total_scales }
 import ./odds { Odds }
-import ./tail { any_late, fine, is_rounded_up, table_risk }
+import ./tail { Fine, any_late, fine, is_rounded_up, table_risk }
 
 part proofs/tiers
 
@@ -26,6 +26,9 @@ const huge_ratio = 10
 pub type Excess = i128 where 0 <= it < 1 << 64
 
 type Step = Int where it >= 1
+
+// The hazards before a cut, in whole steps, and the chance of any that's past it.
+data Tier { step: Step, steps: List<Int>, chances: List<Int>, beyond: Fine }
 
 pub data Table {
   step: Step,
@@ -64,14 +67,27 @@ fn table_of(hazards: [Hazard], cut: Size) -> Table {
   proved require are_hazards(hazards), total_of(hazards) < 1 << 64, cut <= hazards.size
   claim result.is_for(hazards, cut)
 
+  Tier { step, steps, chances, beyond } = tier_of(hazards, cut)
+  Table { step, risks: tail.risks_of(steps, chances, beyond), beyond: beyond.ceil_div(fine) }
+}
+
+fn tier_of(hazards: [Hazard], cut: Size) -> Tier {
+  proved require are_hazards(hazards), total_of(hazards) < 1 << 64, cut <= hazards.size
+  claim result.step == step_of(below(hazards, cut))
+    and result.steps == steps_of(below(hazards, cut))
+  claim result.chances == below(hazards, cut).map(hazard => hazard.1)
+  claim result.beyond == beyond_of(hazards, cut)
+  claim tail.are_overruns(result.steps, result.chances, result.beyond)
+
   small = hazards[..cut]
   step = find_step(small)
-  steps = small.map(hazard => hazard.0.ceil_div(step))
-  beyond = tail.risk_of_any(hazards[cut..].map(hazard => hazard.1))
-  prove small == below(hazards, cut) and steps == steps_of(small)
-  prove beyond == beyond_of(hazards, cut)
-  risks = tail.risks_of(steps, small.map(hazard => hazard.1), beyond)
-  Table { step, risks, beyond: beyond.ceil_div(fine) }
+  prove small == below(hazards, cut)
+  Tier {
+    step,
+    steps: small.map(hazard => hazard.0.ceil_div(step)),
+    chances: small.map(hazard => hazard.1),
+    beyond: tail.risk_of_any(hazards[cut..].map(hazard => hazard.1)),
+  }
 }
 
 // The step is a multiple of the overruns' common divisor, so a plan gets the same table whatever
@@ -87,7 +103,7 @@ fn find_step(hazards: [Hazard]) -> Step {
 }
 
 pub fn lowest_risk(tables: [Table], excess: Excess) -> Millionths {
-  claim result == lowest_of(tables.map(table => table.risk_at(excess)))
+  claim result == lowest_in(tables, excess)
 
   tables.map(table => table.risk(excess)).min() else million
 }
@@ -97,6 +113,10 @@ fn Table.risk(self, excess: Excess) -> Millionths {
 
   at = excess / @step
   if at < @risks.size { @risks[Int(at)] } else { @beyond }
+}
+
+pub spec fn lowest_in(tables: [Table], excess: Int) -> Int {
+  lowest_of(tables.map(table => table.risk_at(excess)))
 }
 
 spec fn Table.risk_at(self, excess: Int) -> Int { @risks.get(excess / @step) else @beyond }

@@ -19,6 +19,16 @@ proof fn highest_bill_is_a_cost(plan: Plan, odds: Odds) {
   possible_is_within(odds)
 }
 
+proof fn curve_gives_the_risk(forecast: Forecast, amount: Int) {
+  claim forecast.curve.risk_at(amount) == stated_risk(forecast.odds, amount)
+
+  odds = forecast.odds
+  hazards.hazards_are_sound(odds)
+  if amount >= odds.usual {
+    tiers.tables_give_the_risk(hazards_of(odds), forecast.curve.tables, amount - odds.usual)
+  }
+}
+
 proof fn stated_risk_is_never_low(odds: Odds, amount: Int) {
   require odds.is_valid()
   claim odds.true_risk(amount) <= stated_risk(odds, amount)

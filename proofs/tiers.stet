@@ -50,7 +50,7 @@ proof fn table_gives_the_tier(hazards: [Hazard], cut: Int, table: Table, excess:
 
 pub proof fn tables_give_the_risk(hazards: [Hazard], tables: [Table], excess: Int) {
   require are_hazards(hazards), are_tables_of(hazards, tables), excess >= 0
-  claim lowest_of(tables.map(table => table.risk_at(excess))) == tiered_risk(hazards, excess)
+  claim lowest_in(tables, excess) == tiered_risk(hazards, excess)
 
   cuts = cuts_of(hazards)
   prove tables.size == cuts.size
