@@ -91,7 +91,7 @@ pub spec fn table_risk(steps: [Int], chances: [Int], beyond: Int, at: Int) -> In
 }
 
 // The same in fine units, once the first `count` overruns have been taken in.
-spec fn fine_risk(steps: [Int], chances: [Int], beyond: Int, count: Int, at: Int) -> Int {
+pub spec fn fine_risk(steps: [Int], chances: [Int], beyond: Int, count: Int, at: Int) -> Int {
   decreases count
 
   if count <= 0 {
@@ -110,7 +110,7 @@ pub spec fn any_late(chances: [Int]) -> Int {
   blended(chance, certain, any_late(chances[..chances.size - 1]))
 }
 
-spec fn blended(chance: Int, if_late: Int, if_not: Int) -> Int {
+pub spec fn blended(chance: Int, if_late: Int, if_not: Int) -> Int {
   opaque
 
   (chance * if_late + (million - chance) * if_not).ceil_div(million)

@@ -324,7 +324,7 @@ pub proof fn table_falls(steps: [Int], chances: [Int], beyond: Int, lower: Int, 
   fine_risk_at_the_ends(steps, chances, beyond, steps.size, higher)
 }
 
-proof fn fine_risk_falls(
+pub proof fn fine_risk_falls(
   steps: [Int],
   chances: [Int],
   beyond: Int,

@@ -1,0 +1,81 @@
+// A quick lower bound on the table of risks in tail.stet.
+//
+// It takes the overruns in one at a time too, but every division rounds down. Two things make it
+// quick. It can count several steps as one, and it only works on the entries where the risk is
+// still falling, which in a large plan are a small part of the table.
+
+must only panic explicitly
+
+import ./chance { Millionths, million }
+import ./tail { Fine, are_overruns, blended, fine_risk, table_risk }
+
+part proofs/floor
+
+// The entries count in millionths of a millionth, so that one times a chance fits in an Int.
+const certain = million * million
+
+type Rough = Int where 0 <= it <= certain
+
+// An entry that's this close to the risk at either end of the table is left out from then on. That
+// lowers the bound by so little that it's nearly always right to the millionth.
+const tolerance = 64
+
+// How many steps are counted as one.
+pub type Stride = Int where 1 <= it <= million
+
+// Returns a risk for each stride, which is no higher than the table's for any step in that stride.
+// Past its end, the bound is `beyond`.
+pub fn risks_of(steps: [Int], chances: [Int], beyond: Fine, stride: Stride) -> List<Millionths> {
+  proved require are_overruns(steps, chances, beyond)
+  claim every at, risk in result {
+    risk <= table_risk(steps, chances, beyond, (at + 1) * stride - 1)
+  }
+
+  // Entry 0 is for a total below 0, and the one at `first` stands for all of those before it.
+  var table: List<Rough> = [certain], first: Size = 0
+  lowest = beyond / million
+  for done, overrun in steps {
+    invariant first < table.size and is_floor(steps, chances, beyond, done, stride, table, first)
+
+    spec before = table
+    highest = table[first]
+    if overrun >= stride {
+      take_in(edit table, first, overrun / stride, chances[done], lowest)
+    }
+
+    proof one_more_overrun(steps, chances, beyond, done, stride, before, table, first)
+    first = trim(edit table, first, highest, lowest)
+  }
+
+  proof floor_is_below(steps, chances, beyond, stride, table, first)
+  List.filled_by(table.size - 1, at => table[max(at + 1, first)].ceil_div(million))
+}
+
+fn take_in(edit table: List<Rough>, first: Size, strides: Int, chance: Millionths, lowest: Rough) {
+  proved require first < table.size, strides > 0
+  claim is_taken_in(old table, first, strides, chance, lowest, table)
+
+  table.grow_by(strides, lowest)
+
+  // Going down leaves the lower entries as they were until they've been read.
+  for at in reverse first..table.size {
+    table[at] = blend(chance, table[max(at - strides, first)], table[at])
+  }
+}
+
+// The average of two risks, weighted by the chance of the first and rounded down.
+fn blend(chance: Millionths, if_late: Rough, if_not: Rough) -> Rough {
+  claim result == blended_down(chance, if_late, if_not)
+
+  (chance * if_late + (million - chance) * if_not) / million
+}
+
+// Drops the last entries that are about `lowest`, and returns the last that's about `highest`.
+fn trim(edit table: List<Rough>, first: Size, highest: Rough, lowest: Rough) -> Size {
+  proved require first < table.size
+  claim first <= result < table.size and table.is_prefix_of(old table)
+
+  last = table[first..].find_last_where(risk => risk > lowest + tolerance) else 0
+  table.truncate(first + last + 1)
+  first + (table[first + 1..].find_where(risk => risk < highest - tolerance) else last)
+}

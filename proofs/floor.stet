@@ -1,0 +1,128 @@
+// The lemmas that keep the bound below the table.
+
+part of floor
+
+// Each entry from `first` on is a lower bound, once the first `count` overruns have been taken in.
+spec fn is_floor(
+  steps: [Int],
+  chances: [Int],
+  beyond: Int,
+  count: Int,
+  stride: Int,
+  table: [Rough],
+  first: Int,
+) -> Bool {
+  every at, risk in table {
+    if at >= first {
+      risk * million <= fine_risk(steps, chances, beyond, count, at * stride - 1)
+    }
+  }
+}
+
+spec fn entry(table: [Rough], lowest: Int, at: Int) -> Int {
+  if 0 <= at < table.size { table[at] } else { lowest }
+}
+
+spec fn blended_down(chance: Int, if_late: Int, if_not: Int) -> Int {
+  opaque
+
+  (chance * if_late + (million - chance) * if_not) / million
+}
+
+spec fn is_taken_in(
+  before: [Rough],
+  first: Int,
+  strides: Int,
+  chance: Int,
+  lowest: Int,
+  after: [Rough],
+) -> Bool {
+  after.size == before.size + strides and every at in max(first, 0)..after.size {
+    after[at] == blended_down(
+      chance,
+      entry(before, lowest, max(at - strides, first)),
+      entry(before, lowest, at),
+    )
+  }
+}
+
+proof fn blend_keeps_below(chance: Int, if_late: Int, if_not: Int, fine_late: Int, fine_not: Int) {
+  require 0 <= chance <= million,
+    0 <= if_late * million <= fine_late,
+    0 <= if_not * million <= fine_not
+  claim blended_down(chance, if_late, if_not) * million <= blended(chance, fine_late, fine_not)
+
+  mul_monotonic(if_late * million, fine_late, chance)
+  mul_monotonic(if_not * million, fine_not, million - chance)
+}
+
+proof fn one_more_overrun(
+  steps: [Int],
+  chances: [Int],
+  beyond: Int,
+  done: Int,
+  stride: Int,
+  before: [Rough],
+  after: [Rough],
+  first: Int,
+) {
+  spec lowest = beyond / million
+
+  require are_overruns(steps, chances, beyond), 0 <= done < steps.size, stride >= 1
+  require 0 <= first < before.size, is_floor(steps, chances, beyond, done, stride, before, first)
+  require if steps[done] >= stride {
+    is_taken_in(before, first, steps[done] / stride, chances[done], lowest, after)
+  } else {
+    after == before
+  }
+
+  claim is_floor(steps, chances, beyond, done + 1, stride, after, first)
+
+  prove every at in first..after.size {
+    after[at] * million <= fine_risk(steps, chances, beyond, done + 1, at * stride - 1)
+  } by {
+    from = max(at - steps[done] / stride, first)
+    (here, there) = (at * stride - 1, from * stride - 1)
+    tail.fine_risk_at_the_ends(steps, chances, beyond, done, here)
+    tail.fine_risk_at_the_ends(steps, chances, beyond, done, there)
+    prove here - steps[done] <= there
+    tail.fine_risk_falls(steps, chances, beyond, done, here - steps[done], there)
+    prove entry(before, lowest, from) * million <= fine_risk(steps, chances, beyond, done, there)
+    blend_keeps_below(
+      chances[done],
+      entry(before, lowest, from),
+      entry(before, lowest, at),
+      fine_risk(steps, chances, beyond, done, here - steps[done]),
+      fine_risk(steps, chances, beyond, done, here),
+    )
+
+    prove after[at]
+      == blended_down(chances[done], entry(before, lowest, from), entry(before, lowest, at))
+  }
+}
+
+proof fn floor_is_below(
+  steps: [Int],
+  chances: [Int],
+  beyond: Int,
+  stride: Int,
+  table: [Rough],
+  first: Int,
+) {
+  require are_overruns(steps, chances, beyond), stride >= 1, 0 <= first < table.size
+  require is_floor(steps, chances, beyond, steps.size, stride, table, first)
+  claim every at in 0..table.size - 1 {
+    table[max(at + 1, first)].ceil_div(million)
+      <= table_risk(steps, chances, beyond, (at + 1) * stride - 1)
+  } by {
+    from = max(at + 1, first)
+    tail.fine_risk_falls(
+      steps,
+      chances,
+      beyond,
+      steps.size,
+      (at + 1) * stride - 1,
+      from * stride - 1,
+    )
+  }
+}
