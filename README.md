@@ -105,7 +105,7 @@ fn main() {
 
 **Bad input** fails with `BadChance`, and the solver isn't called. That's `wrong_count(given, expected)`, `chance_out_of_range(element, chance)` for the first such element, or `risk_out_of_range(accepted)`. The solver's own failures and `BadPlan` are as above.
 
-**Time.** Making a `Forecast` of 1,000 elements takes about 0.2 s at most, however large the overruns, and asking it questions takes almost none. That time grows in step with the plan's size up to 100,000 elements, and with its square beyond. `choose_by_risk` makes one for each different candidate. For routes of 1,400 streets among a million, it took 0.7 s with a highest level of 10, and 2.4 s with 100. The search is slower with more levels, so every level among half a million streets took 24 s.
+**Time.** Making a `Forecast` of 1,000 elements takes about 0.2 s at most, however large the overruns, and asking it questions takes almost none. That time grows in step with the plan's size up to 100,000 elements, and with its square beyond. `choose_by_risk` rules out nearly every candidate by a quick bound on its risks, so it only makes a few. For routes of 1,400 streets among a million, it took 0.2 s with a highest level of 10, and 0.5 s with 100. Every level took 5 s among half a million streets, and 12 s and 0.3 GB to pick 5,000 of 10,000. It keeps each different plan that the solver returns until the end, and makes a forecast of any that's within about a millionth of winning.
 
 ## Round figures
 Give a unit, such as 300 seconds or 10,000 cents, to get a figure that you can quote, with its own risk and level.
@@ -170,6 +170,8 @@ Bounds can't help where the best plans at most thresholds tie or nearly tie. Tha
 
 With large plans, `choose_up_to` can take a call or two for each level. Picking 10,000 of 20,000 took about 17,000 calls for every level, and 24 for the last alone.
 
+Risks come from a table of up to about 100,000 equal steps, to which each overrun is rounded up (tail.stet). The steps are a multiple of the overruns' common divisor, and the overruns below each huge one get a finer table of their own (tiers.stet). Choosing by risk first tries each candidate with a table that rounds down, and skips the entries where the risk has all but stopped changing (floor.stet).
+
 ## What's proved
 These hold for any solver that doesn't itself call this package, including one that keeps state or uses ports. Those about a result are for calls that return one.
 
@@ -229,6 +231,7 @@ No sum in the package overflows, and no index is out of range.
 - That `choose_by_risk` makes the same calls as `choose_up_to` before its last.
 - That `choose_by_risk_rounded` makes the same calls as `choose_by_risk`, and with a unit of 1 chooses the same plan.
 - That a promise for 1,000 elements is quick. test/promises.stet checks that time, and the answers at that size.
+- That choosing a large plan by risk at every level is quick (test/large_plans.sh). It's proved that the bounds which make it so never cost you a better plan.
 - That the choice is the best when the solver itself calls this package.
 - That the solver is never called except through `ask`. The tests look at its calls from inside the solver: their costs, their number, and which answer is kept.
 - That the solver is usually called far less often than the limit. test/million.stet checks that and the answers on a million elements.

@@ -17,7 +17,9 @@ pub fn Curve.risk(self, amount: Int) -> Millionths {
 
   if amount < @usual { return million }
   if amount >= @highest_bill { return 0 }
-  tiers.lowest_risk(@tables, i128(amount) - @usual)
+
+  // A higher bill can occur, even if a lower bound has lost sight of it.
+  max(tiers.lowest_risk(@tables, i128(amount) - @usual), 1)
 }
 
 // The amount at which the risk comes down to what's accepted, found by halving the range.
@@ -41,5 +43,5 @@ pub fn Curve.first_accepted(self, accepted: Millionths) -> Int {
 pub spec fn Curve.risk_at(self, amount: Int) -> Int {
   if amount < @usual { return million }
   if amount >= @highest_bill { return 0 }
-  lowest_in(@tables, amount - @usual)
+  max(lowest_in(@tables, amount - @usual), 1)
 }

@@ -11,10 +11,16 @@ import ./tail { Fine, are_overruns, blended, fine_risk, table_risk }
 
 part proofs/floor
 
-// The entries count in millionths of a millionth, so that one times a chance fits in an Int.
+// The entries count in millionths of a millionth.
 const certain = million * million
 
 type Rough = Int where 0 <= it <= certain
+
+// A chance is rounded down to a binary fraction, which saves a division for each entry.
+const weight_bits = 40
+const whole_weight = 1 << weight_bits
+
+type Weight = Int where 0 <= it <= whole_weight
 
 // An entry that's this close to the risk at either end of the table is left out from then on. That
 // lowers the bound by so little that it's nearly always right to the millionth.
@@ -56,18 +62,22 @@ fn take_in(edit table: List<Rough>, first: Size, strides: Int, chance: Millionth
   claim is_taken_in(old table, first, strides, chance, lowest, table)
 
   table.grow_by(strides, lowest)
+  weight = chance * whole_weight / million
+  highest = table[first]
 
   // Going down leaves the lower entries as they were until they've been read.
-  for at in reverse first..table.size {
-    table[at] = blend(chance, table[max(at - strides, first)], table[at])
+  for at in reverse first + strides..table.size {
+    table[at] = blend(weight, table[at - strides], table[at])
   }
+
+  for at in first..first + strides { table[at] = blend(weight, highest, table[at]) }
 }
 
-// The average of two risks, weighted by the chance of the first and rounded down.
-fn blend(chance: Millionths, if_late: Rough, if_not: Rough) -> Rough {
-  claim result == blended_down(chance, if_late, if_not)
+// The average of two risks, rounded down, where the first has this weight.
+fn blend(weight: Weight, if_late: Rough, if_not: Rough) -> Rough {
+  claim result == blended_down(weight, if_late, if_not)
 
-  (chance * if_late + (million - chance) * if_not) / million
+  if_not + Int((i128(if_late - if_not) * weight) >> weight_bits)
 }
 
 // Drops the last entries that are about `lowest`, and returns the last that's about `highest`.

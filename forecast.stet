@@ -4,11 +4,12 @@ must only panic explicitly
 
 import ./chance { BadChance, Millionths, are_chances, check_chances, checked_risk, million }
 import ./curve { Curve }
-import ./hazards { hazards_of }
+import ./floor { Stride }
+import ./hazards { Hazard, hazards_of, total_of }
 import ./largest { largest_total }
 import ./odds { Odds, odds_of_plan }
 import ./plan { Plan }
-import ./tiers { are_tables_of, tiered_risk }
+import ./tiers { Table, are_floors_of, are_tables_of, tiered_risk }
 import ./unit { BadUnit, Unit, checked_unit, round_to, rounded_to }
 
 part proofs/forecast
@@ -42,13 +43,21 @@ pub fn of_checked(plan: Plan, chances: [Int]) -> Forecast {
   prove exact.is_valid()
   proof hazards.hazards_are_sound(exact)
   proof highest_bill_is_a_cost(plan, exact)
-  curve = Curve {
-    usual: plan.usual_cost,
-    highest_bill: Int(plan.usual_cost + ascending.sum(hazard => i128(hazard.0))),
-    tables: tiers.tables_of(ascending),
+  Forecast {
+    plan,
+    odds: proof_only(exact),
+    curve: curve_of(plan, ascending, tiers.tables_of(ascending)),
   }
+}
 
-  Forecast { plan, odds: proof_only(exact), curve }
+fn curve_of(plan: Plan, ascending: [Hazard], take tables: List<Table>) -> Curve {
+  proved require 0 <= total_of(ascending) <= Int.max_value() - plan.usual_cost
+  claim result.usual == plan.usual_cost
+    and result.highest_bill == plan.usual_cost + total_of(ascending)
+  claim result.tables == old tables
+
+  total = ascending.sum(hazard => i128(hazard.0))
+  Curve { usual: plan.usual_cost, highest_bill: Int(plan.usual_cost + total), tables }
 }
 
 // The chance that the bill is above `amount`, in millionths. It's never understated.
@@ -140,6 +149,44 @@ pub fn rounded_promise_of(forecast: Forecast, accepted: Millionths, unit: Unit) 
   // No level covers a figure that's above the cost with every overrun.
   covered = min(amount, plan.worst_cost(plan.elements.size))
   Promise { amount, risk: forecast.risk(amount), level: level_covering(plan, covered) }
+}
+
+// Each bound is closer than the one before, and slower. The last is nearly always exact.
+const strides: List<Stride> = [256, 16, 4, 1]
+
+// Whether the plan's figure is sure to be above `amount`, or the same with more than `risk`. For a
+// large plan this takes a small part of a forecast's time. If it's false, only a forecast can tell.
+pub fn is_sure_to_exceed(
+  plan: Plan,
+  chances: [Int],
+  accepted: Millionths,
+  unit: Unit,
+  amount: Int,
+  risk: Int,
+) -> Bool {
+  spec exact = odds_of_plan(plan, chances)
+  spec figure = rounded_amount(exact, accepted, unit)
+
+  proved require are_chances(chances.size, chances)
+  proved require every element in plan.elements { 0 <= element < chances.size }
+  claim if result {
+    figure > amount or (figure == amount and stated_risk(exact, figure) > risk)
+  }
+
+  ascending = hazards.ascending(plan, chances)
+  prove exact.is_valid()
+  proof hazards.hazards_are_sound(exact)
+  proof highest_bill_is_a_cost(plan, exact)
+  for stride in strides {
+    bound = curve_of(plan, ascending, tiers.floors_of(ascending, stride))
+    unrounded = bound.first_accepted(accepted)
+    least = round_to(unit, unrounded, may_go_down: accepted == million)
+    proof bound_promises_no_more(exact, bound, stride, accepted, unit, unrounded)
+    proof bound_is_below(exact, bound, stride, least)
+    if (least, Int(bound.risk(least))) > (amount, risk) { return true }
+  }
+
+  false
 }
 
 fn level_covering(plan: Plan, amount: Int) -> Size {

@@ -3,8 +3,8 @@
 must only panic explicitly
 
 import ./chance { are_chances, million }
-import ./odds { Odds, odds_of_plan }
-import ./plan { Plan }
+import ./odds { Odds, odds_of, odds_of_plan }
+import ./plan { Estimate, Plan }
 
 part proofs/hazards
 

@@ -245,7 +245,7 @@ pub fn choose_by_risk<E>(
 
   // Nor does it lose to any other plan that the solver returned.
   claim if succeeds {
-    every ask(_, _) returned answer {
+    every answer in answers() {
       not result.loses_to(odds_of(estimates, chances, answer), accepted)
     }
   }
@@ -315,7 +315,7 @@ pub fn choose_by_risk_rounded<E>(
 
   // Nor does it lose to any other plan that the solver returned.
   claim if succeeds {
-    every ask(_, _) returned answer {
+    every answer in answers() {
       not result.loses_to_rounded(odds_of(estimates, chances, answer), accepted, unit)
     }
   }
@@ -372,7 +372,7 @@ fn best_quote<E>(
   }
 
   claim if succeeds {
-    every ask(_, _) returned answer {
+    every answer in answers() {
       not result.loses_to_rounded(odds_of(estimates, chances, answer), accepted, unit)
     }
   }
@@ -394,9 +394,14 @@ fn best_quote<E>(
   }
 
   levels = levels_up_to(min(highest_level, estimates.size))
-  var returned = search.best_choices(estimates, levels, keeps_answers: true, solve).returned
-  returned.add(Frozen.of(Plan(estimates, ask(average_costs(estimates, chances), solve))))
-  quote.best_of(proof_only(estimates), returned, chances, accepted, unit)
+  var found = search.best_choices(estimates, levels, keeps_answers: true, solve).returned
+  spec first = found.answers[0]
+  found.add(Frozen.of(Plan(estimates, ask(average_costs(estimates, chances), solve))))
+  prove found.answers[0] == first
+  prove found.answers == answers()
+  best = quote.best_of(proof_only(estimates), found, chances, accepted, unit)
+  prove not best.loses_to_rounded(odds_of(estimates, chances, first), accepted, unit)
+  best
 }
 
 fn levels_up_to(max_allowed: Size) -> List<Size> {

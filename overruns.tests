@@ -607,3 +607,32 @@ test "a unit changes no call, and keeps the first of the answers with the best r
   expect chosen.promise.risk <= accepted
   expect unit > 1 or summary(chosen) == summary(unrounded)
 }
+
+// Risky elements tend to be cheaper, and one in eight has an overrun that may be huge.
+test "ruling plans out by their bounds changes no choice" (seed: u64, accepted: Millionths) {
+  var rng = random.new(seed)
+  estimates = List.filled_by(12, _ => {
+    overrun = rng.below(1_000)
+    Estimate {
+      usual: rng.below(300) - overrun / 4,
+      overrun: overrun << (9 * Int(rng.below(8) == 0)),
+    }
+  })
+
+  chances = List.filled_by(12, _ => rng.below(1_000_001) >> rng.below(8))
+  plans = List.filled_by(12, _ => List.filled_by(12, at => at).filter(_ => rng.below(2) == 0))
+  unit = 1 << rng.below(12)
+  var answers = List<List<Int>>()
+  chosen = choose_by_risk_rounded(estimates, chances, accepted, 12, unit, costs => {
+    answer = if rng.below(2) == 0 { cheapest(plans, costs) } else { plans[rng.below(12)] }
+    answers.push(answer)
+    answer
+  })
+
+  quotes = Set.of(answers).map(answer => {
+    (answer, Forecast(Plan(estimates, answer), chances).promise_rounded(accepted, unit))
+  })
+
+  expect (chosen.plan.elements, chosen.promise)
+    == quotes.sorted_by(((_, promise)) => (promise.amount, promise.risk))[0]
+}

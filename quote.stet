@@ -2,13 +2,16 @@
 
 must only panic explicitly
 
-import ./candidates { Candidates }
+import ./candidates { Candidate, Candidates, has_kept }
 import ./chance { Millionths, are_chances, million }
 import ./forecast { Promise, rounded_amount, stated_risk }
+import ./hazards
 import ./odds { Odds, odds_of }
 import ./plan { Estimate, Plan }
 import ./solver { are_possible }
 import ./unit { Unit }
+
+part proofs/quote
 
 // A plan, and what it can promise.
 pub data Quote { plan: Frozen<Plan>, promise: Promise }
@@ -38,10 +41,53 @@ pub fn best_of(
   claim if unit == 1 { result.is_right_for(estimates, chances, accepted) }
   claim any candidate in returned.kept { candidate.plan.elements == result.plan.elements }
   claim result.is_first_best_of(estimates, chances, accepted, unit, returned.answers)
+  claim every answer in returned.answers {
+    not result.loses_to_rounded(odds_of(estimates, chances, answer), accepted, unit)
+  }
 
-  quotes =
-    returned.kept.map(candidate => quote_for(estimates, candidate.plan, chances, accepted, unit))
-  quotes.min_by(next => (next.promise.amount, next.promise.risk)) else panic("there's an answer")
+  prove has_kept(returned.kept, returned.answers[0], 0)
+  order = scattered(returned)
+  var best = quote_for(estimates, order[0].plan, chances, accepted, unit), call = order[0].call
+  for at in 1..order.size {
+    // The best so far is the candidate from that call.
+    invariant any candidate in order {
+      candidate.call == call and candidate.plan.elements == best.plan.elements
+    }
+
+    invariant every candidate in order[..at] {
+      best.is_ahead_of(call, candidate, estimates, chances, accepted, unit)
+    }
+
+    // A plan that was returned later has to have a lower risk to win with the same figure.
+    candidate = order[at]
+    risk = best.promise.risk - Int(candidate.call > call)
+    if forecast.is_sure_to_exceed(
+      candidate.plan, chances, accepted, unit, best.promise.amount, risk,
+    ) {
+      continue
+    }
+
+    next = quote_for(estimates, candidate.plan, chances, accepted, unit)
+    if (next.promise.amount, Int(next.promise.risk)) <= (best.promise.amount, risk) {
+      (best, call) = (next, candidate.call)
+    }
+  }
+
+  proof the_best_kept_is_the_first_best(estimates, returned, chances, accepted, unit, best, call)
+  best
+}
+
+// Each plan that beats the best so far takes a forecast, and a search's answers often get better a
+// little at a time. So this jumps about among them, by the golden ratio. It starts from the last,
+// which is at average costs and is often the best.
+fn scattered(returned: Candidates) -> List<Candidate> {
+  claim is_permutation(result, returned.kept)
+
+  var order = copy returned.kept
+  order.sort_by_int(
+    candidate => Int(u32.wrap(returned.calls - 1 - candidate.call) *% 2_654_435_769)
+  )
+  order
 }
 
 fn quote_for(

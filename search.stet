@@ -52,6 +52,10 @@ pub fn best_choices<E>(
   }
 
   claim if succeeds {
+    every candidate in result.returned.kept { has_answered(candidate.plan.elements) }
+  }
+
+  claim if succeeds {
     every choice in result.choices { choice.is_no_worse_than_any_answer(estimates) }
   }
 
@@ -68,7 +72,7 @@ pub fn best_choices<E>(
   // These are for a solver that only computes.
   claim if succeeds {
     solve(usual_costs(estimates)) returns usual
-      and answers().first() == usual
+      and (not keeps_answers or result.returned.answers.first() == usual)
       and every choice in result.choices { choice.is_no_worse_than(estimates, usual) }
   }
 
@@ -155,7 +159,8 @@ pub fn best_choices<E>(
       given == usual_costs(estimates) and answer == usual_plan.elements
     }
 
-    invariant answers().first() == usual_plan.elements
+    invariant if keeps_answers { returned.answers.first() == usual_plan.elements }
+    invariant every candidate in returned.kept { has_answered(candidate.plan.elements) }
     invariant if keeps_answers {
       returned.are_priced_by(estimates) and returned.answers == answers()
     }

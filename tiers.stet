@@ -9,6 +9,7 @@ must only panic explicitly
 
 import ./chance { Millionths, million }
 import ./divisor { common_divisor }
+import ./floor { Stride }
 import ./hazards { Hazard, are_hazards, hazards_of, odds_with, scaled, total_of, total_scales }
 import ./odds { Odds }
 import ./tail { Fine, any_late, fine, is_rounded_up, table_risk }
@@ -31,18 +32,27 @@ type Step = Int where it >= 1
 data Tier { step: Step, steps: List<Int>, chances: List<Int>, beyond: Fine }
 
 pub data Table {
-  step: Step,
+  // A stride of several steps may not fit in an Int.
+  step: i128,
   // The risk of the usual cost, of one step more, of two, and so on.
   risks: List<Millionths>,
   // The risk of any amount past those, which only an overrun past the cut can break.
   beyond: Millionths,
-}
+} where step >= 1
 
 pub fn tables_of(hazards: [Hazard]) -> List<Table> {
   proved require are_hazards(hazards), total_of(hazards) < 1 << 64
   claim are_tables_of(hazards, result)
 
   find_cuts(hazards).map(cut => table_of(hazards, cut))
+}
+
+// Quick stand-ins for those tables, whose risks are never higher.
+pub fn floors_of(hazards: [Hazard], stride: Stride) -> List<Table> {
+  proved require are_hazards(hazards), total_of(hazards) < 1 << 64
+  claim are_floors_of(hazards, stride, result)
+
+  find_cuts(hazards).map(cut => floor_of(hazards, cut, stride))
 }
 
 // The position of each huge overrun, and then the end. The hazards are in ascending order.
@@ -69,6 +79,15 @@ fn table_of(hazards: [Hazard], cut: Size) -> Table {
 
   Tier { step, steps, chances, beyond } = tier_of(hazards, cut)
   Table { step, risks: tail.risks_of(steps, chances, beyond), beyond: beyond.ceil_div(fine) }
+}
+
+fn floor_of(hazards: [Hazard], cut: Size, stride: Stride) -> Table {
+  proved require are_hazards(hazards), total_of(hazards) < 1 << 64, cut <= hazards.size
+  claim result.is_floor_for(hazards, cut, stride)
+
+  Tier { step, steps, chances, beyond } = tier_of(hazards, cut)
+  risks = floor.risks_of(steps, chances, beyond, stride)
+  Table { step: i128(step) * stride, risks, beyond: beyond.ceil_div(fine) }
 }
 
 fn tier_of(hazards: [Hazard], cut: Size) -> Tier {
@@ -133,6 +152,20 @@ spec fn Table.is_for(self, hazards: [Hazard], cut: Int) -> Bool {
     and @beyond == beyond_of(hazards, cut).ceil_div(fine)
     and @risks.size == steps_of(below(hazards, cut)).sum()
     and every at, risk in @risks { risk == risk_of_steps(hazards, cut, at) }
+}
+
+pub spec fn are_floors_of(hazards: [Hazard], stride: Int, tables: [Table]) -> Bool {
+  opaque
+
+  cuts = cuts_of(hazards)
+  tables.size == cuts.size
+    and every at, table in tables { table.is_floor_for(hazards, cuts[at], stride) }
+}
+
+spec fn Table.is_floor_for(self, hazards: [Hazard], cut: Int, stride: Int) -> Bool {
+  @step == step_of(below(hazards, cut)) * stride
+    and @beyond == beyond_of(hazards, cut).ceil_div(fine)
+    and every at, risk in @risks { risk <= risk_of_steps(hazards, cut, (at + 1) * stride - 1) }
 }
 
 // The lowest risk that any tier gives for an amount that's this far above the usual cost.

@@ -23,10 +23,12 @@ spec fn entry(table: [Rough], lowest: Int, at: Int) -> Int {
   if 0 <= at < table.size { table[at] } else { lowest }
 }
 
-spec fn blended_down(chance: Int, if_late: Int, if_not: Int) -> Int {
+spec fn weight_of(chance: Int) -> Int { chance * whole_weight / million }
+
+spec fn blended_down(weight: Int, if_late: Int, if_not: Int) -> Int {
   opaque
 
-  (chance * if_late + (million - chance) * if_not) / million
+  if_not + ((if_late - if_not) * weight).floor_div(whole_weight)
 }
 
 spec fn is_taken_in(
@@ -39,7 +41,7 @@ spec fn is_taken_in(
 ) -> Bool {
   after.size == before.size + strides and every at in max(first, 0)..after.size {
     after[at] == blended_down(
-      chance,
+      weight_of(chance),
       entry(before, lowest, max(at - strides, first)),
       entry(before, lowest, at),
     )
@@ -47,13 +49,22 @@ spec fn is_taken_in(
 }
 
 proof fn blend_keeps_below(chance: Int, if_late: Int, if_not: Int, fine_late: Int, fine_not: Int) {
-  require 0 <= chance <= million,
-    0 <= if_late * million <= fine_late,
-    0 <= if_not * million <= fine_not
-  claim blended_down(chance, if_late, if_not) * million <= blended(chance, fine_late, fine_not)
+  require 0 <= chance <= million, fine_not <= fine_late
+  require if_late * million <= fine_late, if_not * million <= fine_not
+  claim blended_down(weight_of(chance), if_late, if_not) * million
+    <= blended(chance, fine_late, fine_not)
 
-  mul_monotonic(if_late * million, fine_late, chance)
-  mul_monotonic(if_not * million, fine_not, million - chance)
+  gap = if_late - if_not
+  added = (gap * weight_of(chance)).floor_div(whole_weight)
+  if gap <= 0 {
+    prove added <= 0
+    mul_monotonic(fine_not, fine_late, chance)
+  } else {
+    mul_monotonic(weight_of(chance) * million, chance * whole_weight, gap)
+    prove added * million <= gap * chance
+    mul_monotonic(if_late * million, fine_late, chance)
+    mul_monotonic(if_not * million, fine_not, million - chance)
+  }
 }
 
 proof fn one_more_overrun(
@@ -87,6 +98,7 @@ proof fn one_more_overrun(
     tail.fine_risk_at_the_ends(steps, chances, beyond, done, there)
     prove here - steps[done] <= there
     tail.fine_risk_falls(steps, chances, beyond, done, here - steps[done], there)
+    tail.fine_risk_falls(steps, chances, beyond, done, here - steps[done], here)
     prove entry(before, lowest, from) * million <= fine_risk(steps, chances, beyond, done, there)
     blend_keeps_below(
       chances[done],
@@ -96,8 +108,11 @@ proof fn one_more_overrun(
       fine_risk(steps, chances, beyond, done, here),
     )
 
-    prove after[at]
-      == blended_down(chances[done], entry(before, lowest, from), entry(before, lowest, at))
+    prove after[at] == blended_down(
+      weight_of(chances[done]),
+      entry(before, lowest, from),
+      entry(before, lowest, at),
+    )
   }
 }
 

@@ -24,6 +24,8 @@ proof fn curve_gives_the_risk(forecast: Forecast, amount: Int) {
 
   odds = forecast.odds
   hazards.hazards_are_sound(odds)
+  stated_risk_is_never_low(odds, amount)
+  odds.true_risk_at_the_ends(amount)
   if amount >= odds.usual {
     tiers.tables_give_the_risk(hazards_of(odds), forecast.curve.tables, amount - odds.usual)
   }
@@ -167,4 +169,87 @@ pub proof fn rounded_is_closest(odds: Odds, accepted: Int, unit: Int, other: Int
   multiples_are_apart(unrounded, unit, other)
   stated_risk_falls(odds, unrounded, up)
   if other <= down { stated_risk_falls(odds, other, down) }
+}
+
+spec fn is_bound(odds: Odds, bound: Curve, stride: Int) -> Bool {
+  odds.is_valid()
+    and bound.usual == odds.usual
+    and bound.highest_bill == odds.highest_bill()
+    and stride >= 1
+    and are_floors_of(hazards_of(odds), stride, bound.tables)
+}
+
+proof fn bound_is_below(odds: Odds, bound: Curve, stride: Int, amount: Int) {
+  require is_bound(odds, bound, stride)
+  claim bound.risk_at(amount) <= stated_risk(odds, amount)
+
+  hazards.hazards_are_sound(odds)
+  stated_risk_is_never_low(odds, amount)
+  odds.true_risk_at_the_ends(amount)
+  if amount >= odds.usual {
+    tiers.floors_are_below(hazards_of(odds), stride, bound.tables, amount - odds.usual)
+  }
+}
+
+proof fn there_is_a_lowest(odds: Odds, accepted: Int) {
+  require odds.is_valid(), accepted >= 0
+  claim is_lowest_amount(odds, accepted, lowest_amount(odds, accepted))
+
+  possible_is_within(odds)
+  amounts = range_list(odds.usual, odds.highest_bill())
+  prove every lower in odds.usual..lowest_amount(odds, accepted) {
+    stated_risk(odds, lower) > accepted
+  } by {
+    prove amounts[lower - odds.usual] == lower
+  }
+}
+
+proof fn bound_promises_no_more(
+  odds: Odds,
+  bound: Curve,
+  stride: Int,
+  accepted: Int,
+  unit: Int,
+  unrounded: Int,
+) {
+  require is_bound(odds, bound, stride),
+    0 <= accepted <= million,
+    unit >= 1,
+    odds.usual <= unrounded
+  require unrounded == odds.usual or bound.risk_at(unrounded - 1) > accepted
+  claim rounded_to(unit, unrounded, accepted == million) <= rounded_amount(odds, accepted, unit)
+
+  lowest = lowest_amount(odds, accepted)
+  there_is_a_lowest(odds, accepted)
+  bound_is_below(odds, bound, stride, unrounded - 1)
+  if lowest < unrounded { stated_risk_falls(odds, lowest, unrounded - 1) }
+  rounding_needs_no_risks(odds, accepted, unit)
+  rounding_keeps_the_order(unit, unrounded, lowest, accepted == million)
+}
+
+proof fn rounding_keeps_the_order(unit: Int, lower: Int, higher: Int, may_go_down: Bool) {
+  require unit >= 1, Int.min_value() <= lower <= higher <= Int.max_value()
+  claim rounded_to(unit, lower, may_go_down) <= rounded_to(unit, higher, may_go_down)
+
+  (below, above) = (lower - lower.floor_mod(unit), higher - higher.floor_mod(unit))
+  prove below == above or below + unit <= above
+}
+
+// A figure and its risk depend only on the usual cost and the hazards.
+pub proof fn alike_plans_promise_alike(a: Odds, b: Odds, accepted: Int, unit: Int) {
+  require a.is_valid(),
+    b.is_valid(),
+    a.usual == b.usual,
+    hazards_of(a) == hazards_of(b),
+    accepted >= 0
+
+  spec figure = rounded_amount(a, accepted, unit)
+  claim rounded_amount(b, accepted, unit) == figure
+    and stated_risk(b, figure) == stated_risk(a, figure)
+
+  hazards.hazards_are_sound(a)
+  hazards.hazards_are_sound(b)
+  there_is_a_lowest(a, accepted)
+  there_is_a_lowest(b, accepted)
+  prove lowest_amount(a, accepted) == lowest_amount(b, accepted)
 }

@@ -156,3 +156,23 @@ pub proof fn hazards_scale(odds: Odds, factor: Int) {
   permutation_transitive(hazards_of(larger), as_given(larger), scaled(all, factor))
   permutation_sorted(hazards_of(larger), scaled(all, factor), (a, b) => a < b)
 }
+
+pub proof fn order_keeps_the_hazards(estimates: [Estimate], chances: [Int], a: [Int], b: [Int]) {
+  require is_permutation(a, b)
+
+  spec one = odds_of(estimates, chances, a)
+  spec other = odds_of(estimates, chances, b)
+  claim hazards_of(one) == hazards_of(other)
+
+  prove as_given(one) == a.map(element => hazard_of(estimates, chances, element))
+  prove as_given(other) == b.map(element => hazard_of(estimates, chances, element))
+  permutation_map(a, b, element => hazard_of(estimates, chances, element))
+  permutation_transitive(hazards_of(one), as_given(one), as_given(other))
+  permutation_transitive(hazards_of(one), as_given(other), hazards_of(other))
+  permutation_sorted(hazards_of(one), hazards_of(other), (x, y) => x < y)
+}
+
+spec fn hazard_of(estimates: [Estimate], chances: [Int], element: Int) -> Hazard {
+  chance = chances.get(element) else 0
+  (if chance > 0 { estimates.get(element)?.overrun else 0 } else { 0 }, chance)
+}

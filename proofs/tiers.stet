@@ -65,6 +65,39 @@ pub proof fn tables_give_the_risk(hazards: [Hazard], tables: [Table], excess: In
     == cuts.map(cut => tier_risk(hazards, cut, excess))
 }
 
+proof fn floor_is_below_the_tier(
+  hazards: [Hazard],
+  cut: Int,
+  stride: Int,
+  table: Table,
+  excess: Int,
+) {
+  require are_hazards(hazards), 0 <= cut <= hazards.size, stride >= 1, excess >= 0
+  require table.is_floor_for(hazards, cut, stride)
+  claim table.risk_at(excess) <= tier_risk(hazards, cut, excess)
+
+  small = below(hazards, cut)
+  (steps, chances) = (steps_of(small), small.map(hazard => hazard.1))
+  (step, at) = (excess / step_of(small), excess / table.step)
+  tier_is_sound(hazards, cut)
+  prove at == step / stride
+  tail.table_falls(steps, chances, beyond_of(hazards, cut), step, (at + 1) * stride - 1)
+  tail.fine_risk_at_the_ends(steps, chances, beyond_of(hazards, cut), cut, step)
+}
+
+pub proof fn floors_are_below(hazards: [Hazard], stride: Int, tables: [Table], excess: Int) {
+  require are_hazards(hazards), stride >= 1, are_floors_of(hazards, stride, tables), excess >= 0
+  claim lowest_in(tables, excess) <= tiered_risk(hazards, excess)
+
+  some_tier_gives_the_risk(hazards, excess)
+  cut = best_cut(hazards, excess)
+  prove cuts_of(hazards).has(cut)
+  at = cuts_of(hazards).find_where(other => other == cut) else 0
+  prove tables.size == cuts_of(hazards).size and cuts_of(hazards)[at] == cut
+  floor_is_below_the_tier(hazards, cut, stride, tables[at], excess)
+  prove tables.map(table => table.risk_at(excess))[at] <= tiered_risk(hazards, excess)
+}
+
 // The most that rounding adds to an overrun.
 spec fn loss_of(hazards: [Hazard]) -> Int { step_of(hazards) - grain_of(hazards) }
 
