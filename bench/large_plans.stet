@@ -28,28 +28,27 @@ fn check_half_of_ten_thousand() {
   }
 }
 
-// The solver returns about 300 different plans here. Choosing among them mustn't take as long as
-// 100 forecasts, whether the figures differ or all tie, and wherever in the search the best plan
-// comes.
-fn check_few_forecasts(seed: u64, highest_chance: Int, accepted: Int, unit: Int) {
-  var rng = random.new(seed)
-  estimates = List.filled_by(2_000, _ => {
-    Estimate { usual: rng.below(1_000_000), overrun: rng.below(1_000_000) }
+fn drawn_estimates(edit rng: random.Rng) -> List<Estimate> {
+  List.filled_by(2_000, _ => Estimate {
+    usual: rng.below(1_000_000),
+    overrun: rng.below(1_000_000),
   })
+}
 
-  chances = List.filled_by(estimates.size, _ => 1 + rng.below(highest_chance))
+// The solver returns about 300 different plans for those estimates. Choosing among them mustn't
+// take as long as 100 forecasts.
+fn check_few_forecasts(
+  what: Str,
+  estimates: [Estimate],
+  chances: [Int],
+  accepted: Int,
+  unit: Int,
+  solve: fn([Int]) -> List<Int>,
+) {
+  levels = Int.max_value()
   started = Clock.monotonic()
-  chosen = overruns.choose_by_risk_rounded(
-    estimates,
-    chances,
-    accepted,
-    Int.max_value(),
-    unit,
-    cheapest_half,
-  )
+  chosen = overruns.choose_by_risk_rounded(estimates, chances, accepted, levels, unit, solve)
   took = Clock.monotonic() - started
-
-  what = "accepting {accepted} in {unit}s, with chances up to {highest_chance}"
   if Forecast(chosen.plan, chances).promise_rounded(accepted, unit) != chosen.promise {
     fail WrongAnswer { what }
   }
@@ -58,14 +57,33 @@ fn check_few_forecasts(seed: u64, highest_chance: Int, accepted: Int, unit: Int)
   if took > one_forecast * 100 { fail TooSlow { what, took } }
 }
 
-fn main() {
-  var seed: u64 = 0
+// The figures may differ or all tie, and the best plan may come anywhere in the search.
+fn check_risks_and_units() {
+  var rng = random.new(1)
   for accepted in [0, 1, 50_000, 999_999, 1_000_000] {
     for (highest_chance, unit) in [(10_000, 1), (1_000_000, 1), (300_000, 1_000_000_000)] {
-      seed += 1
-      check_few_forecasts(seed, highest_chance, accepted, unit)
+      estimates = drawn_estimates(edit rng)
+      chances = List.filled_by(estimates.size, _ => 1 + rng.below(highest_chance))
+      what = "accepting {accepted} in {unit}s, with chances up to {highest_chance}"
+      check_few_forecasts(what, estimates, chances, accepted, unit, cheapest_half)
     }
   }
+}
 
+// Every plan ends with a ferry, and the figures tie so far above the roads' likely bills that each
+// risk is only a hair above the ferry's chance.
+fn check_shared_ferry() {
+  var rng = random.new(0)
+  roads = drawn_estimates(edit rng)
+  estimates = roads + [Estimate { usual: 0, overrun: 1 << 60 }]
+  chances = List.filled(roads.size, 150_000) + [10_000]
+  check_few_forecasts("a shared ferry", estimates, chances, 50_000, 600_000_000, costs => {
+    cheapest_half(costs[..roads.size]) + [roads.size]
+  })
+}
+
+fn main() {
+  check_shared_ferry()
+  check_risks_and_units()
   check_half_of_ten_thousand()
 }
