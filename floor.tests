@@ -25,11 +25,12 @@ test "the bound is never above the table, and is within a millionth at a stride 
 ) {
   var rng = random.new(seed)
   steps = List.filled_by(count, _ => rng.below(9))
-  chances = List.filled_by(count, _ => Int(highest_chance) - rng.below(highest_chance / 2 + 1))
+  chances = List.filled_by(count, _ => max(highest_chance - rng.below(highest_chance / 2 + 1), 1))
   expect compared(steps, chances, beyond, 1).all(((risk, bound)) => risk - 1 <= bound <= risk)
   expect compared(steps, chances, beyond, 3).all(((risk, bound)) => bound <= risk)
 }
 
-test "the bound ends where the risk has all but gone" {
-  expect risks_of(List.filled(1000, 1), List.filled(1000, 150_000), 0, 1).size < 250
+test "the bound stays above the chance of a huge overrun while a higher total can occur" {
+  bound = risks_of(List.filled(1000, 1), List.filled(1000, 150_000), 10_000 * tail.fine, 1)
+  expect bound.size == 1000 and bound[250..].all(risk => risk == 10_001)
 }

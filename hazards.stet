@@ -49,7 +49,12 @@ spec fn in_order(hazards: [Hazard]) -> [Hazard] {
 }
 
 pub spec fn are_hazards(hazards: [Hazard]) -> Bool {
-  every hazard in hazards { hazard.0 >= 0 and 0 <= hazard.1 <= million }
+  every hazard in hazards { is_hazard(hazard) }
+}
+
+spec fn is_hazard(hazard: Hazard) -> Bool {
+  (overrun, chance) = hazard
+  overrun >= 0 and 0 <= chance <= million and (overrun == 0 or chance > 0)
 }
 
 pub spec fn total_of(hazards: [Hazard]) -> Int { hazards.sum(hazard => hazard.0) }

@@ -97,6 +97,7 @@ fn tier_of(hazards: [Hazard], cut: Size) -> Tier {
   claim result.chances == below(hazards, cut).map(hazard => hazard.1)
   claim result.beyond == beyond_of(hazards, cut)
   claim tail.are_overruns(result.steps, result.chances, result.beyond)
+  claim floor.all_can_happen(result.steps, result.chances)
 
   small = hazards[..cut]
   step = find_step(small)

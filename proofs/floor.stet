@@ -141,3 +141,25 @@ proof fn floor_is_below(
     )
   }
 }
+
+proof fn risk_is_above_beyond(steps: [Int], chances: [Int], beyond: Int, stride: Int) {
+  require are_overruns(steps, chances, beyond), all_can_happen(steps, chances), stride >= 1
+  claim every at in 0..steps.sum() / stride {
+    min(beyond / fine + 1, million) <= table_risk(steps, chances, beyond, (at + 1) * stride - 1)
+  } by {
+    mul_monotonic(at + 1, steps.sum() / stride, stride)
+    fine_risk_is_above_beyond(steps, chances, beyond, steps.size, (at + 1) * stride - 1)
+  }
+}
+
+proof fn fine_risk_is_above_beyond(steps: [Int], chances: [Int], beyond: Int, count: Int, at: Int) {
+  require are_overruns(steps, chances, beyond), all_can_happen(steps, chances)
+  require 0 <= count <= steps.size, at < steps[..count].sum()
+  claim fine_risk(steps, chances, beyond, count, at) >= min(beyond + 1, million * fine)
+
+  if count > 0 {
+    last = count - 1
+    fine_risk_is_above_beyond(steps, chances, beyond, last, at - steps[last])
+    tail.fine_risk_at_the_ends(steps, chances, beyond, last, at)
+  }
+}

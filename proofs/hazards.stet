@@ -7,10 +7,7 @@ pub proof fn hazards_are_sound(odds: Odds) {
   claim are_hazards(hazards_of(odds)) and hazards_of(odds).size == odds.overruns.size
   claim odds.usual + total_of(hazards_of(odds)) == odds.highest_bill()
 
-  permutation_all(hazards_of(odds), as_given(odds), hazard => {
-    hazard.0 >= 0 and 0 <= hazard.1 <= million
-  })
-
+  permutation_all(hazards_of(odds), as_given(odds), hazard => is_hazard(hazard))
   permutation_sum(hazards_of(odds), as_given(odds), hazard => hazard.0)
 }
 
