@@ -216,7 +216,7 @@ The *true risk* is the exact chance that the bill is above an amount, if your ch
 No sum in the package overflows, and no index is out of range.
 
 **Where the proofs stop**
-- Promises, round figures and the choice by risk all go by stated risks. So a promise is safe, but may be higher than it need be, and a candidate that's truly better may lose. This matters most if a plan's overruns total more than 100,000 and aren't round numbers. A round figure can then be a whole unit too high. REVIEWS.md has examples.
+- Promises, round figures and the choice by risk all go by stated risks. So a promise is safe, but may be higher than it need be, and a candidate that's truly better may lose. This matters most if a plan's overruns total more than 100,000 and aren't round numbers. A round figure can then be a whole unit too high, and a plan of over 100,000 elements can promise twice what it need (REVIEWS.md, case 3).
 - The claims about the solver see the calls that go through `ask` in solver.stet, which is the only place that calls it. They wouldn't see a call that a later change made directly.
 - Your own proofs can't name `ask`. So the claims on the choice have a second form that you can build on, for a solver that edits nothing and uses no ports. That form leaves out ties, and compares a choice by risk only with the plan that ignores overruns.
 

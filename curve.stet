@@ -30,6 +30,8 @@ pub fn Curve.first_accepted(self, accepted: Millionths) -> Int {
   var low = @usual, high = @highest_bill
   while low < high {
     decreases high - low
+
+    // The risk is accepted at the top of the range, and isn't just below it.
     invariant @usual <= low <= high <= @highest_bill and @risk_at(high) <= accepted
     invariant low == @usual or @risk_at(low - 1) > accepted
 

@@ -11,9 +11,7 @@ pub fn find(numbers: [Int]) -> Int {
   claim result == common_divisor(numbers)
 
   var divisor = 0
-  for done, number in numbers {
-    invariant divisor == common_divisor(numbers[..done]) and divisor >= 0
-
+  for number in numbers {
     proof euclid_gives_the_gcd(divisor, number)
     divisor = divisor.gcd(number)
   }

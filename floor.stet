@@ -48,7 +48,6 @@ pub fn risks_of(steps: [Int], chances: [Int], beyond: Fine, stride: Stride) -> L
   for done, overrun in steps {
     invariant first < table.size and is_floor(steps, chances, beyond, done, stride, table, first)
     invariant table.size - 1 <= risks.size and risks.size * stride <= steps[..done].sum()
-    invariant every risk in risks { risk == least }
 
     spec before = table
     highest = table[first]

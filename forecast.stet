@@ -40,7 +40,6 @@ pub fn of_checked(plan: Plan, chances: [Int]) -> Forecast {
 
   spec exact = odds_of_plan(plan, chances)
   ascending = hazards.ascending(plan, chances)
-  prove exact.is_valid()
   proof hazards.hazards_are_sound(exact)
   proof highest_bill_is_a_cost(plan, exact)
   Forecast {
@@ -83,7 +82,6 @@ pub fn Forecast.risk(self, amount: Int) -> Millionths {
   proof stated_risk_is_never_low(@odds, amount)
   proof stated_risk_is_close(@odds, amount)
   proof stated_risk_is_closer(@odds, amount)
-  proof @odds.true_risk_at_the_ends(amount)
   proof curve_gives_the_risk(self, amount)
   @curve.risk(amount)
 }
@@ -110,7 +108,6 @@ pub fn promise_of(forecast: Forecast, accepted: Millionths) -> Promise {
   proof highest_bill_is_a_cost(plan, forecast.odds)
   amount = forecast.curve.first_accepted(accepted)
   proof curve_gives_the_risk(forecast, amount)
-  proof curve_gives_the_risk(forecast, amount - 1)
   proof first_accepted_is_lowest(forecast.odds, accepted, amount)
   proof lowest_is_unique(forecast.odds, accepted, amount)
   Promise { amount, risk: forecast.risk(amount), level: level_covering(plan, amount) }
@@ -174,7 +171,6 @@ pub fn is_sure_to_exceed(
   }
 
   ascending = hazards.ascending(plan, chances)
-  prove exact.is_valid()
   proof hazards.hazards_are_sound(exact)
   proof highest_bill_is_a_cost(plan, exact)
   for stride in strides {

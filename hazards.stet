@@ -24,7 +24,6 @@ pub fn ascending(plan: Plan, chances: [Int]) -> List<Hazard> {
 
   prove found == as_given(exact)
   found.sort()
-  proof permutation_sorted(hazards_of(exact), found, (a, b) => a < b)
   found
 }
 

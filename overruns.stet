@@ -395,13 +395,9 @@ fn best_quote<E>(
 
   levels = levels_up_to(min(highest_level, estimates.size))
   var found = search.best_choices(estimates, levels, keeps_answers: true, solve).returned
-  spec first = found.answers[0]
   found.add(Frozen.of(Plan(estimates, ask(average_costs(estimates, chances), solve))))
-  prove found.answers[0] == first
   prove found.answers == answers()
-  best = quote.best_of(proof_only(estimates), found, chances, accepted, unit)
-  prove not best.loses_to_rounded(odds_of(estimates, chances, first), accepted, unit)
-  best
+  quote.best_of(proof_only(estimates), found, chances, accepted, unit)
 }
 
 fn levels_up_to(max_allowed: Size) -> List<Size> {

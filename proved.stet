@@ -91,8 +91,9 @@ pub proof fn promises_scale(dollars: Forecast, cents: Forecast, factor: Int, acc
   (in_dollars, in_cents) = (dollars.promise(accepted).amount, cents.promise(accepted).amount)
   forecast.stated_risk_scales(dollars.odds, factor, factor * in_dollars)
   forecast.stated_risk_scales(dollars.odds, factor, in_cents)
-  prove in_cents <= factor * in_dollars
-  prove in_cents.floor_div(factor) >= in_dollars
+
+  // Each promise is accepted in the other unit, so neither can be the higher.
+  prove in_cents <= factor * in_dollars and in_cents.floor_div(factor) >= in_dollars
 }
 
 // Accepting less risk never lowers the promise.
@@ -108,6 +109,8 @@ pub proof fn round_figures_rise(outlook: Forecast, less: Millionths, more: Milli
 
   wary = outlook.promise_rounded(less, unit).amount
   bold = outlook.promise_rounded(more, unit).amount
+
+  // The unrounded promises are in this order.
   promises_rise(outlook, less, more)
   forecast.rounded_is_a_multiple(outlook.odds, less, unit)
 

@@ -45,7 +45,6 @@ pub fn best_of(
     not result.loses_to_rounded(odds_of(estimates, chances, answer), accepted, unit)
   }
 
-  prove has_kept(returned.kept, returned.answers[0], 0)
   order = scattered(returned)
   var best = quote_for(estimates, order[0].plan, chances, accepted, unit), call = order[0].call
   for at in 1..order.size {

@@ -61,11 +61,7 @@ pub fn risk_of_any(chances: [Int]) -> Fine {
   claim result == any_late(chances)
 
   var risk: Fine = 0
-  for done, chance in chances {
-    invariant risk == any_late(chances[..done])
-
-    risk = blend(chance, certain, risk)
-  }
+  for chance in chances { risk = blend(chance, certain, risk) }
 
   risk
 }

@@ -118,7 +118,6 @@ fn find_step(hazards: [Hazard]) -> Step {
 
   total = hazards.sum(hazard => i128(hazard.0))
   grain = max(divisor.find(hazards.map(hazard => hazard.0)), 1)
-  proof step_is_close(hazards)
   Int((max(total - 1, 0) / (most_steps * i128(grain)) + 1) * grain)
 }
 

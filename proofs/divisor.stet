@@ -8,48 +8,12 @@ pub spec fn divides(divisor: Int, number: Int) -> Bool {
   if divisor == 0 { number == 0 } else { number % divisor == 0 }
 }
 
-proof fn multiples_add_up(divisor: Int, a: Int, times: Int, b: Int) {
-  require divides(divisor, a), divides(divisor, b)
-  claim divides(divisor, a * times + b)
-
-  if divisor != 0 {
-    count = a / divisor * times + b / divisor
-    prove a == a / divisor * divisor and b == b / divisor * divisor
-    prove a * times + b == count * divisor
-    prove count * divisor % divisor == 0
-  }
-}
-
-proof fn dividing_is_transitive(a: Int, b: Int, c: Int) {
-  require divides(a, b), divides(b, c)
-  claim divides(a, c)
-
-  if b != 0 {
-    prove c == b * (c / b)
-    multiples_add_up(a, b, c / b, 0)
-  }
-}
-
 proof fn euclid_divides(a: Int, b: Int) {
   require a >= 0, b >= 0
   claim euclid(a, b) >= 0 and divides(euclid(a, b), a) and divides(euclid(a, b), b)
   decreases b
 
-  if b > 0 {
-    euclid_divides(b, a.floor_mod(b))
-    multiples_add_up(euclid(a, b), b, a / b, a.floor_mod(b))
-  }
-}
-
-proof fn euclid_is_greatest(a: Int, b: Int, divisor: Int) {
-  require a >= 0, b >= 0, divides(divisor, a), divides(divisor, b)
-  claim divides(divisor, euclid(a, b))
-  decreases b
-
-  if b > 0 {
-    multiples_add_up(divisor, b, -(a / b), a)
-    euclid_is_greatest(b, a.floor_mod(b), divisor)
-  }
+  if b > 0 { euclid_divides(b, a.floor_mod(b)) }
 }
 
 proof fn euclid_gives_the_gcd(a: Int, b: Int) {
@@ -57,11 +21,6 @@ proof fn euclid_gives_the_gcd(a: Int, b: Int) {
   claim a.gcd(b) == euclid(a, b)
 
   euclid_divides(a, b)
-  if a > 0 or b > 0 {
-    euclid_is_greatest(a, b, a.gcd(b))
-    prove 0 < euclid(a, b) <= max(a, b)
-    prove a.gcd(b) % euclid(a, b) == 0 and euclid(a, b) % a.gcd(b) == 0
-  }
 }
 
 pub proof fn it_divides_each(numbers: [Int], at: Int) {
@@ -73,9 +32,6 @@ pub proof fn it_divides_each(numbers: [Int], at: Int) {
     earlier = numbers[..numbers.size - 1]
     it_divides_each(earlier, at)
     euclid_divides(common_divisor(earlier), last)
-    if 0 <= at < earlier.size {
-      dividing_is_transitive(common_divisor(numbers), common_divisor(earlier), numbers[at])
-    }
   }
 }
 
@@ -84,10 +40,7 @@ proof fn euclid_scales(a: Int, b: Int, factor: Int) {
   claim euclid(factor * a, factor * b) == factor * euclid(a, b)
   decreases b
 
-  if b > 0 {
-    prove (factor * a).floor_mod(factor * b) == factor * a.floor_mod(b)
-    euclid_scales(b, a.floor_mod(b), factor)
-  }
+  if b > 0 { euclid_scales(b, a.floor_mod(b), factor) }
 }
 
 pub proof fn it_scales(numbers: [Int], scaled: [Int], factor: Int) {

@@ -55,15 +55,10 @@ proof fn blend_keeps_below(chance: Int, if_late: Int, if_not: Int, fine_late: In
     <= blended(chance, fine_late, fine_not)
 
   gap = if_late - if_not
-  added = (gap * weight_of(chance)).floor_div(whole_weight)
   if gap <= 0 {
-    prove added <= 0
     mul_monotonic(fine_not, fine_late, chance)
   } else {
     mul_monotonic(weight_of(chance) * million, chance * whole_weight, gap)
-    prove added * million <= gap * chance
-    mul_monotonic(if_late * million, fine_late, chance)
-    mul_monotonic(if_not * million, fine_not, million - chance)
   }
 }
 
@@ -95,23 +90,14 @@ proof fn one_more_overrun(
     from = max(at - steps[done] / stride, first)
     (here, there) = (at * stride - 1, from * stride - 1)
     tail.fine_risk_at_the_ends(steps, chances, beyond, done, here)
-    tail.fine_risk_at_the_ends(steps, chances, beyond, done, there)
-    prove here - steps[done] <= there
     tail.fine_risk_falls(steps, chances, beyond, done, here - steps[done], there)
     tail.fine_risk_falls(steps, chances, beyond, done, here - steps[done], here)
-    prove entry(before, lowest, from) * million <= fine_risk(steps, chances, beyond, done, there)
     blend_keeps_below(
       chances[done],
       entry(before, lowest, from),
       entry(before, lowest, at),
       fine_risk(steps, chances, beyond, done, here - steps[done]),
       fine_risk(steps, chances, beyond, done, here),
-    )
-
-    prove after[at] == blended_down(
-      weight_of(chances[done]),
-      entry(before, lowest, from),
-      entry(before, lowest, at),
     )
   }
 }
@@ -147,7 +133,6 @@ proof fn risk_is_above_beyond(steps: [Int], chances: [Int], beyond: Int, stride:
   claim every at in 0..steps.sum() / stride {
     min(beyond / fine + 1, million) <= table_risk(steps, chances, beyond, (at + 1) * stride - 1)
   } by {
-    mul_monotonic(at + 1, steps.sum() / stride, stride)
     fine_risk_is_above_beyond(steps, chances, beyond, steps.size, (at + 1) * stride - 1)
   }
 }

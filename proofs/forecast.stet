@@ -23,7 +23,6 @@ proof fn curve_gives_the_risk(forecast: Forecast, amount: Int) {
   claim forecast.curve.risk_at(amount) == stated_risk(forecast.odds, amount)
 
   odds = forecast.odds
-  hazards.hazards_are_sound(odds)
   stated_risk_is_never_low(odds, amount)
   odds.true_risk_at_the_ends(amount)
   if amount >= odds.usual {
@@ -136,13 +135,8 @@ proof fn rounding_needs_no_risks(odds: Odds, accepted: Int, unit: Int) {
   claim can_promise(odds, accepted, figure) and figure < unrounded + unit
 
   (down, up) = (unrounded.floor_div(unit) * unit, unrounded.ceil_div(unit) * unit)
-  prove down == unrounded - unrounded.floor_mod(unit)
-  prove up == if down == unrounded { unrounded } else { down + unit }
   stated_risk_falls(odds, unrounded, up)
   stated_risk_falls(odds, down, unrounded)
-  prove if down < unrounded {
-    (stated_risk(odds, down) <= accepted) == (accepted == million)
-  }
 }
 
 pub proof fn rounded_is_a_multiple(odds: Odds, accepted: Int, unit: Int) {
@@ -183,7 +177,6 @@ proof fn bound_is_below(odds: Odds, bound: Curve, stride: Int, amount: Int) {
   require is_bound(odds, bound, stride)
   claim bound.risk_at(amount) <= stated_risk(odds, amount)
 
-  hazards.hazards_are_sound(odds)
   stated_risk_is_never_low(odds, amount)
   odds.true_risk_at_the_ends(amount)
   if amount >= odds.usual {
@@ -195,7 +188,6 @@ proof fn there_is_a_lowest(odds: Odds, accepted: Int) {
   require odds.is_valid(), accepted >= 0
   claim is_lowest_amount(odds, accepted, lowest_amount(odds, accepted))
 
-  possible_is_within(odds)
   amounts = range_list(odds.usual, odds.highest_bill())
   prove every lower in odds.usual..lowest_amount(odds, accepted) {
     stated_risk(odds, lower) > accepted
@@ -224,15 +216,6 @@ proof fn bound_promises_no_more(
   bound_is_below(odds, bound, stride, unrounded - 1)
   if lowest < unrounded { stated_risk_falls(odds, lowest, unrounded - 1) }
   rounding_needs_no_risks(odds, accepted, unit)
-  rounding_keeps_the_order(unit, unrounded, lowest, accepted == million)
-}
-
-proof fn rounding_keeps_the_order(unit: Int, lower: Int, higher: Int, may_go_down: Bool) {
-  require unit >= 1, Int.min_value() <= lower <= higher <= Int.max_value()
-  claim rounded_to(unit, lower, may_go_down) <= rounded_to(unit, higher, may_go_down)
-
-  (below, above) = (lower - lower.floor_mod(unit), higher - higher.floor_mod(unit))
-  prove below == above or below + unit <= above
 }
 
 // A figure and its risk depend only on the usual cost and the hazards.

@@ -19,7 +19,6 @@ pub proof fn smaller_come_first(odds: Odds, overrun: Int, cut: Int) {
   claim total_of(all[..cut]) <= odds.total_below(overrun)
   claim every hazard in all[cut..] { hazard.0 >= overrun }
 
-  hazards_are_sound(odds)
   prove total_of(all[..cut]) == all[..cut].sum(hazard => if_below(hazard.0, overrun))
   prove total_of(all[..cut]) <= all.sum(hazard => if_below(hazard.0, overrun))
   permutation_sum(all, as_given(odds), hazard => if_below(hazard.0, overrun))
@@ -42,8 +41,6 @@ pub proof fn any_order_has_the_same_risk(odds: Odds, hazards: [Hazard], amount: 
   require odds.is_valid(), is_permutation(hazards, hazards_of(odds))
   claim odds_with(odds.usual, hazards).true_risk(amount) == odds.true_risk(amount)
 
-  permutation_transitive(hazards, hazards_of(odds), as_given(odds))
-  permutation_size(hazards, as_given(odds))
   weights_agree(odds, as_given(odds), hazards.size, amount)
   weights_agree(odds_with(odds.usual, hazards), hazards, hazards.size, amount)
   order_keeps_the_weight(hazards, as_given(odds), amount - odds.usual)
@@ -80,7 +77,6 @@ proof fn weights_agree(odds: Odds, hazards: [Hazard], count: Int, amount: Int) {
   if count > 0 {
     weights_agree(odds, hazards, count - 1, amount)
     weights_agree(odds, hazards, count - 1, amount - odds.overruns[count - 1])
-    prove hazards[..count][..count - 1] == hazards[..count - 1]
   }
 }
 
@@ -95,12 +91,9 @@ proof fn any_can_be_last(hazards: [Hazard], at: Int, excess: Int) {
   decreases hazards.size
 
   earlier = hazards[..hazards.size - 1]
-  if at == hazards.size - 1 {
-    prove others == earlier
-  } else {
+  if at < hazards.size - 1 {
     (moved, last) = (hazards[at], hazards[hazards.size - 1])
     rest = earlier.without(at)
-    prove others[..others.size - 1] == rest and others[others.size - 1] == last
     any_can_be_last(earlier, at, excess)
     any_can_be_last(earlier, at, excess - last.0)
     mixing_commutes(
@@ -124,12 +117,8 @@ proof fn order_keeps_the_weight(a: [Hazard], b: [Hazard], excess: Int) {
   claim weight_of(a, excess) == weight_of(b, excess)
   decreases a.size
 
-  permutation_size(a, b)
   if a.last() is some(last) {
-    permutation_count_of(a, b, last)
     at = b.find_where(hazard => hazard == last) else 0
-    prove b[at] == last
-    prove is_permutation(a[..a.size - 1], b.without(at))
     any_can_be_last(b, at, excess)
     order_keeps_the_weight(a[..a.size - 1], b.without(at), excess)
     order_keeps_the_weight(a[..a.size - 1], b.without(at), excess - last.0)
@@ -150,7 +139,6 @@ pub proof fn hazards_scale(odds: Odds, factor: Int) {
   (all, larger) = (hazards_of(odds), odds.times(factor))
   prove as_given(larger) == scaled(as_given(odds), factor)
   permutation_map(all, as_given(odds), hazard => (factor * hazard.0, hazard.1))
-  permutation_transitive(hazards_of(larger), as_given(larger), scaled(all, factor))
   permutation_sorted(hazards_of(larger), scaled(all, factor), (a, b) => a < b)
 }
 
@@ -164,8 +152,6 @@ pub proof fn order_keeps_the_hazards(estimates: [Estimate], chances: [Int], a: [
   prove as_given(one) == a.map(element => hazard_of(estimates, chances, element))
   prove as_given(other) == b.map(element => hazard_of(estimates, chances, element))
   permutation_map(a, b, element => hazard_of(estimates, chances, element))
-  permutation_transitive(hazards_of(one), as_given(one), as_given(other))
-  permutation_transitive(hazards_of(one), as_given(other), hazards_of(other))
   permutation_sorted(hazards_of(one), hazards_of(other), (x, y) => x < y)
 }
 

@@ -42,7 +42,6 @@ proof fn the_best_kept_is_the_first_best(
     not best.loses_to_rounded(rival, accepted, unit)
       and (at >= call or best.beats_rounded(rival, accepted, unit))
   } by {
-    prove has_kept(returned.kept, answer, at)
     if returned.kept.first_where(candidate => {
       candidate.call <= at and is_permutation(candidate.plan.elements, answer)
     }) is some(kept) {
@@ -67,7 +66,6 @@ proof fn order_changes_no_promise(
   claim rounded_amount(other, accepted, unit) == figure
   claim stated_risk(other, figure) == stated_risk(one, figure)
 
-  permutation_sum(a, b, element => estimates.get(element)?.usual else 0)
   hazards.order_keeps_the_hazards(estimates, chances, a, b)
   forecast.alike_plans_promise_alike(one, other, accepted, unit)
 }

@@ -128,7 +128,6 @@ proof fn any_late_is_never_low(odds: Odds, count: Int, amount: Int) {
     left = amount - odds.overruns[last]
     any_late_is_never_low(odds, last, amount)
     odds.weight_at_the_ends(last, left)
-    prove odds.chances[..count][..last] == odds.chances[..last]
     blend_keeps_above(
       odds.chances[last],
       million.power(last),
@@ -237,7 +236,6 @@ proof fn any_late_is_close(odds: Odds, count: Int, amount: Int) {
     left = amount - odds.overruns[last]
     any_late_is_close(odds, last, amount)
     odds.weight_at_the_ends(last, left)
-    prove odds.chances[..count][..last] == odds.chances[..last]
     blend_keeps_close(
       odds.chances[last],
       million.power(last),
@@ -286,7 +284,6 @@ proof fn fine_risk_is_close(
   } else if at >= 0 {
     any_late_is_close(odds, taken, amount)
   } else {
-    prove amount < odds.usual
     odds.weight_at_the_ends(taken, amount)
   }
 }

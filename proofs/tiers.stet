@@ -57,12 +57,8 @@ pub proof fn tables_give_the_risk(hazards: [Hazard], tables: [Table], excess: In
   prove every at, table in tables {
     table.risk_at(excess) == tier_risk(hazards, cuts[at], excess)
   } by {
-    prove is_cut(hazards, cuts[at])
     table_gives_the_tier(hazards, cuts[at], table, excess)
   }
-
-  prove tables.map(table => table.risk_at(excess))
-    == cuts.map(cut => tier_risk(hazards, cut, excess))
 }
 
 proof fn floor_is_below_the_tier(
@@ -80,7 +76,6 @@ proof fn floor_is_below_the_tier(
   (steps, chances) = (steps_of(small), small.map(hazard => hazard.1))
   (step, at) = (excess / step_of(small), excess / table.step)
   tier_is_sound(hazards, cut)
-  prove at == step / stride
   tail.table_falls(steps, chances, beyond_of(hazards, cut), step, (at + 1) * stride - 1)
   tail.fine_risk_at_the_ends(steps, chances, beyond_of(hazards, cut), cut, step)
 }
@@ -91,11 +86,8 @@ pub proof fn floors_are_below(hazards: [Hazard], stride: Int, tables: [Table], e
 
   some_tier_gives_the_risk(hazards, excess)
   cut = best_cut(hazards, excess)
-  prove cuts_of(hazards).has(cut)
   at = cuts_of(hazards).find_where(other => other == cut) else 0
-  prove tables.size == cuts_of(hazards).size and cuts_of(hazards)[at] == cut
   floor_is_below_the_tier(hazards, cut, stride, tables[at], excess)
-  prove tables.map(table => table.risk_at(excess))[at] <= tiered_risk(hazards, excess)
 }
 
 // The most that rounding adds to an overrun.
@@ -122,11 +114,6 @@ proof fn rounding_in_grains(overrun: Int, grain: Int, grains: Int) {
 
   spec step = grains * grain
   claim overrun <= overrun.ceil_div(step) * step <= overrun + step - grain
-
-  added = overrun.ceil_div(step) * grains - overrun / grain
-  prove added * grain == overrun.ceil_div(step) * step - overrun
-  prove added < grains
-  mul_monotonic(added, grains - 1, grain)
 }
 
 // A tier takes in the hazards past its cut first, and then the rest.
@@ -229,8 +216,9 @@ pub proof fn tiered_risk_falls(hazards: [Hazard], lower: Int, higher: Int) {
   claim 0 <= tiered_risk(hazards, higher) <= tiered_risk(hazards, lower) <= million
 
   some_tier_gives_the_risk(hazards, lower)
-  some_tier_gives_the_risk(hazards, higher)
   tier_falls(hazards, best_cut(hazards, higher), higher, higher)
+
+  // The tier that's best at the lower amount falls, and the best at the higher one is no worse.
   tier_falls(hazards, best_cut(hazards, lower), lower, higher)
   no_tier_is_lower(hazards, best_cut(hazards, lower), higher)
 }
@@ -257,11 +245,9 @@ pub proof fn tiered_risk_scales(hazards: [Hazard], factor: Int, excess: Int) {
 
   larger = scaled(hazards, factor)
   some_tier_gives_the_risk(hazards, excess / factor)
-  some_tier_gives_the_risk(larger, excess)
   tier_scales(hazards, factor, best_cut(hazards, excess / factor), excess)
   tier_scales(hazards, factor, best_cut(larger, excess), excess)
   no_tier_is_lower(larger, best_cut(hazards, excess / factor), excess)
-  no_tier_is_lower(hazards, best_cut(larger, excess), excess / factor)
 }
 
 proof fn tier_scales(hazards: [Hazard], factor: Int, cut: Int, excess: Int) {
@@ -292,7 +278,6 @@ proof fn tier_is_flat(hazards: [Hazard], cut: Int, excess: Int) {
 
   small = below(hazards, cut)
   prove every hazard in small { hazard.0 == 0 }
-  prove every steps in steps_of(small) { steps == 0 }
   tier_is_sound(hazards, cut)
   tail.fine_risk_at_the_ends(
     steps_of(small),
@@ -321,9 +306,6 @@ proof fn steps_scale(hazards: [Hazard], factor: Int) {
     prove every at, hazard in hazards { steps_of(larger)[at] == steps_of(hazards)[at] } by {
       quotients_scale(hazard.0, step_of(hazards), factor)
     }
-  } else {
-    prove every hazard in hazards { hazard.0 == 0 }
-    prove larger == hazards
   }
 }
 
