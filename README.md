@@ -105,7 +105,7 @@ fn main() {
 
 **Bad input** fails with `BadChance`, and the solver isn't called. That's `wrong_count(given, expected)`, `chance_out_of_range(element, chance)` for the first such element, or `risk_out_of_range(accepted)`. The solver's own failures and `BadPlan` are as above.
 
-**Time.** Making a `Forecast` of 1,000 elements takes about 0.2 s at most, however large the overruns, and asking it questions takes almost none. That time grows in step with the plan's size up to 100,000 elements, and with its square beyond. `choose_by_risk` rules out nearly every candidate by a quick bound on its risks, so it only makes a few. For routes of 1,400 streets among a million, it took 0.2 s with a highest level of 10, and 0.5 s with 100. Every level took 5 s among half a million streets, and 12 s and 0.3 GB to pick 5,000 of 10,000. It keeps each different plan that the solver returns until the end, and makes a forecast of any that's within about a millionth of winning.
+**Time.** Making a `Forecast` of 1,000 elements takes about 0.2 s at most, however large the overruns, and asking it questions takes almost none. That time grows in step with the plan's size up to 100,000 elements, and with its square beyond. `choose_by_risk` rules out nearly every candidate by a quick bound on its risks, so it only makes a few. For routes of 1,400 streets among a million, it took 0.2 s with a highest level of 10, and 0.5 s with 100. Every level took 5 s among half a million streets, and 12 s and 0.3 GB to pick 5,000 of 10,000. It keeps each different plan that the solver returns until the end, and makes a forecast of any that ties on the figure with a risk that the bound can't tell from the best.
 
 ## Round figures
 Give a unit, such as 300 seconds or 10,000 cents, to get a figure that you can quote, with its own risk and level.
@@ -216,7 +216,7 @@ The *true risk* is the exact chance that the bill is above an amount, if your ch
 No sum in the package overflows, and no index is out of range.
 
 **Where the proofs stop**
-- Promises, round figures and the choice by risk all go by stated risks. So a promise is safe, but may be higher than it need be, and a candidate that's truly better may lose. This matters most if a plan's overruns total more than 100,000 and aren't round numbers. A round figure can then be a whole unit too high, and a plan of over 100,000 elements can promise twice what it need (REVIEWS.md, case 3).
+- Promises, round figures and the choice by risk all go by stated risks. So a promise is safe, but may be higher than it need be, and a candidate that's truly better may lose. This matters most if a plan's overruns total more than 100,000 times their greatest common divisor. A round figure can then be a whole unit too high, and a plan of over 100,000 elements can promise two or three times what's needed (REVIEWS.md, case 3).
 - The claims about the solver see the calls that go through `ask` in solver.stet, which is the only place that calls it. They wouldn't see a call that a later change made directly.
 - Your own proofs can't name `ask`. So the claims on the choice have a second form that you can build on, for a solver that edits nothing and uses no ports. That form leaves out ties, and compares a choice by risk only with the plan that ignores overruns.
 
