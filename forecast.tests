@@ -1,17 +1,10 @@
 import big { Integer }
-import ./plan { Estimate }
-
-fn estimates_of(costs: [(Int, Int)]) -> List<Estimate> {
-  costs.map(((usual, overrun)) => Estimate { usual, overrun })
-}
+import ./helpers { estimates_of, one_in_ten, suppliers }
 
 // The plan that has all of these elements.
 fn whole_plan(costs: [(Int, Int)]) -> Plan {
   Plan(estimates_of(costs), List.filled_by(costs.size, element => element))
 }
-
-const suppliers = estimates_of([(10, 30), (12, 9), (14, 9), (22, 0)])
-const one_in_ten: List<Int> = [100_000, 100_000, 100_000, 100_000]
 
 test "the risk falls at each bill that can occur" {
   forecast = Forecast(Plan(suppliers, [0, 1]), one_in_ten)

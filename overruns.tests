@@ -1,12 +1,9 @@
 import random
+import ./helpers { cheapest_one, cheapest_two, estimates_of, one_in_ten, suppliers }
 
 // A solver for plans that are listed in advance. In a tie, it returns the first.
 fn cheapest(plans: [List<Int>], costs: [Int]) -> List<Int> {
   plans.min_by(elements => elements.sum(element => i128(costs[element]))) else panic("no plans")
-}
-
-fn estimates_of(costs: [(Int, Int)]) -> List<Estimate> {
-  costs.map(((usual, overrun)) => Estimate { usual, overrun })
 }
 
 // One risky element, three that each risk less, or one that's dear and safe.
@@ -146,10 +143,6 @@ fn expect_promised_costs(estimates: [Estimate], allowed: Size, solve: fn([Int]) 
       }
     }
   }
-}
-
-fn cheapest_one(costs: [Int]) -> List<Int> {
-  if costs.find_min_by(cost => cost) is some(element) { [element] } else { [] }
 }
 
 // Every element's worst cost is 0, so at level 1 the plans tie at every threshold.
@@ -295,13 +288,6 @@ test "a solver may call the package itself, and break its ties differently each 
     best = plans.map(elements => model_worst_cost(estimates, elements, choice.allowed)).min()
     expect choice.worst_cost == best and plans.has(choice.plan.elements)
   }
-}
-
-const suppliers = estimates_of([(10, 30), (12, 9), (14, 9), (22, 0)])
-const one_in_ten: List<Int> = [100_000, 100_000, 100_000, 100_000]
-
-fn cheapest_two(costs: [Int]) -> List<Int> {
-  copy List.filled_by(costs.size, element => element).sorted_by(element => costs[element])[..2]
 }
 
 // The elements in ascending order, and the promise's amount, risk and level.

@@ -1,19 +1,12 @@
 import random
-
-// A solver whose plans are all the teams of one size.
-fn cheapest_team(size: Size, costs: [Int]) -> List<Int> {
-  var elements = List.filled_by(costs.size, element => element)
-  elements.sort_by_int(element => costs[element])
-  elements.truncate(size)
-  elements
-}
+import ./test/solvers { cheapest_few }
 
 // Bertsimas and Sim's formula as they gave it, with no threshold skipped.
 fn model_best_costs(estimates: [Estimate], team_size: Size, levels: [Size]) -> List<Int> {
   var best = List.filled(levels.size, Int.max_value())
   for threshold in estimates.map(estimate => Int(estimate.overrun)) + [0] {
     costs = estimates.map(estimate => estimate.usual + max(estimate.overrun - threshold, 0))
-    total = cheapest_team(team_size, costs).sum(element => costs[element])
+    total = cheapest_few(team_size, costs).sum(element => costs[element])
     for at, allowed in levels { best[at] = min(best[at], allowed * threshold + total) }
   }
 
@@ -33,7 +26,7 @@ fn search_teams(estimates: [Estimate], team_size: Size, levels: [Size]) -> (List
   var calls = 0
   found = best_choices(estimates, levels, false, costs => {
     calls += 1
-    cheapest_team(team_size, costs)
+    cheapest_few(team_size, costs)
   })
 
   (found.choices.map(choice => choice.worst_cost), calls)

@@ -1,16 +1,12 @@
 // Chooses large plans by risk at every level, where the solver returns thousands of plans.
 import overruns { Estimate, Forecast }
 import random
-import sorted
+import /test/solvers { cheapest_few }
 
 data WrongAnswer { what: Text }
 data TooSlow { what: Text, took: Duration }
 
-fn cheapest_half(costs: [Int]) -> List<Int> {
-  var elements = List.filled_by(costs.size, element => element)
-  sorted.select_nth(edit elements, costs.size / 2, (a, b) => (costs[a], a) < (costs[b], b))
-  copy elements[..costs.size / 2]
-}
+fn cheapest_half(costs: [Int]) -> List<Int> { cheapest_few(costs.size / 2, costs) }
 
 fn check_half_of_ten_thousand() {
   estimates = List.filled_by(10_000, i => {

@@ -1,19 +1,13 @@
 // Chooses teams from a million candidates, who each have a different overrun. The lower a
 // candidate's usual cost, the larger the overrun, so the best teams can be worked out by hand.
 import overruns { Estimate }
-import sorted
+import ./solvers { cheapest_few }
 
 const candidates = 1_000_000
 const team_size = 30
 
 data WrongAnswer { allowed: Int, worst_cost: Int, expected: Int }
 data TooManyCalls { calls: Int }
-
-fn cheapest_team(costs: [Int]) -> List<Int> {
-  var elements = List.filled_by(costs.size, element => element)
-  sorted.select_nth(edit elements, team_size, (a, b) => costs[a] < costs[b])
-  copy elements[..team_size]
-}
 
 // Candidate i usually costs -i, and may overrun by 4i. The best team is a run of neighbors, and its
 // worst cost is linear in where the run starts, so that's at one end or the other.
@@ -31,7 +25,7 @@ fn main() {
   var calls = 0
   choices = overruns.choose_up_to(estimates, team_size, costs => {
     calls += 1
-    cheapest_team(costs)
+    cheapest_few(team_size, costs)
   })
 
   for allowed, choice in choices {

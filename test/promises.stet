@@ -1,6 +1,6 @@
 // Promises at full size: plans of 1,000 elements, and every level among a million candidates.
 import overruns { Estimate, Forecast, Plan }
-import sorted
+import ./solvers { cheapest_few }
 
 data WrongAnswer { what: Text }
 data TooSlow { took: Duration }
@@ -85,11 +85,7 @@ fn check_every_level() {
   }
 }
 
-fn cheapest_ten(costs: [Int]) -> List<Int> {
-  var elements = List.filled_by(costs.size, element => element)
-  sorted.select_nth(edit elements, 10, (a, b) => costs[a] < costs[b])
-  copy elements[..10]
-}
+fn cheapest_ten(costs: [Int]) -> List<Int> { cheapest_few(10, costs) }
 
 fn main() {
   check_equal_overruns(100)
