@@ -1,11 +1,11 @@
 // Choosing a plan by the risk that's accepted.
 import random
 import ./helpers {
-  NoPlan, Quarters, Small, cheapest, cheapest_one, cheapest_two, estimates_of, one_in_ten, plan_of,
-  summary, suppliers,
+  NoPlan, Quarters, Small, Transcript, cheapest, cheapest_one, cheapest_two, estimates_of,
+  one_in_ten, plan_of, summary, suppliers,
 }
 import ./overruns {
-  BadChance, BadPlan, Estimate, Forecast, HighestLevel, Millionths, Plan, choose_by_risk,
+  BadChance, BadPlan, Estimate, Forecast, HighestLevel, Millionths, choose_by_risk,
   choose_by_risk_rounded, choose_up_to,
 }
 
@@ -148,31 +148,19 @@ test "choosing by risk follows the levels' calls, and keeps the first of the bes
   plans = masks.map(plan_of)
   highest_level = each(0, 2, 99)
 
-  var expected_calls = List<List<Int>>()
-  _ = choose_up_to(estimates, min(highest_level, 8), costs => {
-    expected_calls.push(copy costs)
-    if is_exact { cheapest(plans, costs) } else { plans[expected_calls.size % 7] }
-  })
-
-  expected_calls.push(
-    elements.map(((usual, overrun, quarters)) => -usual + 3 * overrun * quarters / 4)
+  var by_level = Transcript {}, by_risk = Transcript {}
+  _ = choose_up_to(
+    estimates,
+    min(highest_level, 8),
+    costs => by_level.solve(plans, is_exact, costs),
   )
-
-  var calls = List<List<Int>>(), answers = List<List<Int>>()
   chosen = choose_by_risk(estimates, chances, accepted, highest_level, costs => {
-    calls.push(copy costs)
-    answer = if is_exact { cheapest(plans, costs) } else { plans[calls.size % 7] }
-    answers.push(answer)
-    answer
+    by_risk.solve(plans, is_exact, costs)
   })
 
-  quotes = answers.map(answer => {
-    (answer, Forecast(Plan(estimates, answer), chances).promise(accepted))
-  })
-
-  expect calls == expected_calls
-  expect (chosen.plan.elements, chosen.promise)
-    == quotes.sorted_by(((_, promise)) => (promise.amount, promise.risk))[0]
+  averages = elements.map(((usual, overrun, quarters)) => -usual + 3 * overrun * quarters / 4)
+  expect by_risk.calls == by_level.calls + [averages]
+  by_risk.expect_winner(chosen, estimates, chances, forecast => forecast.promise(accepted))
   expect Forecast(chosen.plan, chances).promise(accepted) == chosen.promise
 }
 
@@ -190,17 +178,13 @@ test "ruling plans out by their bounds changes no choice" (seed: u64, accepted: 
   chances = List.filled_by(12, _ => rng.below(1_000_001) >> rng.below(8))
   plans = List.filled_by(12, _ => List.filled_by(12, at => at).filter(_ => rng.below(2) == 0))
   unit = 1 << rng.below(12)
-  var answers = List<List<Int>>()
+  var transcript = Transcript {}
   chosen = choose_by_risk_rounded(estimates, chances, accepted, 12, unit, costs => {
     answer = if rng.below(2) == 0 { cheapest(plans, costs) } else { plans[rng.below(12)] }
-    answers.push(answer)
-    answer
+    transcript.record(costs, answer)
   })
 
-  quotes = Set.of(answers).map(answer => {
-    (answer, Forecast(Plan(estimates, answer), chances).promise_rounded(accepted, unit))
+  transcript.expect_winner(chosen, estimates, chances, forecast => {
+    forecast.promise_rounded(accepted, unit)
   })
-
-  expect (chosen.plan.elements, chosen.promise)
-    == quotes.sorted_by(((_, promise)) => (promise.amount, promise.risk))[0]
 }

@@ -1,25 +1,21 @@
 // Choosing by risk when each promise is rounded to a unit.
 import ./helpers {
-  Quarters, Small, cheapest, cheapest_one, cheapest_two, estimates_of, one_in_ten, plan_of, summary,
-  suppliers,
+  Quarters, Small, Transcript, cheapest, cheapest_one, cheapest_two, estimates_of, one_in_ten,
+  plan_of, summary, suppliers,
 }
-import ./overruns {
-  BadChance, BadUnit, Forecast, Millionths, Plan, Quote, choose_by_risk, choose_by_risk_rounded,
-}
+import ./overruns { BadChance, BadUnit, Millionths, Quote, choose_by_risk, choose_by_risk_rounded }
 
 test "a unit rounds the chosen promise, and leaves the solver's calls as they were" {
-  var calls = List<List<Int>>(), unrounded_calls = List<List<Int>>()
+  var with_unit = Transcript {}, without = Transcript {}
   chosen = choose_by_risk_rounded(suppliers, one_in_ten, 50_000, 1, 6, costs => {
-    calls.push(copy costs)
-    cheapest_two(costs)
+    with_unit.record(costs, cheapest_two(costs))
   })
 
   _ = choose_by_risk(suppliers, one_in_ten, 50_000, 1, costs => {
-    unrounded_calls.push(copy costs)
-    cheapest_two(costs)
+    without.record(costs, cheapest_two(costs))
   })
 
-  expect summary(chosen) == ([1, 2], 36, 10_000, 2) and calls == unrounded_calls
+  expect summary(chosen) == ([1, 2], 36, 10_000, 2) and with_unit.calls == without.calls
 }
 
 // Picks one element, accepting a risk of 5%.
@@ -90,17 +86,6 @@ test "a unit below 1 fails before the solver is called, and after any other bad 
   expect without_solving([0], -1, unit) fails BadChance.wrong_count(1, 4)
 }
 
-// A solver that lists its calls. If it isn't exact, it answers with each plan in turn.
-fn record(
-  edit calls: List<List<Int>>,
-  costs: [Int],
-  plans: [List<Int>],
-  is_exact: Bool,
-) -> List<Int> {
-  calls.push(copy costs)
-  if is_exact { cheapest(plans, costs) } else { plans[calls.size % plans.size] }
-}
-
 test "a unit changes no call, and keeps the first of the answers with the best round figure" (
   elements: [(Small, Small, Quarters); 8],
   masks: [u8; 7],
@@ -112,26 +97,20 @@ test "a unit changes no call, and keeps the first of the answers with the best r
   plans = masks.map(plan_of)
   (accepted, unit) = (each(Int(some_risk), 1_000_000), each(1, 4, 15))
 
-  var unrounded_calls = List<List<Int>>()
-  var calls = List<List<Int>>()
+  var with_unit = Transcript {}, without = Transcript {}
   unrounded = choose_by_risk(estimates, chances, accepted, 2, costs => {
-    record(edit unrounded_calls, costs, plans, is_exact)
+    without.solve(plans, is_exact, costs)
   })
 
-  var answers = List<List<Int>>()
   chosen = choose_by_risk_rounded(estimates, chances, accepted, 2, unit, costs => {
-    answer = record(edit calls, costs, plans, is_exact)
-    answers.push(answer)
-    answer
+    with_unit.solve(plans, is_exact, costs)
   })
 
-  quotes = answers.map(answer => {
-    (answer, Forecast(Plan(estimates, answer), chances).promise_rounded(accepted, unit))
+  with_unit.expect_winner(chosen, estimates, chances, forecast => {
+    forecast.promise_rounded(accepted, unit)
   })
 
-  expect calls == unrounded_calls
-  expect (chosen.plan.elements, chosen.promise)
-    == quotes.sorted_by(((_, promise)) => (promise.amount, promise.risk))[0]
+  expect with_unit.calls == without.calls
   expect chosen.promise.risk <= accepted
   expect unit > 1 or summary(chosen) == summary(unrounded)
 }
