@@ -124,7 +124,7 @@ test "after a failure among the levels, there's no call at average costs" {
   expect calls == 2
 }
 
-test "the plan that ignores overruns still caps the promise when no level keeps it" {
+test "the solver's first answer can have the lowest promise, though no level keeps it" {
   // The solver first misses element 1, which is then better at both levels, but always overruns.
   (overrun, expected): (Int, (List<Int>, Int)) = each((5, ([0], 10)), (1, ([0], 10)), (0, ([1], 9)))
   estimates = estimates_of([(10, 100), (9, overrun)])

@@ -91,7 +91,7 @@ test "a bridge that almost never fails doesn't spoil the promise" {
   expect promised(forecast, 0) == (1_000_007_780, 0, 49)
 }
 
-test "nor do two huge overruns, whether they're alike or far apart" {
+test "two huge overruns don't spoil the promise, whether they're alike or far apart" {
   ferry = each(4_000_000_000_000_000_001, 1_000_000_007)
   expect promised(route_with([(1_000_000_007, 1), (ferry, 10_000)]), 50_000) == (5_720, 31_550, 1)
 }
@@ -151,7 +151,7 @@ test "counting in cents doesn't raise a promise" {
   expect rounded(forecast, 50_000, each(10_000, 100_000)) == (1_500_000, 10_000, 1)
 }
 
-test "nor that of a route with a bridge" {
+test "counting in cents doesn't raise the promise of a route with a bridge" {
   route = whole_plan(List.filled(48, (10_000, 6_000)) + [(10_000, 100_000_000_000)])
   expect promised(Forecast(route, List.filled(48, 150_000) + [1]), 50_000) == (556_000, 47_782, 1)
 }
@@ -183,7 +183,7 @@ test "a short, steady plan gets a round figure" {
   expect rounded(forecast, 50_000, 10_000) == (320_000, 0, 2)
 }
 
-test "so does a fixed price, unless that wouldn't fit in an Int" {
+test "a fixed price gets a round figure, unless that wouldn't fit in an Int" {
   (price, accepted, unit, expected): (Int, Int, Int, (Int, Int, Int)) = each(
     (22, 50_000, 10, (30, 0, 0)),
     (22, 1_000_000, 10, (20, 1_000_000, 0)),

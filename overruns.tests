@@ -83,7 +83,7 @@ test "no listed plan beats the choice" (costs: [(i8, u8); 8], first: u8, others:
   expect_best_of(estimates, [plan_of(first)] + others.map(plan_of))
 }
 
-test "even a solver that ignores its costs can't break the other rules" (
+test "even a solver that ignores its costs gets true worst costs, which rise with the level" (
   costs: [(i8, u8); 8],
   answers: [u8; 5],
 ) {
@@ -145,7 +145,7 @@ test "the solver gets the usual costs first, and after that only costs that coul
   expect_promised_costs(estimates, each(0, 1, 2), cheapest_one)
 }
 
-test "the costs are as promised whatever the solver answers" (
+test "the solver only gets costs that could occur, whatever it answers" (
   costs: [(i8, u8); 8],
   answers: [u8; 5],
 ) {
@@ -157,7 +157,7 @@ test "the costs are as promised whatever the solver answers" (
   })
 }
 
-test "the costs are as promised through a long search" {
+test "the solver only gets costs that could occur, even in a long search" {
   expect_promised_costs(all_tied(60), 1, cheapest_one)
 }
 

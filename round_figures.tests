@@ -58,7 +58,7 @@ test "a promise that's too large to be rounded is compared as it is" {
     == ([1], most - 7, 0, 0)
 }
 
-test "the plan that ignores overruns caps a round figure too, and wins a tie" {
+test "the solver's first answer wins with a lower round figure, or in a tie" {
   // The solver first misses element 1, which is then better at both levels, but always overruns.
   (unit, expected): (Int, (List<Int>, Int, Int, Int)) =
     each((6, ([0], 12, 0, 1)), (7, ([0], 14, 0, 1)))
