@@ -20,6 +20,50 @@ test "accepting less risk leads to safer suppliers, however high the highest lev
   expect quoted_suppliers(5_000, highest_level) == ([1, 3], 43, 0, 1)
 }
 
+test "the solver gets the calls for the levels, and then the average costs" {
+  var transcript = Transcript {}
+  chosen = choose_by_risk(suppliers, one_in_ten, 50_000, 2, costs => {
+    transcript.record(costs, cheapest_two(costs))
+  })
+
+  expect transcript.calls
+    == [[10, 12, 14, 22], [40, 21, 23, 22], [31, 12, 14, 22], [13, 12, 14, 22]]
+  expect summary(chosen) == ([1, 2], 35, 10_000, 1)
+}
+
+test "a plan that's returned in two orders keeps the first" {
+  var calls = 0
+  chosen = choose_by_risk(suppliers, one_in_ten, 50_000, 2, _ => {
+    calls += 1
+    if calls == 1 { [1, 0] } else { [0, 1] }
+  })
+
+  expect chosen.plan.elements == [1, 0] and summary(chosen) == ([0, 1], 52, 10_000, 1)
+}
+
+test "trying more levels can give a higher promise" {
+  estimates = estimates_of([(60, 70), (60, 50), (10, 70), (20, 40)])
+  chances = [500_000, 10_000, 100_000, 10_000]
+  expect summary(choose_by_risk(estimates, chances, 50_000, 1, cheapest_two))
+    == ([1, 3], 80, 19_900, 0)
+
+  var transcript = Transcript {}
+  chosen = choose_by_risk(estimates, chances, 50_000, Int.max_value(), costs => {
+    transcript.record(costs, cheapest_two(costs))
+  })
+
+  expect summary(chosen) == ([2, 3], 100, 1_000, 1)
+  expect transcript.answers.all(answer => answer == [2, 3])
+}
+
+test "counting in a smaller unit can change the choice, since average costs round down" {
+  (minutes, seconds) = (estimates_of([(10, 9), (10, 9)]), estimates_of([(600, 540), (600, 540)]))
+  expect summary(choose_by_risk(minutes, [100_000, 1], 50_000, Int.max_value(), cheapest_one))
+    == ([0], 19, 0, 1)
+  expect summary(choose_by_risk(seconds, [100_000, 1], 50_000, Int.max_value(), cheapest_one))
+    == ([1], 600, 1, 0)
+}
+
 test "a plan that the solver returned can win, though no level keeps it" {
   estimates = estimates_of([(50, 30), (30, 50), (10, 20), (20, 70)])
   chances = [500_000, 40_000, 10_000, 100_000]

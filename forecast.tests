@@ -71,6 +71,19 @@ test "accepting no risk promises every overrun that has a chance" {
     == (120, 0, 60)
 }
 
+test "a risk that's stated a millionth too high can cost a whole overrun" {
+  forecast = Forecast(whole_plan(List.filled(21, (0, 1_000))), List.filled(21, 500_000))
+  expect forecast.risk(10_000) == 500_001
+  expect promised(forecast, 500_000) == (11_000, 331_812, 11)
+  expect promised(forecast, 500_001) == (10_000, 500_001, 10)
+}
+
+test "an overrun is only huge if it's over ten times the smaller ones' total" {
+  (largest, amount) = each((1_000_001, 33_333), (1_000_000, 33_341))
+  forecast = Forecast(whole_plan([(0, 33_333), (0, 66_667), (0, largest)]), [100_000, 200_000, 1])
+  expect promised(forecast, 250_000) == (amount, 200_001, 1)
+}
+
 test "huge overruns are rounded up, but never past their total" {
   plan = whole_plan([(0, 4_000_000_000_000_000_000), (0, 3_000_000_000_000_000_001)])
   forecast = Forecast(plan, [100_000, 100_000])
@@ -136,6 +149,13 @@ test "a round figure has its own risk and level" {
   expect rounded(forecast, 190_000, 35) == (35, 100_000, 1)
   expect rounded(forecast, 50_000, 13) == (52, 10_000, 1)
   expect rounded(forecast, 50_000, 11) == (55, 10_000, 2)
+}
+
+test "a route's round figure only covers its bridge if no risk is accepted" {
+  forecast = route_with([(1_000_000_000, 1)])
+  expect rounded(forecast, 50_000, 300) == (5_700, 9_054, 1)
+  expect rounded(forecast, 1, 300) == (7_800, 1, 1)
+  expect rounded(forecast, 0, 300) == (1_000_008_000, 0, 49)
 }
 
 test "a round figure may be negative or zero" {
