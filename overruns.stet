@@ -17,11 +17,12 @@ must terminate
 import ./chance { are_chances, check_chances, checked_risk, million }
 import ./forecast { lowest_amount, rounded_amount }
 import ./odds { odds_of }
-import ./plan { fits, is_plan, total_at }
+import ./plan
 import ./quote { are_average, average_costs }
 import ./search { most_calls, usual_costs }
 import ./solver {
-  answers, are_possible, are_usual, ask, has_answered, has_given_only_plans, has_never_missed,
+  answers, ask, can_return, gives_only_plans, has_answered, has_given_only_plans, has_never_missed,
+  may_ask, never_misses,
 }
 import ./unit { Unit, checked_unit }
 
@@ -53,16 +54,13 @@ pub fn choose<E>(
 
   // The solver gets the usual costs first, and never a cost that couldn't occur.
   claim ask called
-  claim before ask(given, _) { ask called or are_usual(estimates, given) }
-  claim before ask(given, _) { are_possible(estimates, given) }
+  claim before ask(given, _) { may_ask(estimates, given) }
 
   // It's called at most twice for each different overrun.
   claim ask.calls.size <= most_calls(estimates)
 
-  // It succeeds exactly when the solver returns only plans, and stops at the first call that
-  // doesn't.
+  // It succeeds exactly when the solver returns only plans.
   claim succeeds == has_given_only_plans(estimates)
-  claim before ask(_, _) { has_given_only_plans(estimates) }
 
   // The plan is one that the solver returned.
   claim if succeeds { has_answered(result.plan.elements) }
@@ -85,28 +83,14 @@ pub fn choose<E>(
   }
 
   claim every rival: List<Int> {
-    if succeeds and every given: List<Int> {
-      if are_possible(estimates, given) and solve(given) returns answer {
-        total_at(given, answer) <= total_at(given, rival)
-      }
-    } {
+    if succeeds and never_misses(solve, estimates, rival) {
       result.is_no_worse_than(estimates, rival)
     }
   }
 
-  claim if succeeds {
-    any given: List<Int> {
-      solve(given) returns answer and answer == result.plan.elements
-    }
-  }
+  claim if succeeds { can_return(solve, result.plan.elements) }
 
-  claim if every given: List<Int> {
-    if are_possible(estimates, given) {
-      solve(given) returns answer and is_plan(estimates.size, answer) and fits(estimates, answer)
-    }
-  } {
-    succeeds
-  }
+  claim if gives_only_plans(solve, estimates) { succeeds }
 
   found = search.best_choices(estimates, [allowed], keeps_answers: false, solve)
   [choice] = found.choices else panic("one level has one choice")
@@ -135,16 +119,13 @@ pub fn choose_up_to<E>(
 
   // The solver gets the usual costs first, and never a cost that couldn't occur.
   claim ask called
-  claim before ask(given, _) { ask called or are_usual(estimates, given) }
-  claim before ask(given, _) { are_possible(estimates, given) }
+  claim before ask(given, _) { may_ask(estimates, given) }
 
   // It's called at most twice for each different overrun.
   claim ask.calls.size <= most_calls(estimates)
 
-  // It succeeds exactly when the solver returns only plans, and stops at the first call that
-  // doesn't.
+  // It succeeds exactly when the solver returns only plans.
   claim succeeds == has_given_only_plans(estimates)
-  claim before ask(_, _) { has_given_only_plans(estimates) }
 
   // Each plan is one that the solver returned.
   claim if succeeds {
@@ -176,30 +157,16 @@ pub fn choose_up_to<E>(
   }
 
   claim every rival: List<Int> {
-    if succeeds and every given: List<Int> {
-      if are_possible(estimates, given) and solve(given) returns answer {
-        total_at(given, answer) <= total_at(given, rival)
-      }
-    } {
+    if succeeds and never_misses(solve, estimates, rival) {
       every choice in result { choice.is_no_worse_than(estimates, rival) }
     }
   }
 
   claim if succeeds {
-    every choice in result {
-      any given: List<Int> {
-        solve(given) returns answer and answer == choice.plan.elements
-      }
-    }
+    every choice in result { can_return(solve, choice.plan.elements) }
   }
 
-  claim if every given: List<Int> {
-    if are_possible(estimates, given) {
-      solve(given) returns answer and is_plan(estimates.size, answer) and fits(estimates, answer)
-    }
-  } {
-    succeeds
-  }
+  claim if gives_only_plans(solve, estimates) { succeeds }
 
   search.best_choices(estimates, levels_up_to(max_allowed), keeps_answers: false, solve).choices
 }
@@ -221,18 +188,15 @@ pub fn choose_by_risk<E>(
   // Bad input never reaches the solver. It gets the usual costs first and the average ones last,
   // and never a cost that couldn't occur.
   claim (ask called) == is_good_input
-  claim before ask(given, _) { ask called or are_usual(estimates, given) }
-  claim before ask(given, _) { are_possible(estimates, given) }
+  claim before ask(given, _) { may_ask(estimates, given) }
   claim if succeeds {
     last ask(given, _) returned _ and are_average(estimates, chances, given)
   }
 
   claim ask.calls.size <= most_calls(estimates) + 1
 
-  // With good input, it succeeds exactly when the solver returns only plans, and stops at the first
-  // call that doesn't.
+  // With good input, it succeeds exactly when the solver returns only plans.
   claim succeeds == (is_good_input and has_given_only_plans(estimates))
-  claim before ask(_, _) { has_given_only_plans(estimates) }
 
   // The plan is one that the solver returned.
   claim if succeeds { has_answered(result.plan.elements) }
@@ -261,11 +225,7 @@ pub fn choose_by_risk<E>(
       and result.promise.amount <= lowest_amount(odds_of(estimates, chances, usual), accepted)
   }
 
-  claim if succeeds {
-    any given: List<Int> {
-      solve(given) returns answer and answer == result.plan.elements
-    }
-  }
+  claim if succeeds { can_return(solve, result.plan.elements) }
 
   check_chances(estimates.size, chances)
   best_quote(estimates, chances, checked_risk(accepted), highest_level, 1, solve)
@@ -290,18 +250,15 @@ pub fn choose_by_risk_rounded<E>(
   // Bad input never reaches the solver. It gets the usual costs first and the average ones last,
   // and never a cost that couldn't occur.
   claim (ask called) == is_good_input
-  claim before ask(given, _) { ask called or are_usual(estimates, given) }
-  claim before ask(given, _) { are_possible(estimates, given) }
+  claim before ask(given, _) { may_ask(estimates, given) }
   claim if succeeds {
     last ask(given, _) returned _ and are_average(estimates, chances, given)
   }
 
   claim ask.calls.size <= most_calls(estimates) + 1
 
-  // With good input, it succeeds exactly when the solver returns only plans, and stops at the first
-  // call that doesn't.
+  // With good input, it succeeds exactly when the solver returns only plans.
   claim succeeds == (is_good_input and has_given_only_plans(estimates))
-  claim before ask(_, _) { has_given_only_plans(estimates) }
 
   // The plan is one that the solver returned.
   claim if succeeds { has_answered(result.plan.elements) }
@@ -332,11 +289,7 @@ pub fn choose_by_risk_rounded<E>(
         <= rounded_amount(odds_of(estimates, chances, usual), accepted, unit)
   }
 
-  claim if succeeds {
-    any given: List<Int> {
-      solve(given) returns answer and answer == result.plan.elements
-    }
-  }
+  claim if succeeds { can_return(solve, result.plan.elements) }
 
   check_chances(estimates.size, chances)
   best_quote(estimates, chances, checked_risk(accepted), highest_level, checked_unit(unit), solve)
@@ -355,15 +308,13 @@ fn best_quote<E>(
   claim if succeeds { result.is_rounded_for(estimates, chances, accepted, unit) }
   claim if succeeds and unit == 1 { result.is_right_for(estimates, chances, accepted) }
   claim ask called
-  claim before ask(given, _) { ask called or are_usual(estimates, given) }
-  claim before ask(given, _) { are_possible(estimates, given) }
+  claim before ask(given, _) { may_ask(estimates, given) }
   claim if succeeds {
     last ask(given, _) returned _ and are_average(estimates, chances, given)
   }
 
   claim ask.calls.size <= most_calls(estimates) + 1
   claim succeeds == has_given_only_plans(estimates)
-  claim before ask(_, _) { has_given_only_plans(estimates) }
   claim if succeeds { has_answered(result.plan.elements) }
   claim if succeeds {
     answers().first() is some(usual)
@@ -387,11 +338,7 @@ fn best_quote<E>(
         <= rounded_amount(odds_of(estimates, chances, usual), accepted, unit)
   }
 
-  claim if succeeds {
-    any given: List<Int> {
-      solve(given) returns answer and answer == result.plan.elements
-    }
-  }
+  claim if succeeds { can_return(solve, result.plan.elements) }
 
   levels = levels_up_to(min(highest_level, estimates.size))
   var found = search.best_choices(estimates, levels, keeps_answers: true, solve).returned

@@ -7,11 +7,10 @@ must only panic explicitly
 
 import ./candidates { Candidates }
 import ./largest { excess, largest_total, next_largest }
-import ./plan {
-  BadPlan, Estimate, Plan, fits, is_plan, overruns_of, total_at, usual_total, worst_case,
-}
+import ./plan { BadPlan, Estimate, Plan, overruns_of, total_at, usual_total, worst_case }
 import ./solver {
-  answers, are_possible, are_usual, ask, has_answered, has_given_only_plans, has_never_missed,
+  answers, are_possible, ask, can_return, gives_only_plans, has_answered, has_given_only_plans,
+  has_never_missed, may_ask, never_misses,
 }
 import ./thresholds { Range, different_overruns, is_overrun }
 
@@ -36,8 +35,7 @@ pub fn best_choices<E>(
   solve: fn([Int]) -> List<Int> fails E,
 ) -> Found fails BadPlan | E {
   claim ask called
-  claim before ask(given, _) { ask called or are_usual(estimates, given) }
-  claim before ask(given, _) { are_possible(estimates, given) }
+  claim before ask(given, _) { may_ask(estimates, given) }
   claim ask.calls.size <= most_calls(estimates)
   claim if succeeds { are_priced(estimates, levels, result.choices) }
   claim if succeeds and keeps_answers {
@@ -45,7 +43,6 @@ pub fn best_choices<E>(
   }
 
   claim if succeeds { rise_with_caution(result.choices) }
-  claim before ask(_, _) { has_given_only_plans(estimates) }
   claim succeeds == has_given_only_plans(estimates)
   claim if succeeds {
     every choice in result.choices { has_answered(choice.plan.elements) }
@@ -77,38 +74,20 @@ pub fn best_choices<E>(
   }
 
   claim every rival: List<Int> {
-    if succeeds and every given: List<Int> {
-      if are_possible(estimates, given) and solve(given) returns answer {
-        total_at(given, answer) <= total_at(given, rival)
-      }
-    } {
+    if succeeds and never_misses(solve, estimates, rival) {
       every choice in result.choices { choice.is_no_worse_than(estimates, rival) }
     }
   }
 
   claim if succeeds {
-    every choice in result.choices {
-      any given: List<Int> {
-        solve(given) returns answer and answer == choice.plan.elements
-      }
-    }
+    every choice in result.choices { can_return(solve, choice.plan.elements) }
   }
 
   claim if succeeds {
-    every candidate in result.returned.kept {
-      any given: List<Int> {
-        solve(given) returns answer and answer == candidate.plan.elements
-      }
-    }
+    every candidate in result.returned.kept { can_return(solve, candidate.plan.elements) }
   }
 
-  claim if every given: List<Int> {
-    if are_possible(estimates, given) {
-      solve(given) returns answer and is_plan(estimates.size, answer) and fits(estimates, answer)
-    }
-  } {
-    succeeds
-  }
+  claim if gives_only_plans(solve, estimates) { succeeds }
 
   var costs = usual_costs(estimates)
   prove are_possible(estimates, costs)
@@ -172,26 +151,12 @@ pub fn best_choices<E>(
       if has_never_missed(rival) { is_beaten_below(estimates, choices, rival, low) }
     }
 
-    invariant every choice in choices {
-      any given: List<Int> {
-        solve(given) returns answer and answer == choice.plan.elements
-      }
-    }
+    invariant every choice in choices { can_return(solve, choice.plan.elements) }
 
-    invariant every candidate in returned.kept {
-      any given: List<Int> {
-        solve(given) returns answer and answer == candidate.plan.elements
-      }
-    }
+    invariant every candidate in returned.kept { can_return(solve, candidate.plan.elements) }
 
     invariant every rival: List<Int> {
-      if (every given: List<Int> {
-        if are_possible(estimates, given) and solve(given) returns answer {
-          total_at(given, answer) <= total_at(given, rival)
-        }
-      }) {
-        is_beaten_below(estimates, choices, rival, low)
-      }
+      if never_misses(solve, estimates, rival) { is_beaten_below(estimates, choices, rival, low) }
     }
 
     range = next.range

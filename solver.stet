@@ -47,3 +47,45 @@ pub spec fn has_given_only_plans(estimates: [Estimate]) -> Bool {
     is_plan(estimates.size, answer) and fits(estimates, answer)
   }
 }
+
+// The solver may be called now, with these costs. It gets the usual ones first, never gets one that
+// couldn't occur, and isn't called again once it has failed or given an answer that isn't a plan.
+pub spec fn may_ask(estimates: [Estimate], costs: [Int]) -> Bool {
+  (ask called or are_usual(estimates, costs))
+    and are_possible(estimates, costs)
+    and has_given_only_plans(estimates)
+}
+
+// The rest call the solver itself, so they're only for one that just computes. An importer's proof
+// can't name `ask`, but can build on these.
+
+// The solver returns exactly these elements for some costs.
+pub spec fn can_return<E>(solve: fn([Int]) -> List<Int> fails E, elements: [Int]) -> Bool {
+  any costs: List<Int> { solve(costs) returns answer and answer == elements }
+}
+
+// The rival is never cheaper than the solver's answer, at any costs that could occur. For an exact
+// solver, that's true of each plan that it can choose.
+pub spec fn never_misses<E>(
+  solve: fn([Int]) -> List<Int> fails E,
+  estimates: [Estimate],
+  rival: [Int],
+) -> Bool {
+  every costs: List<Int> {
+    if are_possible(estimates, costs) and solve(costs) returns answer {
+      total_at(costs, answer) <= total_at(costs, rival)
+    }
+  }
+}
+
+// At any costs that could occur, the solver returns a plan whose total fits in an Int.
+pub spec fn gives_only_plans<E>(
+  solve: fn([Int]) -> List<Int> fails E,
+  estimates: [Estimate],
+) -> Bool {
+  every costs: List<Int> {
+    if are_possible(estimates, costs) {
+      solve(costs) returns answer and is_plan(estimates.size, answer) and fits(estimates, answer)
+    }
+  }
+}
