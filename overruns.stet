@@ -14,11 +14,12 @@ must only panic explicitly
 // the solver too, and this line asks nothing of an importer's code.
 must terminate
 
+import ./candidates { are_average }
 import ./chance { are_chances, check_chances, checked_risk, million }
 import ./forecast { lowest_amount, rounded_amount }
 import ./odds { odds_of }
 import ./plan
-import ./quote { are_average, average_costs }
+import ./quote
 import ./search { most_calls, usual_costs }
 import ./solver {
   answers, ask, can_return, gives_only_plans, has_answered, has_given_only_plans, has_never_missed,
@@ -92,8 +93,7 @@ pub fn choose<E>(
 
   claim if gives_only_plans(solve, estimates) { succeeds }
 
-  found = search.best_choices(estimates, [allowed], keeps_answers: false, solve)
-  [choice] = found.choices else panic("one level has one choice")
+  [choice] = search.best_choices(estimates, [allowed], solve) else panic("one level has one choice")
   choice
 }
 
@@ -168,7 +168,7 @@ pub fn choose_up_to<E>(
 
   claim if gives_only_plans(solve, estimates) { succeeds }
 
-  search.best_choices(estimates, levels_up_to(max_allowed), keeps_answers: false, solve).choices
+  search.best_choices(estimates, levels_up_to(max_allowed), solve)
 }
 
 // Returns the solver's answer that can promise the least, at a risk of at most `accepted`
@@ -341,10 +341,8 @@ fn best_quote<E>(
   claim if succeeds { can_return(solve, result.plan.elements) }
 
   levels = levels_up_to(min(highest_level, estimates.size))
-  var found = search.best_choices(estimates, levels, keeps_answers: true, solve).returned
-  found.add(Frozen.of(Plan(estimates, ask(average_costs(estimates, chances), solve))))
-  prove found.answers == answers()
-  quote.best_of(proof_only(estimates), found, chances, accepted, unit)
+  returned = candidates.collect(estimates, chances, levels, solve)
+  quote.best_of(proof_only(estimates), returned, chances, accepted, unit)
 }
 
 fn levels_up_to(max_allowed: Size) -> List<Size> {

@@ -8,23 +8,12 @@ import ./forecast { Promise, rounded_amount, stated_risk }
 import ./hazards
 import ./odds { Odds, odds_of }
 import ./plan { Estimate, Plan }
-import ./solver { are_possible }
 import ./unit { Unit }
 
 part proofs/quote
 
 // A plan, and what it can promise.
 pub data Quote { plan: Frozen<Plan>, promise: Promise }
-
-// Each element's usual cost plus its overrun times its chance, rounded down.
-pub fn average_costs(estimates: [Estimate], chances: [Int]) -> List<Int> {
-  proved require are_chances(estimates.size, chances)
-  claim are_average(estimates, chances, result) and are_possible(estimates, result)
-
-  List.filled_by(estimates.size, at => {
-    estimates[at].usual + Int(i128(estimates[at].overrun) * chances[at] / million)
-  })
-}
 
 // Each promise is rounded to the unit. The lowest wins, then the lower risk, and then the plan that
 // was returned first.
@@ -107,12 +96,6 @@ fn quote_for(
 
   promise = forecast.rounded_promise_of(forecast.of_checked(plan, chances), accepted, unit)
   Quote { plan, promise }
-}
-
-pub spec fn are_average(estimates: [Estimate], chances: [Int], costs: [Int]) -> Bool {
-  costs.size == estimates.size and every at, estimate in estimates {
-    costs[at] == estimate.usual + estimate.overrun * (chances.get(at) else 0) / million
-  }
 }
 
 // The promise is the plan's own, and is broken no more often than was accepted.

@@ -2,17 +2,19 @@
 //
 // The search moves up through the thresholds a range at a time. It skips a range whose lower bound
 // can't improve any level's choice, and splits any other. thresholds.stet explains the bound.
+//
+// A `Search` never calls the solver. It says which costs it needs an answer for, and is then told
+// the answer, so each caller has a short loop of its own and keeps what it wants.
 
 must only panic explicitly
 
-import ./candidates { Candidates }
 import ./largest { excess, largest_total, next_largest }
 import ./plan { BadPlan, Estimate, Plan, overruns_of, total_at, usual_total, worst_case }
 import ./solver {
-  answers, are_possible, ask, can_return, gives_only_plans, has_answered, has_given_only_plans,
-  has_never_missed, may_ask, never_misses,
+  answers, are_possible, ask, ask_for_plan, can_return, gives_only_plans, has_answered,
+  has_given_only_plans, has_never_missed, may_ask, never_misses,
 }
-import ./thresholds { Range, different_overruns, is_overrun }
+import ./thresholds { Range, are_thresholds, different_overruns, is_overrun }
 
 part proofs/search
 
@@ -20,188 +22,204 @@ part proofs/search
 // go wrong. Levels that have the same plan share it.
 pub data Choice { allowed: Size, plan: Frozen<Plan>, worst_cost: Int }
 
-// The choices, and the solver's answers if they were asked for.
-pub data Found { choices: List<Choice>, returned: Candidates }
-
 // A range that's waiting its turn, with the solver's answer for a wider range around it.
 data Pending { range: Range, plan: Frozen<Plan> }
 
-// Returns a choice for each of `levels`, in their order. Keeping the solver's answers takes time
-// and memory, and only choosing by risk needs them.
+pub type Search {
+  pub readonly estimates: [Estimate],
+  // The best so far for each level.
+  pub readonly choices: List<Choice>,
+  usual_plan: Frozen<Plan>,
+  thresholds: List<Int>,
+  // This is a stack, with the lowest range on top.
+  pending: List<Pending>,
+  pub readonly levels: ProofOnly<List<Size>>,
+  // The answers that it has been told, in order.
+  pub readonly answers: ProofOnly<List<List<Int>>>,
+}
+  claim are_best_of(@estimates, @levels, @choices, @answers)
+  claim @answers.size <= most_calls(@estimates)
+  claim @usual_plan.is_priced_by(@estimates) and match_or_beat(@choices, @usual_plan)
+  claim are_thresholds(@estimates, @thresholds)
+  claim are_pending(@estimates, @thresholds, @choices, @pending, @answers.size)
+
+// Returns a choice for each of `levels`, in their order.
 pub fn best_choices<E>(
   estimates: [Estimate],
   levels: [Size],
-  keeps_answers: Bool,
   solve: fn([Int]) -> List<Int> fails E,
-) -> Found fails BadPlan | E {
-  claim ask called
+) -> List<Choice> fails BadPlan | E {
+  claim ask called and ask.calls.size <= most_calls(estimates)
   claim before ask(given, _) { may_ask(estimates, given) }
-  claim ask.calls.size <= most_calls(estimates)
-  claim if succeeds { are_priced(estimates, levels, result.choices) }
-  claim if succeeds and keeps_answers {
-    result.returned.are_priced_by(estimates) and result.returned.answers == answers()
-  }
-
-  claim if succeeds { rise_with_caution(result.choices) }
   claim succeeds == has_given_only_plans(estimates)
+  claim if succeeds { are_best_of(estimates, levels, result, answers()) }
   claim if succeeds {
-    every choice in result.choices { has_answered(choice.plan.elements) }
-  }
-
-  claim if succeeds {
-    every candidate in result.returned.kept { has_answered(candidate.plan.elements) }
-  }
-
-  claim if succeeds {
-    every choice in result.choices { choice.is_no_worse_than_any_answer(estimates) }
-  }
-
-  claim if succeeds {
-    every choice in result.choices { choice.is_first_best_of(estimates, answers()) }
+    every choice in result {
+      has_answered(choice.plan.elements) and choice.is_no_worse_than_any_answer(estimates)
+    }
   }
 
   claim every rival: List<Int> {
     if succeeds and has_never_missed(rival) {
-      every choice in result.choices { choice.is_no_worse_than(estimates, rival) }
+      every choice in result { choice.is_no_worse_than(estimates, rival) }
     }
   }
 
-  // These are for a solver that only computes.
   claim if succeeds {
-    solve(usual_costs(estimates)) returns usual
-      and (not keeps_answers or result.returned.answers.first() == usual)
-      and every choice in result.choices { choice.is_no_worse_than(estimates, usual) }
+    solve(usual_costs(estimates)) returns usual and answers().first() == usual
+  }
+
+  claim if succeeds {
+    every answer in answers() { can_return(solve, answer) }
   }
 
   claim every rival: List<Int> {
     if succeeds and never_misses(solve, estimates, rival) {
-      every choice in result.choices { choice.is_no_worse_than(estimates, rival) }
+      every choice in result { choice.is_no_worse_than(estimates, rival) }
     }
-  }
-
-  claim if succeeds {
-    every choice in result.choices { can_return(solve, choice.plan.elements) }
-  }
-
-  claim if succeeds {
-    every candidate in result.returned.kept { can_return(solve, candidate.plan.elements) }
   }
 
   claim if gives_only_plans(solve, estimates) { succeeds }
 
   var costs = usual_costs(estimates)
-  prove are_possible(estimates, costs)
-  usual_plan = Frozen.of(Plan(estimates, ask(costs, solve)))
-  var returned = Candidates()
-  if keeps_answers { returned.add(usual_plan) }
-  var choices = levels.map(allowed => Choice(usual_plan, allowed))
+  var search = Search(estimates, levels, ask_for_plan(estimates, costs, solve))
+  while search.next_range() is some(range) {
+    decreases most_calls(estimates) - search.answers.size
+    invariant search.answers == answers() and has_given_only_plans(estimates)
+    invariant every rival: List<Int> {
+      if has_never_missed(rival) { search.has_covered(rival) }
+    }
+
+    invariant every rival: List<Int> {
+      if never_misses(solve, estimates, rival) { search.has_covered(rival) }
+    }
+
+    range.write_costs(estimates, edit costs)
+    proof totals_in_range(estimates, range, costs)
+    search.tell(range, ask_for_plan(estimates, costs, solve))
+  }
+
+  prove every answer in search.answers { has_answered(answer) }
+  prove every ask(_, _) returned answer { search.answers.has(answer) }
+  proof the_first_best_is_a_best(estimates, search.choices, search.answers)
+  take search.choices
+}
+
+// Starts from the solver's answer at the usual costs.
+pub fn Search.new(estimates: [Estimate], levels: [Size], usual_plan: Frozen<Plan>) -> Search {
+  from estimates
+
+  proved require usual_plan.is_priced_by(estimates)
+  claim result.estimates == estimates and result.levels == levels
+  claim result.answers == [usual_plan.elements]
+  claim every rival: List<Int> {
+    costs = usual_costs(estimates)
+    if total_at(costs, usual_plan.elements) <= total_at(costs, rival) { result.has_covered(rival) }
+  }
+
+  choices = levels.map(allowed => Choice(usual_plan, allowed))
   proof first_choices_rise(choices, usual_plan)
   proof nothing_is_below_zero(estimates, choices)
-
-  // This is a stack, with the lowest range on top.
+  proof totals_as_usual(estimates, usual_costs(estimates))
+  all = thresholds.all_of(estimates)
   var pending = List<Pending>()
-  candidates = thresholds.all_of(estimates)
-  if thresholds.span(candidates) is some(range) {
-    pending.push(Pending { range, plan: usual_plan })
+  if thresholds.span(all) is some(range) { pending.push(Pending { range, plan: usual_plan }) }
+  proof each_range_has_an_overrun(estimates, pending, 0, top_of(all))
+  Search {
+    estimates,
+    choices,
+    usual_plan,
+    thresholds: all,
+    pending,
+    levels: proof_only(levels),
+    answers: proof_only([usual_plan.elements]),
+  }
+}
+
+// Returns the next range that needs an answer from the solver, or none if the choices are final.
+pub fn Search.next_range(edit self) -> Range? {
+  claim @low() == (old self).low()
+  claim if result is some(range) {
+    @is_waiting_for(range) and @answers.size < most_calls(@estimates)
   }
 
-  spec top = pending.first()?.range.high else 0
-  spec var low = 0
-  prove every estimate in estimates { estimate.overrun <= top }
-
-  while pending.pop() is some(next) {
-    decreases (top - low, (pending.last()?.range.high else low) - low)
-    invariant costs.size == estimates.size
-    invariant are_priced(estimates, levels, choices) and rise_with_caution(choices)
-    invariant match_or_beat(choices, usual_plan)
-    invariant every waiting in pending {
-      waiting.plan.is_priced_by(estimates) and match_or_beat(choices, waiting.plan)
+  claim every rival: List<Int> {
+    if result is none and @has_covered(rival) {
+      every choice in @choices { choice.is_no_worse_than(@estimates, rival) }
     }
-
-    invariant 0 <= low <= top and reach(pending, low, top)
-
-    // Each range ends at a different overrun, which limits how many there can be.
-    invariant every waiting in pending { is_overrun(estimates, waiting.range.high) }
-    invariant different_overruns(estimates, low) + pending.size
-        <= different_overruns(estimates, Int.max_value()) by {
-      each_range_has_an_overrun(estimates, pending, low, top)
-    }
-
-    // After each call, either a skip passes at least one overrun, or a split adds a range.
-    invariant if pending.size > 0 {
-      ask.calls.size <= 2 * different_overruns(estimates, low) + pending.size
-    }
-
-    invariant ask.calls.size <= most_calls(estimates)
-    invariant has_given_only_plans(estimates)
-    invariant any ask(given, _) returned answer {
-      given == usual_costs(estimates) and answer == usual_plan.elements
-    }
-
-    invariant if keeps_answers { returned.answers.first() == usual_plan.elements }
-    invariant every candidate in returned.kept { has_answered(candidate.plan.elements) }
-    invariant if keeps_answers {
-      returned.are_priced_by(estimates) and returned.answers == answers()
-    }
-
-    invariant every choice in choices { has_answered(choice.plan.elements) }
-    invariant every choice in choices { choice.is_no_worse_than_any_answer(estimates) }
-    invariant every choice in choices { choice.is_first_best_of(estimates, answers()) }
-    invariant every rival: List<Int> {
-      if has_never_missed(rival) { is_beaten_below(estimates, choices, rival, low) }
-    }
-
-    invariant every choice in choices { can_return(solve, choice.plan.elements) }
-
-    invariant every candidate in returned.kept { can_return(solve, candidate.plan.elements) }
-
-    invariant every rival: List<Int> {
-      if never_misses(solve, estimates, rival) { is_beaten_below(estimates, choices, rival, low) }
-    }
-
-    range = next.range
-    var plan = next.plan
-    proof more_overruns_by(estimates, range.low, range.high)
-
-    // No plan's usual cost is below the usual plan's, so that bounds this range and all above it.
-    if rules_out(choices, range.low, usual_plan.usual_cost) { break }
-
-    // The solver's answer can't cost more than a plan that's already known. So if that one is too
-    // cheap to rule the range out, the call would be wasted.
-    if rules_out(choices, range.low, range.cost_of(plan)) {
-      range.write_costs(estimates, edit costs)
-      prove are_possible(estimates, costs)
-      spec earlier = answers()
-      plan = Frozen.of(Plan(estimates, ask(costs, solve)))
-      if keeps_answers { returned.add(plan) }
-      spec before = choices
-      offer(edit choices, plan)
-      proof offering_keeps_the_rules(estimates, levels, before, plan, choices)
-      proof offering_keeps_the_first_best(estimates, earlier, before, plan, choices)
-
-      // That call added just this plan to the answers.
-      prove answers() == earlier + [plan.elements]
-      prove every choice in choices { choice.is_first_best_of(estimates, answers()) }
-      proof offering_keeps_rivals_beaten(estimates, before, plan, choices, low)
-      if rules_out(choices, range.low, range.cost_of(plan)) {
-        proof skipping_a_range_is_safe(estimates, choices, range, costs, plan)
-        spec low = range.high
-        continue
-      }
-    }
-
-    proof single_threshold_is_ruled_out(estimates, choices, plan, range.low, range.high)
-
-    // There's a threshold to split at, so the panic can't be reached.
-    prove not every threshold in candidates { threshold <= range.low or threshold >= range.high }
-    (lower, upper) = range.split(candidates, plan) else panic("a single threshold's bound is exact")
-    pending.push(Pending { range: upper, plan })
-    pending.push(Pending { range: lower, plan })
   }
 
-  proof top_is_ruled_out(estimates, choices, usual_plan, low)
-  proof skipping_the_rest_is_safe(estimates, choices, low, usual_costs(estimates), usual_plan)
-  Found { choices, returned }
+  proof top_is_ruled_out(@estimates, @choices, @usual_plan, @low())
+  proof skipping_the_rest_is_safe(@estimates, @choices, @low(), @usual_plan.usual_cost)
+  next = try @pending.last()
+  var range = next.range
+
+  // No plan's usual cost is below the usual plan's, so that bounds this range and all above it.
+  if rules_out(@choices, range.low, @usual_plan.usual_cost) { return none }
+
+  // The solver's answer can't cost more than a plan that's already known. So while that one is too
+  // cheap to rule the range out, a call would be wasted.
+  while not rules_out(@choices, range.low, range.cost_of(next.plan)) {
+    decreases range.high - range.low
+    invariant @is_waiting_for(range) and @low() == (old self).low()
+    invariant are_pending(@estimates, @thresholds, @choices, @pending, @answers.size)
+
+    proof single_threshold_is_ruled_out(@estimates, @choices, next.plan, range.low, range.high)
+    range = split_top(edit @pending, range, @thresholds, next.plan)
+  }
+
+  proof each_range_has_an_overrun(@estimates, @pending, @low(), top_of(@thresholds))
+  range
+}
+
+// Takes the solver's answer at the costs of the range that `next_range` returned.
+pub fn Search.tell(edit self, range: Range, plan: Frozen<Plan>) {
+  proved require @is_waiting_for(range), plan.is_priced_by(@estimates)
+  claim @answers == old @answers + [plan.elements]
+  claim every rival: List<Int> {
+    if (old self).has_covered(rival)
+        and range.total(@estimates, plan.elements) <= range.total(@estimates, rival) {
+      @has_covered(rival)
+    }
+  }
+
+  spec before = @choices
+  offer(edit @choices, plan)
+  proof offering_keeps_the_rules(@estimates, @levels, before, plan, @choices)
+  proof offering_keeps_the_first_best(@estimates, @answers, before, plan, @choices)
+  proof offering_keeps_rivals_beaten(@estimates, before, plan, @choices, range.low)
+  @answers = proof_only(@answers + [plan.elements])
+  if rules_out(@choices, range.low, range.cost_of(plan)) {
+    proof skipping_a_range_is_safe(@estimates, @choices, range, plan)
+    proof more_overruns_by(@estimates, range.low, range.high)
+    @pending.pop()
+  } else {
+    proof single_threshold_is_ruled_out(@estimates, @choices, plan, range.low, range.high)
+    _ = split_top(edit @pending, range, @thresholds, plan)
+  }
+
+  proof each_range_has_an_overrun(@estimates, @pending, @low(), top_of(@thresholds))
+}
+
+// Replaces the range on top with its two parts, for which this plan is now the nearest answer.
+// Returns the lower part.
+fn split_top(
+  edit pending: List<Pending>,
+  range: Range,
+  thresholds: [Int],
+  plan: Frozen<Plan>,
+) -> Range {
+  proved require thresholds.is_sorted()
+
+  // There's a threshold to split at, so the panic can't be reached.
+  proved require any threshold in thresholds { range.low < threshold < range.high }
+  claim result.low == range.low and result.high < range.high
+
+  (lower, upper) = range.split(thresholds, plan) else panic("a single threshold's bound is exact")
+  pending.pop()
+  pending.push(Pending { range: upper, plan })
+  pending.push(Pending { range: lower, plan })
+  lower
 }
 
 pub fn usual_costs(estimates: [Estimate]) -> List<Int> {
@@ -259,13 +277,28 @@ pub spec fn most_calls(estimates: [Estimate]) -> Int {
   max(1, 2 * different_overruns(estimates, Int.max_value()))
 }
 
-pub spec fn are_priced(estimates: [Estimate], levels: [Size], choices: [Choice]) -> Bool {
+// Each level has the first of the best of these plans.
+pub spec fn are_best_of(
+  estimates: [Estimate],
+  levels: [Size],
+  choices: [Choice],
+  plans: [List<Int>],
+) -> Bool {
+  are_priced(estimates, levels, choices)
+    and rise_with_caution(choices)
+    and every choice in choices { choice.is_first_best_of(estimates, plans) }
+}
+
+// This is the range that `next_range` returned.
+pub spec fn Search.is_waiting_for(self, range: Range) -> Bool { @pending.last()?.range == range }
+
+spec fn are_priced(estimates: [Estimate], levels: [Size], choices: [Choice]) -> Bool {
   choices.size == levels.size and every at, choice in choices {
     choice.allowed == levels[at] and choice.is_priced_by(estimates)
   }
 }
 
-pub spec fn rise_with_caution(choices: [Choice]) -> Bool {
+spec fn rise_with_caution(choices: [Choice]) -> Bool {
   every bold in choices {
     every wary in choices {
       if bold.allowed <= wary.allowed { bold.worst_cost <= wary.worst_cost }

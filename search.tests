@@ -24,12 +24,12 @@ fn market(seed: u64, count: Size, spread: Int) -> List<Estimate> {
 
 fn search_teams(estimates: [Estimate], team_size: Size, levels: [Size]) -> (List<Int>, Int) {
   var calls = 0
-  found = best_choices(estimates, levels, false, costs => {
+  choices = best_choices(estimates, levels, costs => {
     calls += 1
     cheapest_few(team_size, costs)
   })
 
-  (found.choices.map(choice => choice.worst_cost), calls)
+  (choices.map(choice => choice.worst_cost), calls)
 }
 
 type Level = Size where it <= 12

@@ -6,13 +6,22 @@
 
 must only panic explicitly
 
-import ./plan { Estimate, fits, is_plan, total_at }
+import ./plan { BadPlan, Estimate, Plan, fits, is_plan, total_at }
 
 // Always call the solver through this, because the claims can't see a call that goes around it.
 pub fn ask<E>(costs: [Int], solve: fn([Int]) -> List<Int> fails E) -> List<Int> fails E {
   claim if succeeds { solve(costs) returns answer and answer == result }
 
   solve(costs)
+}
+
+// Calls the solver, and prices its answer.
+pub fn ask_for_plan<E>(
+  estimates: [Estimate],
+  costs: [Int],
+  solve: fn([Int]) -> List<Int> fails E,
+) -> Frozen<Plan> fails BadPlan | E {
+  Frozen.of(Plan(estimates, ask(costs, solve)))
 }
 
 // There's a cost for each element, which is its usual cost.

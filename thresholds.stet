@@ -12,7 +12,7 @@
 must only panic explicitly
 
 import ./largest { excess }
-import ./plan { Estimate, Plan }
+import ./plan { Estimate, Plan, overruns_of, usual_total }
 
 // The thresholds from `low` up to, but not including, `high`.
 pub data Range { low: Int, high: Int } where 0 <= low < high
@@ -38,6 +38,11 @@ pub spec fn Range.has_costs(self, estimates: [Estimate], costs: [Int]) -> Bool {
   }
 }
 
+// What the elements add up to at those costs.
+pub spec fn Range.total(self, estimates: [Estimate], elements: [Int]) -> Int {
+  usual_total(estimates, elements) + excess(overruns_of(estimates, elements), @low, @high)
+}
+
 // The plan's total at those costs.
 pub fn Range.cost_of(self, plan: Plan) -> i128 {
   claim result == plan.usual_cost + excess(plan.overruns, @low, @high)
@@ -47,15 +52,20 @@ pub fn Range.cost_of(self, plan: Plan) -> i128 {
 
 // Returns 0 and each different overrun, in ascending order.
 pub fn all_of(estimates: [Estimate]) -> List<Int> {
-  claim result.is_sorted() and result.has(0)
-  claim every estimate in estimates { result.has(estimate.overrun) }
-  claim every threshold in result { threshold == 0 or is_overrun(estimates, threshold) }
+  claim are_thresholds(estimates, result)
 
   var thresholds: List<Int> = estimates.map(estimate => estimate.overrun)
   thresholds.push(0)
   thresholds.sort_by_int(threshold => threshold)
   thresholds.dedup()
   thresholds
+}
+
+pub spec fn are_thresholds(estimates: [Estimate], thresholds: [Int]) -> Bool {
+  thresholds.sorted((a, b) => a < b)
+    and thresholds.has(0)
+    and (every estimate in estimates { thresholds.has(estimate.overrun) })
+    and every threshold in thresholds { threshold == 0 or is_overrun(estimates, threshold) }
 }
 
 pub spec fn is_overrun(estimates: [Estimate], amount: Int) -> Bool {

@@ -21,11 +21,11 @@ test "a wider range leaves out the overruns that are inside it" {
 
 test "a range is split at one of the plan's overruns, if that's near its middle" {
   estimates = with_overruns(List.filled_by(100, overrun => overrun))
-  candidates = all_of(estimates)
+  thresholds = all_of(estimates)
   range = Range { low: 10, high: 90 }
-  expect range.split(candidates, Plan(estimates, [35, 58, 89]))
+  expect range.split(thresholds, Plan(estimates, [35, 58, 89]))
     == (Range { low: 10, high: 58 }, Range { low: 58, high: 90 })
-  expect range.split(candidates, Plan(estimates, [11, 89]))
+  expect range.split(thresholds, Plan(estimates, [11, 89]))
     == (Range { low: 10, high: 50 }, Range { low: 50, high: 90 })
-  expect Range { low: 10, high: 11 }.split(candidates, Plan(estimates, [10, 11])) is none
+  expect Range { low: 10, high: 11 }.split(thresholds, Plan(estimates, [10, 11])) is none
 }

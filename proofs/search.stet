@@ -22,6 +22,39 @@ spec fn reach(pending: [Pending], low: Int, top: Int) -> Bool {
   }
 }
 
+spec fn top_of(thresholds: [Int]) -> Int { thresholds.last() else 0 }
+
+// The lowest threshold that hasn't been ruled out.
+spec fn low_of(thresholds: [Int], pending: [Pending]) -> Int {
+  pending.last()?.range.low else top_of(thresholds)
+}
+
+spec fn Search.low(self) -> Int { low_of(@thresholds, @pending) }
+
+spec fn are_pending(
+  estimates: [Estimate],
+  thresholds: [Int],
+  choices: [Choice],
+  pending: [Pending],
+  calls: Int,
+) -> Bool {
+  low = low_of(thresholds, pending)
+  reach(pending, low, top_of(thresholds))
+    and (every waiting in pending {
+      waiting.plan.is_priced_by(estimates) and match_or_beat(choices, waiting.plan)
+    })
+    // Each range ends at a different overrun, which limits how many there can be.
+    and (every waiting in pending { is_overrun(estimates, waiting.range.high) })
+    // After each call, either a skip passes at least one overrun, or a split adds a range.
+    and (pending.size == 0 or calls <= 2 * different_overruns(estimates, low) + pending.size)
+}
+
+// Nothing that has been skipped so far could have hidden this rival.
+spec fn Search.has_covered(self, rival: [Int]) -> Bool {
+  @usual_plan.usual_cost <= usual_total(@estimates, rival)
+    and is_beaten_below(@estimates, @choices, rival, @low())
+}
+
 spec fn is_offered(before: [Choice], plan: Frozen<Plan>, after: [Choice]) -> Bool {
   after.size == before.size and every at, choice in after {
     choice.allowed == before[at].allowed
@@ -78,6 +111,14 @@ proof fn offering_keeps_the_first_best(
   }
 }
 
+proof fn the_first_best_is_a_best(estimates: [Estimate], choices: [Choice], plans: [List<Int>]) {
+  require every choice in choices { choice.is_first_best_of(estimates, plans) }
+  claim every choice in choices { plans.has(choice.plan.elements) }
+  claim every choice in choices {
+    every rival in plans { choice.is_no_worse_than(estimates, rival) }
+  }
+}
+
 proof fn single_threshold_is_ruled_out(
   estimates: [Estimate],
   choices: [Choice],
@@ -122,12 +163,19 @@ spec fn is_beaten_below(estimates: [Estimate], choices: [Choice], rival: [Int], 
 
 proof fn total_in_range(estimates: [Estimate], range: Range, costs: [Int], elements: [Int]) {
   require range.has_costs(estimates, costs)
-  claim total_at(costs, elements)
-    == usual_total(estimates, elements)
-      + excess(overruns_of(estimates, elements), range.low, range.high)
+  claim total_at(costs, elements) == range.total(estimates, elements)
 
   if elements.size > 0 {
     total_in_range(estimates, range, costs, elements[..elements.size - 1])
+  }
+}
+
+proof fn totals_in_range(estimates: [Estimate], range: Range, costs: [Int]) {
+  require range.has_costs(estimates, costs)
+  claim every elements: List<Int> {
+    total_at(costs, elements) == range.total(estimates, elements)
+  } by {
+    total_in_range(estimates, range, costs, elements)
   }
 }
 
@@ -137,6 +185,15 @@ proof fn total_as_usual(estimates: [Estimate], costs: [Int], elements: [Int]) {
 
   if elements.size > 0 {
     total_as_usual(estimates, costs, elements[..elements.size - 1])
+  }
+}
+
+proof fn totals_as_usual(estimates: [Estimate], costs: [Int]) {
+  require costs.size == estimates.size, every at, cost in costs { cost == estimates[at].usual }
+  claim every elements: List<Int> {
+    total_at(costs, elements) == usual_total(estimates, elements)
+  } by {
+    total_as_usual(estimates, costs, elements)
   }
 }
 
@@ -151,29 +208,12 @@ proof fn rival_bound(estimates: [Estimate], rival: [Int], allowed: Int, low: Int
   largest.range_bounds_from_below(overruns_of(estimates, rival), allowed, low, high)
 }
 
-proof fn range_beats_rival(
-  estimates: [Estimate],
-  choices: [Choice],
-  range: Range,
-  costs: [Int],
-  plan: Plan,
-  rival: [Int],
-) {
-  require range.has_costs(estimates, costs), plan.is_priced_by(estimates)
-  require cannot_gain(
-    choices,
-    range.low,
-    plan.usual_cost + excess(plan.overruns, range.low, range.high),
-  )
-  require total_at(costs, plan.elements) <= total_at(costs, rival)
+proof fn range_beats_rival(estimates: [Estimate], choices: [Choice], range: Range, rival: [Int]) {
+  require cannot_gain(choices, range.low, range.total(estimates, rival))
   require is_beaten_below(estimates, choices, rival, range.low)
   claim is_beaten_below(estimates, choices, rival, range.high)
 
-  // The plan's total at these costs is the bound that no level can gain from.
-  total_in_range(estimates, range, costs, plan.elements)
-
-  // The rival's total is at least the plan's, and is also a lower bound on its own worst cost.
-  total_in_range(estimates, range, costs, rival)
+  // The rival's total at the range's costs gives a lower bound on its own worst cost.
   overruns = overruns_of(estimates, rival)
   prove every choice in choices {
     if range.low <= next_largest(overruns, choice.allowed) < range.high {
@@ -231,26 +271,19 @@ proof fn skipping_a_range_is_safe(
   estimates: [Estimate],
   choices: [Choice],
   range: Range,
-  costs: [Int],
   plan: Plan,
 ) {
-  require range.has_costs(estimates, costs), plan.is_priced_by(estimates)
-  require cannot_gain(
-    choices,
-    range.low,
-    plan.usual_cost + excess(plan.overruns, range.low, range.high),
-  )
-  claim are_possible(estimates, costs)
+  spec bound = range.total(estimates, plan.elements)
+
+  require cannot_gain(choices, range.low, bound)
+
   claim every rival: List<Int> {
-    if total_at(costs, plan.elements) <= total_at(costs, rival)
+    if bound <= range.total(estimates, rival)
         and is_beaten_below(estimates, choices, rival, range.low) {
       is_beaten_below(estimates, choices, rival, range.high)
     }
   } by {
-    if total_at(costs, plan.elements) <= total_at(costs, rival)
-        and is_beaten_below(estimates, choices, rival, range.low) {
-      range_beats_rival(estimates, choices, range, costs, plan, rival)
-    }
+    range_beats_rival(estimates, choices, range, rival)
   }
 }
 
@@ -258,25 +291,17 @@ proof fn skipping_the_rest_is_safe(
   estimates: [Estimate],
   choices: [Choice],
   low: Int,
-  costs: [Int],
-  usual_plan: Plan,
+  usual_cost: Int,
 ) {
-  require costs.size == estimates.size, every at, cost in costs { cost == estimates[at].usual }
-  require usual_plan.is_priced_by(estimates), low >= 0
-  require cannot_gain(choices, low, usual_plan.usual_cost)
-  claim are_possible(estimates, costs)
+  require low >= 0
   claim every rival: List<Int> {
-    if total_at(costs, usual_plan.elements) <= total_at(costs, rival)
+    if cannot_gain(choices, low, usual_cost)
+        and usual_cost <= usual_total(estimates, rival)
         and is_beaten_below(estimates, choices, rival, low) {
       every choice in choices { choice.is_no_worse_than(estimates, rival) }
     }
   } by {
-    // The first answer's total is the usual plan's usual cost.
-    total_as_usual(estimates, costs, usual_plan.elements)
-
-    // So no rival that costs as much there has a lower usual cost.
-    total_as_usual(estimates, costs, rival)
-    rest_beats_rival(estimates, choices, low, usual_plan.usual_cost, rival)
+    rest_beats_rival(estimates, choices, low, usual_cost, rival)
   }
 }
 
