@@ -5,6 +5,10 @@
 // element, in the order of the estimates, and returns the positions of the elements in a cheapest
 // plan. It has to choose among the same plans on every call. If it fails, as it might when there's
 // no plan at all, its failure is passed on to you.
+//
+// Each call has its own claims, since those are what an importer can rely on, and Stet has no way
+// to share them. A spec function can't hold a `before` rule or ask whether the call succeeds, nor
+// can one both look at the calls of `ask` and be passed the solver. So a few short lines repeat.
 
 pub module
 
@@ -52,45 +56,14 @@ pub fn choose<E>(
   solve: fn([Int]) -> List<Int> fails E,
 ) -> Choice fails BadPlan | E {
   claim if succeeds { result.allowed == allowed and result.is_priced_by(estimates) }
+  claim if succeeds { search.is_best_answer(estimates, result) }
+  claim if succeeds { search.is_best_from(solve, estimates, result) }
 
-  // The solver gets the usual costs first, and never a cost that couldn't occur.
-  claim ask called
+  // The solver is called at most twice for each different overrun, and the call succeeds exactly
+  // when it returns only plans.
+  claim ask called and ask.calls.size <= most_calls(estimates)
   claim before ask(given, _) { may_ask(estimates, given) }
-
-  // It's called at most twice for each different overrun.
-  claim ask.calls.size <= most_calls(estimates)
-
-  // It succeeds exactly when the solver returns only plans.
   claim succeeds == has_given_only_plans(estimates)
-
-  // The plan is one that the solver returned.
-  claim if succeeds { has_answered(result.plan.elements) }
-
-  // It's never worse than any answer of the solver's, such as the plan that ignores overruns.
-  claim if succeeds { result.is_no_worse_than_any_answer(estimates) }
-
-  // In a tie, the plan that the solver returned first is kept.
-  claim if succeeds { result.is_first_best_of(estimates, answers()) }
-
-  // If the solver is exact, no plan is better.
-  claim every rival: List<Int> {
-    if succeeds and has_never_missed(rival) { result.is_no_worse_than(estimates, rival) }
-  }
-
-  // The rest say the same of a solver that only computes, in terms that an importer's proof can
-  // use.
-  claim if succeeds {
-    solve(usual_costs(estimates)) returns usual and result.is_no_worse_than(estimates, usual)
-  }
-
-  claim every rival: List<Int> {
-    if succeeds and never_misses(solve, estimates, rival) {
-      result.is_no_worse_than(estimates, rival)
-    }
-  }
-
-  claim if succeeds { can_return(solve, result.plan.elements) }
-
   claim if gives_only_plans(solve, estimates) { succeeds }
 
   [choice] = search.best_choices(estimates, [allowed], solve) else panic("one level has one choice")
@@ -117,55 +90,17 @@ pub fn choose_up_to<E>(
     }
   }
 
-  // The solver gets the usual costs first, and never a cost that couldn't occur.
-  claim ask called
+  claim if succeeds {
+    every choice in result { search.is_best_answer(estimates, choice) }
+  }
+
+  claim if succeeds {
+    every choice in result { search.is_best_from(solve, estimates, choice) }
+  }
+
+  claim ask called and ask.calls.size <= most_calls(estimates)
   claim before ask(given, _) { may_ask(estimates, given) }
-
-  // It's called at most twice for each different overrun.
-  claim ask.calls.size <= most_calls(estimates)
-
-  // It succeeds exactly when the solver returns only plans.
   claim succeeds == has_given_only_plans(estimates)
-
-  // Each plan is one that the solver returned.
-  claim if succeeds {
-    every choice in result { has_answered(choice.plan.elements) }
-  }
-
-  // No choice is worse than any answer of the solver's, such as the plan that ignores overruns.
-  claim if succeeds {
-    every choice in result { choice.is_no_worse_than_any_answer(estimates) }
-  }
-
-  // In a tie, the plan that the solver returned first is kept.
-  claim if succeeds {
-    every choice in result { choice.is_first_best_of(estimates, answers()) }
-  }
-
-  // If the solver is exact, no plan is better at any level.
-  claim every rival: List<Int> {
-    if succeeds and has_never_missed(rival) {
-      every choice in result { choice.is_no_worse_than(estimates, rival) }
-    }
-  }
-
-  // The rest say the same of a solver that only computes, in terms that an importer's proof can
-  // use.
-  claim if succeeds {
-    solve(usual_costs(estimates)) returns usual
-      and every choice in result { choice.is_no_worse_than(estimates, usual) }
-  }
-
-  claim every rival: List<Int> {
-    if succeeds and never_misses(solve, estimates, rival) {
-      every choice in result { choice.is_no_worse_than(estimates, rival) }
-    }
-  }
-
-  claim if succeeds {
-    every choice in result { can_return(solve, choice.plan.elements) }
-  }
-
   claim if gives_only_plans(solve, estimates) { succeeds }
 
   search.best_choices(estimates, levels_up_to(max_allowed), solve)

@@ -37,7 +37,8 @@ pub type Search {
   // The answers that it has been told, in order.
   pub readonly answers: ProofOnly<List<List<Int>>>,
 }
-  claim are_best_of(@estimates, @levels, @choices, @answers)
+  claim are_priced(@estimates, @levels, @choices) and rise_with_caution(@choices)
+  claim every choice in @choices { choice.is_first_best_of(@estimates, @answers) }
   claim @answers.size <= most_calls(@estimates)
   claim @usual_plan.is_priced_by(@estimates) and match_or_beat(@choices, @usual_plan)
   claim are_thresholds(@estimates, @thresholds)
@@ -52,31 +53,16 @@ pub fn best_choices<E>(
   claim ask called and ask.calls.size <= most_calls(estimates)
   claim before ask(given, _) { may_ask(estimates, given) }
   claim succeeds == has_given_only_plans(estimates)
-  claim if succeeds { are_best_of(estimates, levels, result, answers()) }
   claim if succeeds {
-    every choice in result {
-      has_answered(choice.plan.elements) and choice.is_no_worse_than_any_answer(estimates)
-    }
-  }
-
-  claim every rival: List<Int> {
-    if succeeds and has_never_missed(rival) {
-      every choice in result { choice.is_no_worse_than(estimates, rival) }
-    }
+    are_priced(estimates, levels, result) and rise_with_caution(result)
   }
 
   claim if succeeds {
-    solve(usual_costs(estimates)) returns usual and answers().first() == usual
+    every choice in result { is_best_answer(estimates, choice) }
   }
 
   claim if succeeds {
-    every answer in answers() { can_return(solve, answer) }
-  }
-
-  claim every rival: List<Int> {
-    if succeeds and never_misses(solve, estimates, rival) {
-      every choice in result { choice.is_no_worse_than(estimates, rival) }
-    }
+    every choice in result { is_best_from(solve, estimates, choice) }
   }
 
   claim if gives_only_plans(solve, estimates) { succeeds }
@@ -101,6 +87,8 @@ pub fn best_choices<E>(
 
   prove every answer in search.answers { has_answered(answer) }
   prove every ask(_, _) returned answer { search.answers.has(answer) }
+  prove every answer in search.answers { can_return(solve, answer) }
+  prove solve(usual_costs(estimates)) returns usual and search.answers.first() == usual
   proof the_first_best_is_a_best(estimates, search.choices, search.answers)
   take search.choices
 }
@@ -249,6 +237,32 @@ fn rules_out(choices: [Choice], low: Int, cost: i128) -> Bool {
   choices.all(choice => choice.worst_cost - i128(choice.allowed) * low <= cost)
 }
 
+// The plan is one that the solver returned. It's no worse than any other, such as the plan that
+// ignores overruns, and of those that tie it's the first. If the solver is exact, no plan is
+// better.
+pub spec fn is_best_answer(estimates: [Estimate], choice: Choice) -> Bool {
+  has_answered(choice.plan.elements)
+    and choice.is_no_worse_than_any_answer(estimates)
+    and choice.is_first_best_of(estimates, answers())
+    and every rival: List<Int> {
+      if has_never_missed(rival) { choice.is_no_worse_than(estimates, rival) }
+    }
+}
+
+// The same, apart from ties, in terms that an importer's proof can use.
+pub spec fn is_best_from<E>(
+  solve: fn([Int]) -> List<Int> fails E,
+  estimates: [Estimate],
+  choice: Choice,
+) -> Bool {
+  solve(usual_costs(estimates)) returns usual
+    and choice.is_no_worse_than(estimates, usual)
+    and (every rival: List<Int> {
+      if never_misses(solve, estimates, rival) { choice.is_no_worse_than(estimates, rival) }
+    })
+    and can_return(solve, choice.plan.elements)
+}
+
 // The worst cost is exactly the plan's usual cost plus its largest overruns, up to the allowed
 // number.
 pub spec fn Choice.is_priced_by(self, estimates: [Estimate]) -> Bool {
@@ -277,28 +291,16 @@ pub spec fn most_calls(estimates: [Estimate]) -> Int {
   max(1, 2 * different_overruns(estimates, Int.max_value()))
 }
 
-// Each level has the first of the best of these plans.
-pub spec fn are_best_of(
-  estimates: [Estimate],
-  levels: [Size],
-  choices: [Choice],
-  plans: [List<Int>],
-) -> Bool {
-  are_priced(estimates, levels, choices)
-    and rise_with_caution(choices)
-    and every choice in choices { choice.is_first_best_of(estimates, plans) }
-}
-
 // This is the range that `next_range` returned.
 pub spec fn Search.is_waiting_for(self, range: Range) -> Bool { @pending.last()?.range == range }
 
-spec fn are_priced(estimates: [Estimate], levels: [Size], choices: [Choice]) -> Bool {
+pub spec fn are_priced(estimates: [Estimate], levels: [Size], choices: [Choice]) -> Bool {
   choices.size == levels.size and every at, choice in choices {
     choice.allowed == levels[at] and choice.is_priced_by(estimates)
   }
 }
 
-spec fn rise_with_caution(choices: [Choice]) -> Bool {
+pub spec fn rise_with_caution(choices: [Choice]) -> Bool {
   every bold in choices {
     every wary in choices {
       if bold.allowed <= wary.allowed { bold.worst_cost <= wary.worst_cost }
