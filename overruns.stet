@@ -18,18 +18,14 @@ must only panic explicitly
 // the solver too, and this line asks nothing of an importer's code.
 must terminate
 
-import ./candidates { are_average }
 import ./chance { are_chances, check_chances, checked_risk, million }
-import ./forecast { lowest_amount, rounded_amount }
-import ./odds { odds_of }
+import ./forecast
+import ./odds
 import ./plan
 import ./quote
-import ./search { most_calls, usual_costs }
-import ./solver {
-  answers, ask, can_return, gives_only_plans, has_answered, has_given_only_plans, has_never_missed,
-  may_ask, never_misses,
-}
-import ./unit { Unit, checked_unit }
+import ./search { most_calls }
+import ./solver { ask, gives_only_plans, has_given_only_plans, may_ask }
+import ./unit { checked_unit }
 
 pub type Overrun = plan.Overrun
 pub type Estimate = plan.Estimate
@@ -42,12 +38,10 @@ pub type BadUnit = unit.BadUnit
 pub type Forecast = forecast.Forecast
 pub type Promise = forecast.Promise
 pub type Quote = quote.Quote
+pub type HighestLevel = quote.HighestLevel
 
 // This is only for proofs about a forecast.
 pub type Odds = odds.Odds
-
-// This isn't a Size, so that `Int.max_value()` can stand for every level.
-pub type HighestLevel = Int where it >= 0
 
 // Returns the plan whose cost is lowest when up to `allowed` of its estimates go wrong.
 pub fn choose<E>(
@@ -56,6 +50,8 @@ pub fn choose<E>(
   solve: fn([Int]) -> List<Int> fails E,
 ) -> Choice fails BadPlan | E {
   claim if succeeds { result.allowed == allowed and result.is_priced_by(estimates) }
+
+  // The plan is the best that the solver returned, and if the solver is exact, the best of all.
   claim if succeeds { search.is_best_answer(estimates, result) }
   claim if succeeds { search.is_best_from(solve, estimates, result) }
 
@@ -103,7 +99,7 @@ pub fn choose_up_to<E>(
   claim succeeds == has_given_only_plans(estimates)
   claim if gives_only_plans(solve, estimates) { succeeds }
 
-  search.best_choices(estimates, levels_up_to(max_allowed), solve)
+  search.best_choices(estimates, search.levels_up_to(max_allowed), solve)
 }
 
 // Returns the solver's answer that can promise the least, at a risk of at most `accepted`
@@ -118,52 +114,23 @@ pub fn choose_by_risk<E>(
 ) -> Quote fails BadChance | BadPlan | E {
   spec is_good_input = are_chances(estimates.size, chances) and 0 <= accepted <= million
 
+  // The promise is the plan's own, and no plan that the solver returned has a better one.
   claim if succeeds { result.is_right_for(estimates, chances, accepted) }
-
-  // Bad input never reaches the solver. It gets the usual costs first and the average ones last,
-  // and never a cost that couldn't occur.
-  claim (ask called) == is_good_input
-  claim before ask(given, _) { may_ask(estimates, given) }
   claim if succeeds {
-    last ask(given, _) returned _ and are_average(estimates, chances, given)
+    quote.is_best_answer(estimates, chances, accepted, 1, result)
   }
 
-  claim ask.calls.size <= most_calls(estimates) + 1
+  claim if succeeds {
+    quote.is_best_from(solve, estimates, chances, accepted, 1, result)
+  }
 
-  // With good input, it succeeds exactly when the solver returns only plans.
+  // Bad input never reaches the solver, and with good input only the solver can fail the call.
+  claim (ask called) == is_good_input and ask.calls.size <= most_calls(estimates) + 1
+  claim before ask(given, _) { may_ask(estimates, given) }
   claim succeeds == (is_good_input and has_given_only_plans(estimates))
 
-  // The plan is one that the solver returned.
-  claim if succeeds { has_answered(result.plan.elements) }
-
-  // Its promise is never above that of the plan that ignores overruns.
-  claim if succeeds {
-    answers().first() is some(usual)
-      and result.promise.amount <= lowest_amount(odds_of(estimates, chances, usual), accepted)
-  }
-
-  // Nor does it lose to any other plan that the solver returned.
-  claim if succeeds {
-    every answer in answers() {
-      not result.loses_to(odds_of(estimates, chances, answer), accepted)
-    }
-  }
-
-  // In a tie, the plan that the solver returned first is kept.
-  claim if succeeds {
-    result.is_first_best_of(estimates, chances, accepted, 1, answers())
-  }
-
-  // For a solver that only computes, in terms that an importer's proof can use.
-  claim if succeeds {
-    solve(usual_costs(estimates)) returns usual
-      and result.promise.amount <= lowest_amount(odds_of(estimates, chances, usual), accepted)
-  }
-
-  claim if succeeds { can_return(solve, result.plan.elements) }
-
   check_chances(estimates.size, chances)
-  best_quote(estimates, chances, checked_risk(accepted), highest_level, 1, solve)
+  quote.best_quote(estimates, chances, checked_risk(accepted), highest_level, 1, solve)
 }
 
 // The same as `choose_by_risk`, with the same calls of the solver, but it compares the answers'
@@ -181,105 +148,25 @@ pub fn choose_by_risk_rounded<E>(
 
   claim if succeeds { result.is_rounded_for(estimates, chances, accepted, unit) }
   claim if succeeds and unit == 1 { result.is_right_for(estimates, chances, accepted) }
-
-  // Bad input never reaches the solver. It gets the usual costs first and the average ones last,
-  // and never a cost that couldn't occur.
-  claim (ask called) == is_good_input
-  claim before ask(given, _) { may_ask(estimates, given) }
   claim if succeeds {
-    last ask(given, _) returned _ and are_average(estimates, chances, given)
+    quote.is_best_answer(estimates, chances, accepted, unit, result)
   }
 
-  claim ask.calls.size <= most_calls(estimates) + 1
+  claim if succeeds {
+    quote.is_best_from(solve, estimates, chances, accepted, unit, result)
+  }
 
-  // With good input, it succeeds exactly when the solver returns only plans.
+  claim (ask called) == is_good_input and ask.calls.size <= most_calls(estimates) + 1
+  claim before ask(given, _) { may_ask(estimates, given) }
   claim succeeds == (is_good_input and has_given_only_plans(estimates))
 
-  // The plan is one that the solver returned.
-  claim if succeeds { has_answered(result.plan.elements) }
-
-  // Its figure is never above that of the plan that ignores overruns.
-  claim if succeeds {
-    answers().first() is some(usual)
-      and result.promise.amount
-        <= rounded_amount(odds_of(estimates, chances, usual), accepted, unit)
-  }
-
-  // Nor does it lose to any other plan that the solver returned.
-  claim if succeeds {
-    every answer in answers() {
-      not result.loses_to_rounded(odds_of(estimates, chances, answer), accepted, unit)
-    }
-  }
-
-  // In a tie, the plan that the solver returned first is kept.
-  claim if succeeds {
-    result.is_first_best_of(estimates, chances, accepted, unit, answers())
-  }
-
-  // For a solver that only computes, in terms that an importer's proof can use.
-  claim if succeeds {
-    solve(usual_costs(estimates)) returns usual
-      and result.promise.amount
-        <= rounded_amount(odds_of(estimates, chances, usual), accepted, unit)
-  }
-
-  claim if succeeds { can_return(solve, result.plan.elements) }
-
   check_chances(estimates.size, chances)
-  best_quote(estimates, chances, checked_risk(accepted), highest_level, checked_unit(unit), solve)
-}
-
-// Both ways of choosing by risk, once their input is checked. They explain these claims.
-fn best_quote<E>(
-  estimates: [Estimate],
-  chances: [Int],
-  accepted: Millionths,
-  highest_level: HighestLevel,
-  unit: Unit,
-  solve: fn([Int]) -> List<Int> fails E,
-) -> Quote fails BadPlan | E {
-  proved require are_chances(estimates.size, chances)
-  claim if succeeds { result.is_rounded_for(estimates, chances, accepted, unit) }
-  claim if succeeds and unit == 1 { result.is_right_for(estimates, chances, accepted) }
-  claim ask called
-  claim before ask(given, _) { may_ask(estimates, given) }
-  claim if succeeds {
-    last ask(given, _) returned _ and are_average(estimates, chances, given)
-  }
-
-  claim ask.calls.size <= most_calls(estimates) + 1
-  claim succeeds == has_given_only_plans(estimates)
-  claim if succeeds { has_answered(result.plan.elements) }
-  claim if succeeds {
-    answers().first() is some(usual)
-      and result.promise.amount
-        <= rounded_amount(odds_of(estimates, chances, usual), accepted, unit)
-  }
-
-  claim if succeeds {
-    every answer in answers() {
-      not result.loses_to_rounded(odds_of(estimates, chances, answer), accepted, unit)
-    }
-  }
-
-  claim if succeeds {
-    result.is_first_best_of(estimates, chances, accepted, unit, answers())
-  }
-
-  claim if succeeds {
-    solve(usual_costs(estimates)) returns usual
-      and result.promise.amount
-        <= rounded_amount(odds_of(estimates, chances, usual), accepted, unit)
-  }
-
-  claim if succeeds { can_return(solve, result.plan.elements) }
-
-  levels = levels_up_to(min(highest_level, estimates.size))
-  returned = candidates.collect(estimates, chances, levels, solve)
-  quote.best_of(proof_only(estimates), returned, chances, accepted, unit)
-}
-
-fn levels_up_to(max_allowed: Size) -> List<Size> {
-  List.filled_by(max_allowed + 1, allowed => Size(allowed))
+  quote.best_quote(
+    estimates,
+    chances,
+    checked_risk(accepted),
+    highest_level,
+    checked_unit(unit),
+    solve,
+  )
 }

@@ -2,12 +2,14 @@
 
 must only panic explicitly
 
-import ./candidates { Candidate, Candidates, has_kept }
+import ./candidates { Candidate, Candidates, are_average }
 import ./chance { Millionths, are_chances, million }
 import ./forecast { Promise, rounded_amount, stated_risk }
 import ./hazards
 import ./odds { Odds, odds_of }
-import ./plan { Estimate, Plan }
+import ./plan { BadPlan, Estimate, Plan }
+import ./search { levels_up_to, usual_costs }
+import ./solver { answers, ask, can_return, has_answered }
 import ./unit { Unit }
 
 part proofs/quote
@@ -15,9 +17,29 @@ part proofs/quote
 // A plan, and what it can promise.
 pub data Quote { plan: Frozen<Plan>, promise: Promise }
 
+// This isn't a Size, so that `Int.max_value()` can stand for every level.
+pub type HighestLevel = Int where it >= 0
+
+// Both ways of choosing by risk, once their input is checked. It has no claims, since the proofs of
+// the public calls read through it.
+pub fn best_quote<E>(
+  estimates: [Estimate],
+  chances: [Int],
+  accepted: Millionths,
+  highest_level: HighestLevel,
+  unit: Unit,
+  solve: fn([Int]) -> List<Int> fails E,
+) -> Quote fails BadPlan | E {
+  proved require are_chances(estimates.size, chances)
+
+  levels = levels_up_to(min(highest_level, estimates.size))
+  returned = candidates.collect(estimates, chances, levels, solve)
+  best_of(proof_only(estimates), returned, chances, accepted, unit)
+}
+
 // Each promise is rounded to the unit. The lowest wins, then the lower risk, and then the plan that
 // was returned first.
-pub fn best_of(
+fn best_of(
   estimates: ProofOnly<List<Estimate>>,
   returned: Candidates,
   chances: [Int],
@@ -30,9 +52,6 @@ pub fn best_of(
   claim if unit == 1 { result.is_right_for(estimates, chances, accepted) }
   claim any candidate in returned.kept { candidate.plan.elements == result.plan.elements }
   claim result.is_first_best_of(estimates, chances, accepted, unit, returned.answers)
-  claim every answer in returned.answers {
-    not result.loses_to_rounded(odds_of(estimates, chances, answer), accepted, unit)
-  }
 
   order = scattered(returned)
   var best = quote_for(estimates, order[0].plan, chances, accepted, unit), call = order[0].call
@@ -96,6 +115,35 @@ fn quote_for(
 
   promise = forecast.rounded_promise_of(forecast.of_checked(plan, chances), accepted, unit)
   Quote { plan, promise }
+}
+
+// The solver's last call had the average costs, and the plan is one that it returned. No other
+// answer is better, not even the plan that ignores overruns, and of those that tie it's the first.
+pub spec fn is_best_answer(
+  estimates: [Estimate],
+  chances: [Int],
+  accepted: Int,
+  unit: Int,
+  chosen: Quote,
+) -> Bool {
+  (last ask(given, _) returned _ and are_average(estimates, chances, given))
+    and has_answered(chosen.plan.elements)
+    and chosen.is_first_best_of(estimates, chances, accepted, unit, answers())
+}
+
+// As much of that as an importer's proof can use. The figure is no higher than that of the plan
+// that ignores overruns, and the plan is one that the solver can return.
+pub spec fn is_best_from<E>(
+  solve: fn([Int]) -> List<Int> fails E,
+  estimates: [Estimate],
+  chances: [Int],
+  accepted: Int,
+  unit: Int,
+  chosen: Quote,
+) -> Bool {
+  solve(usual_costs(estimates)) returns usual
+    and chosen.promise.amount <= rounded_amount(odds_of(estimates, chances, usual), accepted, unit)
+    and can_return(solve, chosen.plan.elements)
 }
 
 // The promise is the plan's own, and is broken no more often than was accepted.

@@ -210,6 +210,10 @@ fn split_top(
   lower
 }
 
+pub fn levels_up_to(max_allowed: Size) -> List<Size> {
+  List.filled_by(max_allowed + 1, allowed => Size(allowed))
+}
+
 pub fn usual_costs(estimates: [Estimate]) -> List<Int> {
   claim result.size == estimates.size
   claim every at, cost in result { cost == estimates[at].usual }
