@@ -17,10 +17,10 @@ const certain = million * million
 type Rough = Int where 0 <= it <= certain
 
 // A chance is rounded down to a binary fraction, which saves a division for each entry.
-const weight_bits = 40
-const whole_weight = 1 << weight_bits
+const chance_bits = 40
+const whole_chance = 1 << chance_bits
 
-type Weight = Int where 0 <= it <= whole_weight
+type BinaryChance = Int where 0 <= it <= whole_chance
 
 // An entry that's this close to the risk at either end of the table is left out from then on. That
 // lowers the bound by so little that it's nearly always right to the millionth.
@@ -74,22 +74,22 @@ fn take_in(edit table: List<Rough>, first: Size, strides: Int, chance: Millionth
   claim is_taken_in(old table, first, strides, chance, lowest, table)
 
   table.grow_by(strides, lowest)
-  weight = chance * whole_weight / million
+  binary = chance * whole_chance / million
   highest = table[first]
 
   // Going down leaves the lower entries as they were until they've been read.
   for at in reverse first + strides..table.size {
-    table[at] = blend(weight, table[at - strides], table[at])
+    table[at] = blend(binary, table[at - strides], table[at])
   }
 
-  for at in first..first + strides { table[at] = blend(weight, highest, table[at]) }
+  for at in first..first + strides { table[at] = blend(binary, highest, table[at]) }
 }
 
-// The average of two risks, rounded down, where the first has this weight.
-fn blend(weight: Weight, if_late: Rough, if_not: Rough) -> Rough {
-  claim result == blended_down(weight, if_late, if_not)
+// The average of two risks, rounded down, where the first has this chance.
+fn blend(chance: BinaryChance, if_late: Rough, if_not: Rough) -> Rough {
+  claim result == blended_down(chance, if_late, if_not)
 
-  if_not + Int((i128(if_late - if_not) * weight) >> weight_bits)
+  if_not + Int((i128(if_late - if_not) * chance) >> chance_bits)
 }
 
 // Drops the last entries that are about `lowest`, and returns the last that's about `highest`.

@@ -80,8 +80,8 @@ pub fn Forecast.risk(self, amount: Int) -> Millionths {
   }
 
   proof stated_risk_is_never_low(@odds, amount)
-  proof stated_risk_is_close(@odds, amount)
-  proof stated_risk_is_closer(@odds, amount)
+  proof stated_risk_is_within_the_slack(@odds, amount)
+  proof huge_overruns_add_no_slack(@odds, amount)
   proof curve_gives_the_risk(self, amount)
   @curve.risk(amount)
 }

@@ -3,6 +3,7 @@
 must only panic explicitly
 
 import ./chance { are_chances, million }
+import ./largest { in_order }
 import ./odds { Odds, odds_of, odds_of_plan }
 import ./plan { Estimate, Plan }
 
@@ -32,19 +33,6 @@ pub spec fn hazards_of(odds: Odds) -> [Hazard] { in_order(as_given(odds)) }
 // The hazards in the plan's order.
 spec fn as_given(odds: Odds) -> [Hazard] {
   range_list(0, odds.overruns.size).map(at => (odds.possible()[at], odds.chances.get(at) else 0))
-}
-
-// This can't call `sorted`, which only takes lists that code can hold.
-spec fn in_order(hazards: [Hazard]) -> [Hazard] {
-  opaque
-
-  claim result.size == hazards.size and is_permutation(result, hazards)
-  claim result.sorted((a, b) => a < b)
-
-  last = hazards.last() else return []
-  earlier = in_order(hazards[..hazards.size - 1])
-  at = earlier.find_where(hazard => hazard > last) else earlier.size
-  earlier[..at] + [last] + earlier[at..]
 }
 
 pub spec fn are_hazards(hazards: [Hazard]) -> Bool {

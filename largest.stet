@@ -1,17 +1,17 @@
 // The total of a list's largest few numbers, and the bounds that a threshold puts on it. This file
 // is only for proofs, and none of it is compiled.
 
-// The numbers in ascending order. This can't call `sorted`, which only takes lists that code can
+// The items in ascending order. This can't call `sorted`, which only takes lists that code can
 // hold.
-pub spec fn in_order(numbers: [Int]) -> [Int] {
+pub spec fn in_order<T: Exact + Ordered>(items: [T]) -> [T] {
   opaque
 
-  claim result.size == numbers.size and is_permutation(result, numbers)
+  claim result.size == items.size and is_permutation(result, items)
   claim result.sorted((a, b) => a < b)
 
-  last = numbers.last() else return []
-  earlier = in_order(numbers[..numbers.size - 1])
-  at = earlier.find_where(number => number > last) else earlier.size
+  last = items.last() else return []
+  earlier = in_order(items[..items.size - 1])
+  at = earlier.find_where(item => item > last) else earlier.size
   earlier[..at] + [last] + earlier[at..]
 }
 

@@ -23,12 +23,12 @@ spec fn entry(table: [Rough], lowest: Int, at: Int) -> Int {
   if 0 <= at < table.size { table[at] } else { lowest }
 }
 
-spec fn weight_of(chance: Int) -> Int { chance * whole_weight / million }
+spec fn binary_chance(chance: Int) -> Int { chance * whole_chance / million }
 
-spec fn blended_down(weight: Int, if_late: Int, if_not: Int) -> Int {
+spec fn blended_down(chance: Int, if_late: Int, if_not: Int) -> Int {
   opaque
 
-  if_not + ((if_late - if_not) * weight).floor_div(whole_weight)
+  if_not + ((if_late - if_not) * chance).floor_div(whole_chance)
 }
 
 spec fn is_taken_in(
@@ -41,7 +41,7 @@ spec fn is_taken_in(
 ) -> Bool {
   after.size == before.size + strides and every at in max(first, 0)..after.size {
     after[at] == blended_down(
-      weight_of(chance),
+      binary_chance(chance),
       entry(before, lowest, max(at - strides, first)),
       entry(before, lowest, at),
     )
@@ -51,14 +51,14 @@ spec fn is_taken_in(
 proof fn blend_keeps_below(chance: Int, if_late: Int, if_not: Int, fine_late: Int, fine_not: Int) {
   require 0 <= chance <= million, fine_not <= fine_late
   require if_late * million <= fine_late, if_not * million <= fine_not
-  claim blended_down(weight_of(chance), if_late, if_not) * million
+  claim blended_down(binary_chance(chance), if_late, if_not) * million
     <= blended(chance, fine_late, fine_not)
 
   gap = if_late - if_not
   if gap <= 0 {
     mul_monotonic(fine_not, fine_late, chance)
   } else {
-    mul_monotonic(weight_of(chance) * million, chance * whole_weight, gap)
+    mul_monotonic(binary_chance(chance) * million, chance * whole_chance, gap)
   }
 }
 

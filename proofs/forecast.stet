@@ -38,7 +38,7 @@ proof fn stated_risk_is_never_low(odds: Odds, amount: Int) {
   if amount >= odds.usual { tiers.tiered_risk_is_never_low(odds, amount) }
 }
 
-proof fn stated_risk_is_close(odds: Odds, amount: Int) {
+proof fn stated_risk_is_within_the_slack(odds: Odds, amount: Int) {
   require odds.is_valid()
   claim if odds.overruns.size <= million * million {
     stated_risk(odds, amount) <= odds.true_risk(amount - odds.slack()) + 1
@@ -46,11 +46,11 @@ proof fn stated_risk_is_close(odds: Odds, amount: Int) {
 
   odds.true_risk_at_the_ends(amount - odds.slack())
   if amount >= odds.usual and odds.overruns.size <= million * million {
-    tiers.tiered_risk_is_close(odds, amount)
+    tiers.tiered_risk_is_within_the_slack(odds, amount)
   }
 }
 
-proof fn stated_risk_is_closer(odds: Odds, amount: Int) {
+proof fn huge_overruns_add_no_slack(odds: Odds, amount: Int) {
   require odds.is_valid()
   claim every overrun in odds.overruns {
     if odds.overruns.size <= million * million
@@ -61,7 +61,7 @@ proof fn stated_risk_is_closer(odds: Odds, amount: Int) {
     }
   } by {
     odds.true_risk_at_the_ends(amount - odds.slack_for(odds.total_below(overrun)))
-    if amount >= odds.usual { tiers.tiered_risk_is_closer(odds, overrun, amount) }
+    if amount >= odds.usual { tiers.huge_overruns_add_no_slack(odds, overrun, amount) }
   }
 }
 

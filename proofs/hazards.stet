@@ -47,7 +47,7 @@ pub proof fn any_order_has_the_same_risk(odds: Odds, hazards: [Hazard], amount: 
 }
 
 // `Odds.weight_above` for a list of hazards, and an amount that's this far above the usual cost.
-spec fn weight_of(hazards: [Hazard], excess: Int) -> Int {
+spec fn weight_above(hazards: [Hazard], excess: Int) -> Int {
   decreases hazards.size
 
   if hazards.size == 0 {
@@ -56,7 +56,7 @@ spec fn weight_of(hazards: [Hazard], excess: Int) -> Int {
 
   (overrun, chance) = hazards[hazards.size - 1]
   earlier = hazards[..hazards.size - 1]
-  mixed(chance, weight_of(earlier, excess - overrun), weight_of(earlier, excess))
+  mixed(chance, weight_above(earlier, excess - overrun), weight_above(earlier, excess))
 }
 
 spec fn mixed(chance: Int, if_late: Int, if_not: Int) -> Int {
@@ -72,7 +72,7 @@ proof fn weights_agree(odds: Odds, hazards: [Hazard], count: Int, amount: Int) {
     hazard.1 == odds.chances[at] and (hazard.1 == 0 or hazard.0 == odds.overruns[at])
   }
 
-  claim odds.weight_above(count, amount) == weight_of(hazards[..count], amount - odds.usual)
+  claim odds.weight_above(count, amount) == weight_above(hazards[..count], amount - odds.usual)
 
   if count > 0 {
     weights_agree(odds, hazards, count - 1, amount)
@@ -85,8 +85,11 @@ proof fn any_can_be_last(hazards: [Hazard], at: Int, excess: Int) {
   require 0 <= at < hazards.size
 
   spec others = hazards.without(at)
-  claim weight_of(hazards, excess)
-    == mixed(hazards[at].1, weight_of(others, excess - hazards[at].0), weight_of(others, excess))
+  claim weight_above(hazards, excess) == mixed(
+    hazards[at].1,
+    weight_above(others, excess - hazards[at].0),
+    weight_above(others, excess),
+  )
 
   decreases hazards.size
 
@@ -99,10 +102,10 @@ proof fn any_can_be_last(hazards: [Hazard], at: Int, excess: Int) {
     mixing_commutes(
       moved.1,
       last.1,
-      weight_of(rest, excess - last.0 - moved.0),
-      weight_of(rest, excess - moved.0),
-      weight_of(rest, excess - last.0),
-      weight_of(rest, excess),
+      weight_above(rest, excess - last.0 - moved.0),
+      weight_above(rest, excess - moved.0),
+      weight_above(rest, excess - last.0),
+      weight_above(rest, excess),
     )
   }
 }
@@ -114,7 +117,7 @@ proof fn mixing_commutes(a: Int, b: Int, both: Int, only_a: Int, only_b: Int, ne
 
 proof fn order_keeps_the_weight(a: [Hazard], b: [Hazard], excess: Int) {
   require is_permutation(a, b)
-  claim weight_of(a, excess) == weight_of(b, excess)
+  claim weight_above(a, excess) == weight_above(b, excess)
   decreases a.size
 
   if a.last() is some(last) {

@@ -188,7 +188,7 @@ proof fn tier_is_close(odds: Odds, cut: Int, total: Int, amount: Int) {
   )
 }
 
-pub proof fn tiered_risk_is_close(odds: Odds, amount: Int) {
+pub proof fn tiered_risk_is_within_the_slack(odds: Odds, amount: Int) {
   require odds.is_valid(), odds.overruns.size <= million * million, amount >= odds.usual
   claim tiered_risk(hazards_of(odds), amount - odds.usual)
     <= odds.true_risk(amount - odds.slack()) + 1
@@ -199,7 +199,7 @@ pub proof fn tiered_risk_is_close(odds: Odds, amount: Int) {
 }
 
 // The first hazard that's at least as large as a huge overrun is at a cut.
-pub proof fn tiered_risk_is_closer(odds: Odds, huge: Int, amount: Int) {
+pub proof fn huge_overruns_add_no_slack(odds: Odds, huge: Int, amount: Int) {
   require odds.is_valid(), odds.overruns.size <= million * million
   require odds.is_huge(huge), odds.usual <= amount < odds.usual + huge
   claim tiered_risk(hazards_of(odds), amount - odds.usual)
