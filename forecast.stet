@@ -5,7 +5,7 @@ must only panic explicitly
 import ./chance { BadChance, Millionths, are_chances, check_chances, checked_risk, million }
 import ./curve { Curve }
 import ./floor { Stride }
-import ./hazards { Hazard, hazards_of, total_of }
+import ./hazards { Hazard, hazards_of, is_of_a_plan, total_of }
 import ./largest { largest_total }
 import ./odds { Odds, odds_of_plan }
 import ./plan { Plan }
@@ -16,7 +16,7 @@ part proofs/forecast
 
 // A plan's risks. Making one takes the time, and asking it about an amount takes almost none.
 pub type Forecast { plan: Plan, pub readonly odds: ProofOnly<Odds>, curve: Curve }
-  claim @odds.is_valid() and @odds.usual == @plan.usual_cost and @odds.overruns == @plan.overruns
+  claim is_of_a_plan(@odds) and @odds.usual == @plan.usual_cost and @odds.overruns == @plan.overruns
   claim @curve.usual == @odds.usual and @curve.highest_bill == @odds.highest_bill()
   claim are_tables_of(hazards_of(@odds), @curve.tables)
 
@@ -55,7 +55,7 @@ fn curve_of(plan: Plan, ascending: [Hazard], take tables: List<Table>) -> Curve 
     and result.highest_bill == plan.usual_cost + total_of(ascending)
   claim result.tables == old tables
 
-  total = ascending.sum(hazard => i128(hazard.0))
+  total = ascending.sum(hazard => i128(hazard.overrun))
   Curve { usual: plan.usual_cost, highest_bill: Int(plan.usual_cost + total), tables }
 }
 

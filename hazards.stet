@@ -2,15 +2,17 @@
 
 must only panic explicitly
 
-import ./chance { are_chances, million }
+import ./chance { Millionths, are_chances, million }
 import ./largest { in_order }
 import ./odds { Odds, odds_of, odds_of_plan }
-import ./plan { Estimate, Plan }
+import ./plan { Estimate, Overrun, Plan }
 
 part proofs/hazards
 
 // An overrun and its chance. One that has no chance counts as 0.
-pub type Hazard = (Int, Int)
+pub data Hazard { overrun: Overrun, chance: Millionths } where overrun == 0 or chance > 0
+
+Hazard is Ordered
 
 pub fn ascending(plan: Plan, chances: [Int]) -> List<Hazard> {
   proved require are_chances(chances.size, chances)
@@ -20,7 +22,7 @@ pub fn ascending(plan: Plan, chances: [Int]) -> List<Hazard> {
   spec exact = odds_of_plan(plan, chances)
   var found: List<Hazard> = List.filled_by(plan.elements.size, at => {
     chance = chances[plan.elements[at]]
-    (if chance > 0 { plan.overruns[at] } else { 0 }, chance)
+    Hazard { overrun: if chance > 0 { plan.overruns[at] } else { 0 }, chance }
   })
 
   prove found == as_given(exact)
@@ -32,29 +34,38 @@ pub spec fn hazards_of(odds: Odds) -> [Hazard] { in_order(as_given(odds)) }
 
 // The hazards in the plan's order.
 spec fn as_given(odds: Odds) -> [Hazard] {
-  range_list(0, odds.overruns.size).map(at => (odds.possible()[at], odds.chances.get(at) else 0))
+  range_list(0, odds.overruns.size)
+    .map(at => hazard_of(odds.overruns[at], odds.chances.get(at) else 0))
 }
 
-pub spec fn are_hazards(hazards: [Hazard]) -> Bool {
-  every hazard in hazards { is_hazard(hazard) }
+// A proof's numbers have no limit, and this needs a value for all of them. The limits change
+// nothing in a plan's odds.
+spec fn hazard_of(overrun: Int, chance: Int) -> Hazard {
+  Hazard {
+    overrun: if chance > 0 { overrun.clamp(0, Int.max_value()) } else { 0 },
+    chance: chance.clamp(0, million),
+  }
 }
 
-spec fn is_hazard(hazard: Hazard) -> Bool {
-  (overrun, chance) = hazard
-  overrun >= 0 and 0 <= chance <= million and (overrun == 0 or chance > 0)
+// These odds could be a plan's, so its hazards can stand for them.
+pub spec fn is_of_a_plan(odds: Odds) -> Bool {
+  odds.is_valid() and every overrun in odds.overruns { overrun <= Int.max_value() }
 }
 
-pub spec fn total_of(hazards: [Hazard]) -> Int { hazards.sum(hazard => hazard.0) }
+pub spec fn total_of(hazards: [Hazard]) -> Int { hazards.sum(hazard => hazard.overrun) }
 
-pub spec fn scaled(hazards: [Hazard], factor: Int) -> [Hazard] {
-  hazards.map(hazard => (factor * hazard.0, hazard.1))
+// The larger hazards are the same ones, with each overrun multiplied by the factor.
+pub spec fn are_scaled(larger: [Hazard], hazards: [Hazard], factor: Int) -> Bool {
+  larger.size == hazards.size and every at, hazard in hazards {
+    larger[at].overrun == factor * hazard.overrun and larger[at].chance == hazard.chance
+  }
 }
 
 // The odds of a plan that has these hazards, in this order.
 pub spec fn odds_with(usual: Int, hazards: [Hazard]) -> Odds {
   Odds {
     usual,
-    overruns: hazards.map(hazard => hazard.0),
-    chances: hazards.map(hazard => hazard.1),
+    overruns: hazards.map(hazard => hazard.overrun),
+    chances: hazards.map(hazard => hazard.chance),
   }
 }

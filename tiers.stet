@@ -10,7 +10,7 @@ must only panic explicitly
 import ./chance { Millionths, million }
 import ./divisor { common_divisor }
 import ./floor { Stride }
-import ./hazards { Hazard, are_hazards, hazards_of, odds_with, scaled, total_of, total_scales }
+import ./hazards { Hazard, are_scaled, hazards_of, is_of_a_plan, odds_with, total_of, total_scales }
 import ./odds { Odds }
 import ./tail { Fine, any_late, fine, is_rounded_up, table_risk }
 
@@ -41,7 +41,7 @@ pub data Table {
 } where step >= 1
 
 pub fn tables_of(hazards: [Hazard]) -> List<Table> {
-  proved require are_hazards(hazards), total_of(hazards) < 1 << 64
+  proved require total_of(hazards) < 1 << 64
   claim are_tables_of(hazards, result)
 
   find_cuts(hazards).map(cut => table_of(hazards, cut))
@@ -49,7 +49,7 @@ pub fn tables_of(hazards: [Hazard]) -> List<Table> {
 
 // Quick stand-ins for those tables, whose risks are never higher.
 pub fn floors_of(hazards: [Hazard], stride: Stride) -> List<Table> {
-  proved require are_hazards(hazards), total_of(hazards) < 1 << 64
+  proved require total_of(hazards) < 1 << 64
   claim are_floors_of(hazards, stride, result)
 
   find_cuts(hazards).map(cut => floor_of(hazards, cut, stride))
@@ -57,16 +57,15 @@ pub fn floors_of(hazards: [Hazard], stride: Stride) -> List<Table> {
 
 // The position of each huge overrun, and then the end. The hazards are in ascending order.
 fn find_cuts(hazards: [Hazard]) -> List<Size> {
-  proved require are_hazards(hazards)
   claim result == cuts_of(hazards)
 
   var cuts = List<Size>(), total: i128 = 0
-  for at, (overrun, _) in hazards {
+  for at, hazard in hazards {
     invariant total == total_of(hazards[..at]) and 0 <= total <= at * Int.max_value()
     invariant cuts == range_list(0, at).filter(cut => is_cut(hazards, cut))
 
-    if overrun > huge_ratio * total { cuts.push(at) }
-    total += overrun
+    if hazard.overrun > huge_ratio * total { cuts.push(at) }
+    total += hazard.overrun
   }
 
   cuts.push(hazards.size)
@@ -74,7 +73,7 @@ fn find_cuts(hazards: [Hazard]) -> List<Size> {
 }
 
 fn table_of(hazards: [Hazard], cut: Size) -> Table {
-  proved require are_hazards(hazards), total_of(hazards) < 1 << 64, cut <= hazards.size
+  proved require total_of(hazards) < 1 << 64, cut <= hazards.size
   claim result.is_for(hazards, cut)
 
   Tier { step, steps, chances, beyond } = tier_of(hazards, cut)
@@ -82,7 +81,7 @@ fn table_of(hazards: [Hazard], cut: Size) -> Table {
 }
 
 fn floor_of(hazards: [Hazard], cut: Size, stride: Stride) -> Table {
-  proved require are_hazards(hazards), total_of(hazards) < 1 << 64, cut <= hazards.size
+  proved require total_of(hazards) < 1 << 64, cut <= hazards.size
   claim result.is_floor_for(hazards, cut, stride)
 
   Tier { step, steps, chances, beyond } = tier_of(hazards, cut)
@@ -91,10 +90,10 @@ fn floor_of(hazards: [Hazard], cut: Size, stride: Stride) -> Table {
 }
 
 fn tier_of(hazards: [Hazard], cut: Size) -> Tier {
-  proved require are_hazards(hazards), total_of(hazards) < 1 << 64, cut <= hazards.size
+  proved require total_of(hazards) < 1 << 64, cut <= hazards.size
   claim result.step == step_of(below(hazards, cut))
     and result.steps == steps_of(below(hazards, cut))
-  claim result.chances == below(hazards, cut).map(hazard => hazard.1)
+  claim result.chances == below(hazards, cut).map(hazard => hazard.chance)
   claim result.beyond == beyond_of(hazards, cut)
   claim tail.are_overruns(result.steps, result.chances, result.beyond)
   claim floor.all_can_happen(result.steps, result.chances)
@@ -104,20 +103,20 @@ fn tier_of(hazards: [Hazard], cut: Size) -> Tier {
   prove small == below(hazards, cut)
   Tier {
     step,
-    steps: small.map(hazard => hazard.0.ceil_div(step)),
-    chances: small.map(hazard => hazard.1),
-    beyond: tail.risk_of_any(hazards[cut..].map(hazard => hazard.1)),
+    steps: small.map(hazard => hazard.overrun.ceil_div(step)),
+    chances: small.map(hazard => hazard.chance),
+    beyond: tail.risk_of_any(hazards[cut..].map(hazard => hazard.chance)),
   }
 }
 
 // The step is a multiple of the overruns' common divisor, so a plan gets the same table whatever
 // unit it's counted in.
 fn find_step(hazards: [Hazard]) -> Step {
-  proved require are_hazards(hazards), total_of(hazards) < 1 << 64
+  proved require total_of(hazards) < 1 << 64
   claim result == step_of(hazards)
 
-  total = hazards.sum(hazard => i128(hazard.0))
-  grain = max(divisor.find(hazards.map(hazard => hazard.0)), 1)
+  total = hazards.sum(hazard => i128(hazard.overrun))
+  grain = max(divisor.find(hazards.map(hazard => hazard.overrun)), 1)
   Int((max(total - 1, 0) / (most_steps * i128(grain)) + 1) * grain)
 }
 
@@ -192,7 +191,7 @@ spec fn cuts_of(hazards: [Hazard]) -> [Int] {
 
 spec fn is_cut(hazards: [Hazard], cut: Int) -> Bool {
   cut == hazards.size
-    or (0 <= cut < hazards.size and hazards[cut].0 > huge_ratio * total_of(hazards[..cut]))
+    or (0 <= cut < hazards.size and hazards[cut].overrun > huge_ratio * total_of(hazards[..cut]))
 }
 
 spec fn tier_risk(hazards: [Hazard], cut: Int, excess: Int) -> Int {
@@ -203,13 +202,13 @@ spec fn tier_risk(hazards: [Hazard], cut: Int, excess: Int) -> Int {
 
 spec fn risk_of_steps(hazards: [Hazard], cut: Int, at: Int) -> Int {
   small = below(hazards, cut)
-  table_risk(steps_of(small), small.map(hazard => hazard.1), beyond_of(hazards, cut), at)
+  table_risk(steps_of(small), small.map(hazard => hazard.chance), beyond_of(hazards, cut), at)
 }
 
 spec fn below(hazards: [Hazard], cut: Int) -> [Hazard] { hazards[..cut.clamp(0, hazards.size)] }
 
 spec fn beyond_of(hazards: [Hazard], cut: Int) -> Int {
-  any_late(hazards[cut.clamp(0, hazards.size)..].map(hazard => hazard.1))
+  any_late(hazards[cut.clamp(0, hazards.size)..].map(hazard => hazard.chance))
 }
 
 spec fn step_of(hazards: [Hazard]) -> Int {
@@ -221,9 +220,9 @@ spec fn step_of(hazards: [Hazard]) -> Int {
 }
 
 spec fn grain_of(hazards: [Hazard]) -> Int {
-  max(common_divisor(hazards.map(hazard => hazard.0)), 1)
+  max(common_divisor(hazards.map(hazard => hazard.overrun)), 1)
 }
 
 spec fn steps_of(hazards: [Hazard]) -> [Int] {
-  hazards.map(hazard => hazard.0.ceil_div(step_of(hazards)))
+  hazards.map(hazard => hazard.overrun.ceil_div(step_of(hazards)))
 }

@@ -31,7 +31,7 @@ proof fn curve_gives_the_risk(forecast: Forecast, amount: Int) {
 }
 
 proof fn stated_risk_is_never_low(odds: Odds, amount: Int) {
-  require odds.is_valid()
+  require is_of_a_plan(odds)
   claim odds.true_risk(amount) <= stated_risk(odds, amount)
 
   odds.true_risk_at_the_ends(amount)
@@ -39,7 +39,7 @@ proof fn stated_risk_is_never_low(odds: Odds, amount: Int) {
 }
 
 proof fn stated_risk_is_within_the_slack(odds: Odds, amount: Int) {
-  require odds.is_valid()
+  require is_of_a_plan(odds)
   claim if odds.overruns.size <= million * million {
     stated_risk(odds, amount) <= odds.true_risk(amount - odds.slack()) + 1
   }
@@ -51,7 +51,7 @@ proof fn stated_risk_is_within_the_slack(odds: Odds, amount: Int) {
 }
 
 proof fn huge_overruns_add_no_slack(odds: Odds, amount: Int) {
-  require odds.is_valid()
+  require is_of_a_plan(odds)
   claim every overrun in odds.overruns {
     if odds.overruns.size <= million * million
         and odds.is_huge(overrun)
@@ -66,7 +66,7 @@ proof fn huge_overruns_add_no_slack(odds: Odds, amount: Int) {
 }
 
 pub proof fn stated_risk_falls(odds: Odds, lower: Int, higher: Int) {
-  require odds.is_valid(), lower <= higher
+  require is_of_a_plan(odds), lower <= higher
   claim 0 <= stated_risk(odds, higher) <= stated_risk(odds, lower) <= million
 
   hazards.hazards_are_sound(odds)
@@ -76,22 +76,27 @@ pub proof fn stated_risk_falls(odds: Odds, lower: Int, higher: Int) {
 }
 
 pub proof fn stated_risk_scales(odds: Odds, factor: Int, amount: Int) {
-  require odds.is_valid(), factor >= 1
+  require is_of_a_plan(odds), is_of_a_plan(odds.times(factor)), factor >= 1
   claim stated_risk(odds.times(factor), amount) == stated_risk(odds, amount.floor_div(factor))
 
   hazards.hazards_scale(odds, factor)
   hazards.hazards_are_sound(odds)
   hazards.hazards_are_sound(odds.times(factor))
-  hazards.total_scales(hazards_of(odds), factor)
+  hazards.total_scales(hazards_of(odds.times(factor)), hazards_of(odds), factor)
   prove odds.times(factor).highest_bill() == factor * odds.highest_bill()
   if amount >= factor * odds.usual {
     prove (amount - factor * odds.usual) / factor == amount.floor_div(factor) - odds.usual
-    tiers.tiered_risk_scales(hazards_of(odds), factor, amount - factor * odds.usual)
+    tiers.tiered_risk_scales(
+      hazards_of(odds.times(factor)),
+      hazards_of(odds),
+      factor,
+      amount - factor * odds.usual,
+    )
   }
 }
 
 proof fn first_accepted_is_lowest(odds: Odds, accepted: Int, amount: Int) {
-  require odds.is_valid(), odds.usual <= amount <= odds.highest_bill()
+  require is_of_a_plan(odds), odds.usual <= amount <= odds.highest_bill()
   require stated_risk(odds, amount) <= accepted
   require amount == odds.usual or stated_risk(odds, amount - 1) > accepted
   claim is_lowest_amount(odds, accepted, amount)
@@ -125,7 +130,7 @@ proof fn rounding_needs_no_risks(odds: Odds, accepted: Int, unit: Int) {
   spec unrounded = lowest_amount(odds, accepted)
   spec figure = rounded_amount(odds, accepted, unit)
 
-  require odds.is_valid(),
+  require is_of_a_plan(odds),
     unit >= 1,
     accepted <= million,
     is_lowest_amount(odds, accepted, unrounded)
@@ -151,7 +156,7 @@ pub proof fn rounded_is_closest(odds: Odds, accepted: Int, unit: Int, other: Int
   spec unrounded = lowest_amount(odds, accepted)
   spec figure = rounded_amount(odds, accepted, unit)
 
-  require odds.is_valid(), unit >= 1, can_promise(odds, accepted, unrounded)
+  require is_of_a_plan(odds), unit >= 1, can_promise(odds, accepted, unrounded)
   require other % unit == 0, can_promise(odds, accepted, other)
 
   claim figure % unit == 0
@@ -166,7 +171,7 @@ pub proof fn rounded_is_closest(odds: Odds, accepted: Int, unit: Int, other: Int
 }
 
 spec fn is_bound(odds: Odds, bound: Curve, stride: Int) -> Bool {
-  odds.is_valid()
+  is_of_a_plan(odds)
     and bound.usual == odds.usual
     and bound.highest_bill == odds.highest_bill()
     and stride >= 1
@@ -185,7 +190,7 @@ proof fn bound_is_below(odds: Odds, bound: Curve, stride: Int, amount: Int) {
 }
 
 proof fn there_is_a_lowest(odds: Odds, accepted: Int) {
-  require odds.is_valid(), accepted >= 0
+  require is_of_a_plan(odds), accepted >= 0
   claim is_lowest_amount(odds, accepted, lowest_amount(odds, accepted))
 
   amounts = range_list(odds.usual, odds.highest_bill())
@@ -220,8 +225,8 @@ proof fn bound_promises_no_more(
 
 // A figure and its risk depend only on the usual cost and the hazards.
 pub proof fn alike_plans_promise_alike(a: Odds, b: Odds, accepted: Int, unit: Int) {
-  require a.is_valid(),
-    b.is_valid(),
+  require is_of_a_plan(a),
+    is_of_a_plan(b),
     a.usual == b.usual,
     hazards_of(a) == hazards_of(b),
     accepted >= 0

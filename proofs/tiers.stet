@@ -24,24 +24,28 @@ proof fn no_tier_is_lower(hazards: [Hazard], cut: Int, excess: Int) {
 }
 
 proof fn tier_is_sound(hazards: [Hazard], cut: Int) {
-  require are_hazards(hazards), 0 <= cut <= hazards.size
+  require 0 <= cut <= hazards.size
 
   spec small = below(hazards, cut)
-  claim tail.are_overruns(steps_of(small), small.map(hazard => hazard.1), beyond_of(hazards, cut))
+  claim tail.are_overruns(
+    steps_of(small),
+    small.map(hazard => hazard.chance),
+    beyond_of(hazards, cut),
+  )
   claim 0 <= total_of(small) <= total_of(hazards)
 
-  tail.any_late_is_a_risk(hazards[cut..].map(hazard => hazard.1))
+  tail.any_late_is_a_risk(hazards[cut..].map(hazard => hazard.chance))
 }
 
 proof fn table_gives_the_tier(hazards: [Hazard], cut: Int, table: Table, excess: Int) {
-  require are_hazards(hazards), 0 <= cut <= hazards.size, table.is_for(hazards, cut), excess >= 0
+  require 0 <= cut <= hazards.size, table.is_for(hazards, cut), excess >= 0
   claim table.risk_at(excess) == tier_risk(hazards, cut, excess)
 
   small = below(hazards, cut)
   tier_is_sound(hazards, cut)
   tail.fine_risk_at_the_ends(
     steps_of(small),
-    small.map(hazard => hazard.1),
+    small.map(hazard => hazard.chance),
     beyond_of(hazards, cut),
     cut,
     excess / table.step,
@@ -49,7 +53,7 @@ proof fn table_gives_the_tier(hazards: [Hazard], cut: Int, table: Table, excess:
 }
 
 pub proof fn tables_give_the_risk(hazards: [Hazard], tables: [Table], excess: Int) {
-  require are_hazards(hazards), are_tables_of(hazards, tables), excess >= 0
+  require are_tables_of(hazards, tables), excess >= 0
   claim lowest_in(tables, excess) == tiered_risk(hazards, excess)
 
   cuts = cuts_of(hazards)
@@ -68,12 +72,12 @@ proof fn floor_is_below_the_tier(
   table: Table,
   excess: Int,
 ) {
-  require are_hazards(hazards), 0 <= cut <= hazards.size, stride >= 1, excess >= 0
+  require 0 <= cut <= hazards.size, stride >= 1, excess >= 0
   require table.is_floor_for(hazards, cut, stride)
   claim table.risk_at(excess) <= tier_risk(hazards, cut, excess)
 
   small = below(hazards, cut)
-  (steps, chances) = (steps_of(small), small.map(hazard => hazard.1))
+  (steps, chances) = (steps_of(small), small.map(hazard => hazard.chance))
   (step, at) = (excess / step_of(small), excess / table.step)
   tier_is_sound(hazards, cut)
   tail.table_falls(steps, chances, beyond_of(hazards, cut), step, (at + 1) * stride - 1)
@@ -81,7 +85,7 @@ proof fn floor_is_below_the_tier(
 }
 
 pub proof fn floors_are_below(hazards: [Hazard], stride: Int, tables: [Table], excess: Int) {
-  require are_hazards(hazards), stride >= 1, are_floors_of(hazards, stride, tables), excess >= 0
+  require stride >= 1, are_floors_of(hazards, stride, tables), excess >= 0
   claim lowest_in(tables, excess) <= tiered_risk(hazards, excess)
 
   some_tier_gives_the_risk(hazards, excess)
@@ -99,13 +103,16 @@ proof fn step_is_close(hazards: [Hazard]) {
 }
 
 proof fn rounding_is_within_the_loss(hazards: [Hazard]) {
-  require are_hazards(hazards)
   claim every at, hazard in hazards {
-    hazard.0 <= steps_of(hazards)[at] * step_of(hazards) <= hazard.0 + loss_of(hazards)
+    hazard.overrun <= steps_of(hazards)[at] * step_of(hazards) <= hazard.overrun + loss_of(hazards)
   } by {
-    divisor.it_divides_each(hazards.map(other => other.0), at)
+    divisor.it_divides_each(hazards.map(other => other.overrun), at)
     grain = grain_of(hazards)
-    rounding_in_grains(hazard.0, grain, max(total_of(hazards) - 1, 0) / (most_steps * grain) + 1)
+    rounding_in_grains(
+      hazard.overrun,
+      grain,
+      max(total_of(hazards) - 1, 0) / (most_steps * grain) + 1,
+    )
   }
 }
 
@@ -126,12 +133,12 @@ proof fn tier_has_the_same_risk(odds: Odds, cut: Int, amount: Int) {
   spec all = hazards_of(odds)
   spec small = below(all, cut)
 
-  require odds.is_valid(), 0 <= cut <= all.size
+  require is_of_a_plan(odds), 0 <= cut <= all.size
 
   claim tier_odds(odds, cut).true_risk(amount) == odds.true_risk(amount)
   claim is_rounded_up(tier_odds(odds, cut), step_of(small), loss_of(small), steps_of(small))
-  claim tier_odds(odds, cut).chances[all.size - cut..] == small.map(hazard => hazard.1)
-  claim tier_odds(odds, cut).chances[..all.size - cut] == all[cut..].map(hazard => hazard.1)
+  claim tier_odds(odds, cut).chances[all.size - cut..] == small.map(hazard => hazard.chance)
+  claim tier_odds(odds, cut).chances[..all.size - cut] == all[cut..].map(hazard => hazard.chance)
 
   hazards.hazards_are_sound(odds)
   step_is_close(small)
@@ -142,7 +149,7 @@ proof fn tier_has_the_same_risk(odds: Odds, cut: Int, amount: Int) {
 }
 
 pub proof fn tiered_risk_is_never_low(odds: Odds, amount: Int) {
-  require odds.is_valid(), amount >= odds.usual
+  require is_of_a_plan(odds), amount >= odds.usual
   claim odds.true_risk(amount) <= tiered_risk(hazards_of(odds), amount - odds.usual)
 
   (all, excess) = (hazards_of(odds), amount - odds.usual)
@@ -164,9 +171,9 @@ pub proof fn tiered_risk_is_never_low(odds: Odds, amount: Int) {
 proof fn tier_is_close(odds: Odds, cut: Int, total: Int, amount: Int) {
   spec all = hazards_of(odds)
 
-  require odds.is_valid(), odds.overruns.size <= million * million, amount >= odds.usual
+  require is_of_a_plan(odds), odds.overruns.size <= million * million, amount >= odds.usual
   require is_cut(all, cut), total_of(below(all, cut)) <= total
-  require every hazard in all[cut..] { odds.usual + hazard.0 > amount }
+  require every hazard in all[cut..] { odds.usual + hazard.overrun > amount }
 
   claim tiered_risk(all, amount - odds.usual) <= odds.true_risk(amount - odds.slack_for(total)) + 1
 
@@ -189,7 +196,7 @@ proof fn tier_is_close(odds: Odds, cut: Int, total: Int, amount: Int) {
 }
 
 pub proof fn tiered_risk_is_within_the_slack(odds: Odds, amount: Int) {
-  require odds.is_valid(), odds.overruns.size <= million * million, amount >= odds.usual
+  require is_of_a_plan(odds), odds.overruns.size <= million * million, amount >= odds.usual
   claim tiered_risk(hazards_of(odds), amount - odds.usual)
     <= odds.true_risk(amount - odds.slack()) + 1
 
@@ -200,19 +207,19 @@ pub proof fn tiered_risk_is_within_the_slack(odds: Odds, amount: Int) {
 
 // The first hazard that's at least as large as a huge overrun is at a cut.
 pub proof fn huge_overruns_add_no_slack(odds: Odds, huge: Int, amount: Int) {
-  require odds.is_valid(), odds.overruns.size <= million * million
+  require is_of_a_plan(odds), odds.overruns.size <= million * million
   require odds.is_huge(huge), odds.usual <= amount < odds.usual + huge
   claim tiered_risk(hazards_of(odds), amount - odds.usual)
     <= odds.true_risk(amount - odds.slack_for(odds.total_below(huge))) + 1
 
   all = hazards_of(odds)
-  cut = all.find_where(hazard => hazard.0 >= huge) else all.size
+  cut = all.find_where(hazard => hazard.overrun >= huge) else all.size
   hazards.smaller_come_first(odds, huge, cut)
   tier_is_close(odds, cut, odds.total_below(huge), amount)
 }
 
 pub proof fn tiered_risk_falls(hazards: [Hazard], lower: Int, higher: Int) {
-  require are_hazards(hazards), 0 <= lower <= higher
+  require 0 <= lower <= higher
   claim 0 <= tiered_risk(hazards, higher) <= tiered_risk(hazards, lower) <= million
 
   some_tier_gives_the_risk(hazards, lower)
@@ -224,14 +231,14 @@ pub proof fn tiered_risk_falls(hazards: [Hazard], lower: Int, higher: Int) {
 }
 
 proof fn tier_falls(hazards: [Hazard], cut: Int, lower: Int, higher: Int) {
-  require are_hazards(hazards), 0 <= cut <= hazards.size, 0 <= lower <= higher
+  require 0 <= cut <= hazards.size, 0 <= lower <= higher
   claim 0 <= tier_risk(hazards, cut, higher) <= tier_risk(hazards, cut, lower) <= million
 
   small = below(hazards, cut)
   tier_is_sound(hazards, cut)
   tail.table_falls(
     steps_of(small),
-    small.map(hazard => hazard.1),
+    small.map(hazard => hazard.chance),
     beyond_of(hazards, cut),
     lower / step_of(small),
     higher / step_of(small),
@@ -239,30 +246,26 @@ proof fn tier_falls(hazards: [Hazard], cut: Int, lower: Int, higher: Int) {
 }
 
 // Counting in a smaller unit changes no tier's risk.
-pub proof fn tiered_risk_scales(hazards: [Hazard], factor: Int, excess: Int) {
-  require are_hazards(hazards), factor >= 1, excess >= 0
-  claim tiered_risk(scaled(hazards, factor), excess) == tiered_risk(hazards, excess / factor)
+pub proof fn tiered_risk_scales(larger: [Hazard], hazards: [Hazard], factor: Int, excess: Int) {
+  require are_scaled(larger, hazards, factor), factor >= 1, excess >= 0
+  claim tiered_risk(larger, excess) == tiered_risk(hazards, excess / factor)
 
-  larger = scaled(hazards, factor)
   some_tier_gives_the_risk(hazards, excess / factor)
-  tier_scales(hazards, factor, best_cut(hazards, excess / factor), excess)
-  tier_scales(hazards, factor, best_cut(larger, excess), excess)
+  tier_scales(larger, hazards, factor, best_cut(hazards, excess / factor), excess)
+  tier_scales(larger, hazards, factor, best_cut(larger, excess), excess)
   no_tier_is_lower(larger, best_cut(hazards, excess / factor), excess)
 }
 
-proof fn tier_scales(hazards: [Hazard], factor: Int, cut: Int, excess: Int) {
-  require are_hazards(hazards), factor >= 1, 0 <= cut <= hazards.size, excess >= 0
-
-  spec larger = scaled(hazards, factor)
+proof fn tier_scales(larger: [Hazard], hazards: [Hazard], factor: Int, cut: Int, excess: Int) {
+  require are_scaled(larger, hazards, factor), factor >= 1, 0 <= cut <= hazards.size, excess >= 0
   claim is_cut(larger, cut) == is_cut(hazards, cut)
   claim tier_risk(larger, cut, excess) == tier_risk(hazards, cut, excess / factor)
 
   (small, step) = (below(hazards, cut), step_of(below(hazards, cut)))
-  prove below(larger, cut) == scaled(small, factor)
-  total_scales(small, factor)
-  steps_scale(small, factor)
-  prove larger[cut..].map(hazard => hazard.1) == hazards[cut..].map(hazard => hazard.1)
-  prove below(larger, cut).map(hazard => hazard.1) == small.map(hazard => hazard.1)
+  total_scales(below(larger, cut), small, factor)
+  steps_scale(below(larger, cut), small, factor)
+  prove larger[cut..].map(hazard => hazard.chance) == hazards[cut..].map(hazard => hazard.chance)
+  prove below(larger, cut).map(hazard => hazard.chance) == small.map(hazard => hazard.chance)
   if total_of(small) > 0 {
     prove excess / (factor * step) == excess / factor / step
   } else {
@@ -272,39 +275,37 @@ proof fn tier_scales(hazards: [Hazard], factor: Int, cut: Int, excess: Int) {
 }
 
 proof fn tier_is_flat(hazards: [Hazard], cut: Int, excess: Int) {
-  require are_hazards(hazards), 0 <= cut <= hazards.size, excess >= 0
+  require 0 <= cut <= hazards.size, excess >= 0
   require total_of(below(hazards, cut)) <= 0
   claim tier_risk(hazards, cut, excess) == beyond_of(hazards, cut).ceil_div(fine)
 
   small = below(hazards, cut)
-  prove every hazard in small { hazard.0 == 0 }
+  prove every hazard in small { hazard.overrun == 0 }
   tier_is_sound(hazards, cut)
   tail.fine_risk_at_the_ends(
     steps_of(small),
-    small.map(hazard => hazard.1),
+    small.map(hazard => hazard.chance),
     beyond_of(hazards, cut),
     cut,
     excess / step_of(small),
   )
 }
 
-proof fn steps_scale(hazards: [Hazard], factor: Int) {
-  require are_hazards(hazards), factor >= 1
-
-  spec larger = scaled(hazards, factor)
+proof fn steps_scale(larger: [Hazard], hazards: [Hazard], factor: Int) {
+  require are_scaled(larger, hazards, factor), factor >= 1
   claim if total_of(hazards) > 0 { step_of(larger) == factor * step_of(hazards) }
   claim steps_of(larger) == steps_of(hazards)
 
-  overruns = hazards.map(hazard => hazard.0)
+  overruns = hazards.map(hazard => hazard.overrun)
   if total_of(hazards) > 0 {
-    total_scales(hazards, factor)
-    divisor.it_scales(overruns, larger.map(hazard => hazard.0), factor)
+    total_scales(larger, hazards, factor)
+    divisor.it_scales(overruns, larger.map(hazard => hazard.overrun), factor)
     divisor.it_divides_each(overruns, overruns.find_where(overrun => overrun > 0) else 0)
     prove grain_of(larger) == factor * grain_of(hazards)
     quotients_scale(total_of(hazards), most_steps * grain_of(hazards), factor)
     prove step_of(larger) == factor * step_of(hazards)
     prove every at, hazard in hazards { steps_of(larger)[at] == steps_of(hazards)[at] } by {
-      quotients_scale(hazard.0, step_of(hazards), factor)
+      quotients_scale(hazard.overrun, step_of(hazards), factor)
     }
   }
 }
