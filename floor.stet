@@ -7,7 +7,8 @@
 must only panic explicitly
 
 import ./chance { Millionths, million }
-import ./tail { Fine, are_overruns, blended, fine, fine_risk, table_risk }
+import ./hazards { total_of }
+import ./tail { SpecTier, Tier, blended, fine }
 
 part proofs/floor
 
@@ -31,37 +32,37 @@ pub type Stride = Int where 1 <= it <= million
 
 // Returns a risk for each stride, which is no higher than the table's for any step in that stride.
 // Past its end, the bound is `beyond`.
-pub fn risks_of(steps: [Int], chances: [Int], beyond: Fine, stride: Stride) -> List<Millionths> {
-  proved require are_overruns(steps, chances, beyond), all_can_happen(steps, chances)
-  claim every at, risk in result {
-    risk <= table_risk(steps, chances, beyond, (at + 1) * stride - 1)
-  }
+pub fn risks_of(tier: Tier, stride: Stride) -> List<Millionths> {
+  spec exact = tier.as_spec()
+
+  claim every at, risk in result { risk <= exact.risk((at + 1) * stride - 1) }
 
   // Below the steps' total, the risk is more than `beyond`, if only by a hair. Without that, plans
   // that tie on a huge overrun's chance would each seem a millionth safer than the best.
-  least: Millionths = min(beyond / fine + 1, million)
+  least: Millionths = min(tier.beyond / fine + 1, million)
   var risks = List<Millionths>()
 
   // Entry 0 is for a total below 0, and the one at `first` stands for all of those before it.
   var table: List<Rough> = [certain], first: Size = 0
-  lowest = beyond / million
-  for done, overrun in steps {
-    invariant first < table.size and is_floor(steps, chances, beyond, done, stride, table, first)
-    invariant table.size - 1 <= risks.size and risks.size * stride <= steps[..done].sum()
+  lowest = tier.beyond / million
+  for done, hazard in tier.hazards {
+    invariant first < table.size and is_floor(exact, done, stride, table, first)
+    invariant table.size - 1 <= risks.size and risks.size * stride <= total_of(tier.hazards[..done])
+    invariant every risk in risks { risk == least }
 
     spec before = table
     highest = table[first]
-    if overrun >= stride {
-      take_in(edit table, first, overrun / stride, chances[done], lowest)
+    if hazard.overrun >= stride {
+      take_in(edit table, first, hazard.overrun / stride, hazard.chance, lowest)
     }
 
-    proof one_more_overrun(steps, chances, beyond, done, stride, before, table, first)
+    proof one_more_overrun(exact, done, stride, before, table, first)
     first = trim(edit table, first, highest, lowest)
-    risks.grow_by(overrun / stride, least)
+    risks.grow_by(hazard.overrun / stride, least)
   }
 
-  proof floor_is_below(steps, chances, beyond, stride, table, first)
-  proof risk_is_above_beyond(steps, chances, beyond, stride)
+  proof floor_is_below(exact, stride, table, first)
+  proof risk_is_above_beyond(exact, stride)
   for at in 0..table.size - 1 {
     risks[at] = max(table[max(at + 1, first)].ceil_div(million), least)
   }
@@ -100,8 +101,4 @@ fn trim(edit table: List<Rough>, first: Size, highest: Rough, lowest: Rough) -> 
   last = table[first..].find_last_where(risk => risk > lowest + tolerance) else 0
   table.truncate(first + last + 1)
   first + (table[first + 1..].find_where(risk => risk < highest - tolerance) else last)
-}
-
-pub spec fn all_can_happen(steps: [Int], chances: [Int]) -> Bool {
-  every at, overrun in steps { overrun == 0 or (chances.get(at) else 0) > 0 }
 }

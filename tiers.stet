@@ -12,7 +12,7 @@ import ./divisor { common_divisor }
 import ./floor { Stride }
 import ./hazards { Hazard, are_scaled, hazards_of, is_of_a_plan, odds_with, total_of, total_scales }
 import ./odds { Odds }
-import ./tail { Fine, any_late, fine, is_rounded_up, table_risk }
+import ./tail { SpecTier, Step, Tier, any_late, fine, is_rounded_up }
 
 part proofs/tiers
 
@@ -25,11 +25,6 @@ const huge_ratio = 10
 
 // How far an amount is above the usual cost. This may not fit in an Int, if that cost is negative.
 pub type Excess = i128 where 0 <= it < 1 << 64
-
-type Step = Int where it >= 1
-
-// The hazards before a cut, in whole steps, and the chance of any that's past it.
-data Tier { step: Step, steps: List<Int>, chances: List<Int>, beyond: Fine }
 
 pub data Table {
   // A stride of several steps may not fit in an Int.
@@ -44,7 +39,7 @@ pub fn tables_of(hazards: [Hazard]) -> List<Table> {
   proved require total_of(hazards) < 1 << 64
   claim are_tables_of(hazards, result)
 
-  find_cuts(hazards).map(cut => table_of(hazards, cut))
+  find_cuts(hazards).map(cut => table_of(tier_of(hazards, cut)))
 }
 
 // Quick stand-ins for those tables, whose risks are never higher.
@@ -52,7 +47,7 @@ pub fn floors_of(hazards: [Hazard], stride: Stride) -> List<Table> {
   proved require total_of(hazards) < 1 << 64
   claim are_floors_of(hazards, stride, result)
 
-  find_cuts(hazards).map(cut => floor_of(hazards, cut, stride))
+  find_cuts(hazards).map(cut => floor_of(tier_of(hazards, cut), stride))
 }
 
 // The position of each huge overrun, and then the end. The hazards are in ascending order.
@@ -72,40 +67,30 @@ fn find_cuts(hazards: [Hazard]) -> List<Size> {
   cuts
 }
 
-fn table_of(hazards: [Hazard], cut: Size) -> Table {
-  proved require total_of(hazards) < 1 << 64, cut <= hazards.size
-  claim result.is_for(hazards, cut)
+fn table_of(tier: Tier) -> Table {
+  claim result.is_for(tier.as_spec())
 
-  Tier { step, steps, chances, beyond } = tier_of(hazards, cut)
-  Table { step, risks: tail.risks_of(steps, chances, beyond), beyond: beyond.ceil_div(fine) }
+  Table { step: tier.step, risks: tail.risks_of(tier), beyond: tier.beyond.ceil_div(fine) }
 }
 
-fn floor_of(hazards: [Hazard], cut: Size, stride: Stride) -> Table {
-  proved require total_of(hazards) < 1 << 64, cut <= hazards.size
-  claim result.is_floor_for(hazards, cut, stride)
+fn floor_of(tier: Tier, stride: Stride) -> Table {
+  claim result.is_floor_for(tier.as_spec(), stride)
 
-  Tier { step, steps, chances, beyond } = tier_of(hazards, cut)
-  risks = floor.risks_of(steps, chances, beyond, stride)
-  Table { step: i128(step) * stride, risks, beyond: beyond.ceil_div(fine) }
+  risks = floor.risks_of(tier, stride)
+  Table { step: i128(tier.step) * stride, risks, beyond: tier.beyond.ceil_div(fine) }
 }
 
 fn tier_of(hazards: [Hazard], cut: Size) -> Tier {
   proved require total_of(hazards) < 1 << 64, cut <= hazards.size
-  claim result.step == step_of(below(hazards, cut))
-    and result.steps == steps_of(below(hazards, cut))
-  claim result.chances == below(hazards, cut).map(hazard => hazard.chance)
-  claim result.beyond == beyond_of(hazards, cut)
-  claim tail.are_overruns(result.steps, result.chances, result.beyond)
-  claim floor.all_can_happen(result.steps, result.chances)
+  claim result.as_spec() == tier_at(hazards, cut)
 
   small = hazards[..cut]
   step = find_step(small)
   prove small == below(hazards, cut)
   Tier {
     step,
-    steps: small.map(hazard => hazard.overrun.ceil_div(step)),
-    chances: small.map(hazard => hazard.chance),
-    beyond: tail.risk_of_any(hazards[cut..].map(hazard => hazard.chance)),
+    hazards: small.map(hazard => Hazard { ..hazard, overrun: hazard.overrun.ceil_div(step) }),
+    beyond: tail.risk_of_any(hazards[cut..]),
   }
 }
 
@@ -143,14 +128,15 @@ pub spec fn are_tables_of(hazards: [Hazard], tables: [Table]) -> Bool {
   opaque
 
   cuts = cuts_of(hazards)
-  tables.size == cuts.size and every at, table in tables { table.is_for(hazards, cuts[at]) }
+  tables.size == cuts.size
+    and every at, table in tables { table.is_for(tier_at(hazards, cuts[at])) }
 }
 
-spec fn Table.is_for(self, hazards: [Hazard], cut: Int) -> Bool {
-  @step == step_of(below(hazards, cut))
-    and @beyond == beyond_of(hazards, cut).ceil_div(fine)
-    and @risks.size == steps_of(below(hazards, cut)).sum()
-    and every at, risk in @risks { risk == risk_of_steps(hazards, cut, at) }
+spec fn Table.is_for(self, tier: SpecTier) -> Bool {
+  @step == tier.step
+    and @beyond == tier.beyond.ceil_div(fine)
+    and @risks.size == total_of(tier.hazards)
+    and every at, risk in @risks { risk == tier.risk(at) }
 }
 
 pub spec fn are_floors_of(hazards: [Hazard], stride: Int, tables: [Table]) -> Bool {
@@ -158,13 +144,13 @@ pub spec fn are_floors_of(hazards: [Hazard], stride: Int, tables: [Table]) -> Bo
 
   cuts = cuts_of(hazards)
   tables.size == cuts.size
-    and every at, table in tables { table.is_floor_for(hazards, cuts[at], stride) }
+    and every at, table in tables { table.is_floor_for(tier_at(hazards, cuts[at]), stride) }
 }
 
-spec fn Table.is_floor_for(self, hazards: [Hazard], cut: Int, stride: Int) -> Bool {
-  @step == step_of(below(hazards, cut)) * stride
-    and @beyond == beyond_of(hazards, cut).ceil_div(fine)
-    and every at, risk in @risks { risk <= risk_of_steps(hazards, cut, (at + 1) * stride - 1) }
+spec fn Table.is_floor_for(self, tier: SpecTier, stride: Int) -> Bool {
+  @step == tier.step * stride
+    and @beyond == tier.beyond.ceil_div(fine)
+    and every at, risk in @risks { risk <= tier.risk((at + 1) * stride - 1) }
 }
 
 // The lowest risk that any tier gives for an amount that's this far above the usual cost.
@@ -197,19 +183,20 @@ spec fn is_cut(hazards: [Hazard], cut: Int) -> Bool {
 spec fn tier_risk(hazards: [Hazard], cut: Int, excess: Int) -> Int {
   opaque
 
-  risk_of_steps(hazards, cut, excess / step_of(below(hazards, cut)))
+  tier = tier_at(hazards, cut)
+  tier.risk(excess / tier.step)
 }
 
-spec fn risk_of_steps(hazards: [Hazard], cut: Int, at: Int) -> Int {
+spec fn tier_at(hazards: [Hazard], cut: Int) -> SpecTier {
   small = below(hazards, cut)
-  table_risk(steps_of(small), small.map(hazard => hazard.chance), beyond_of(hazards, cut), at)
+  SpecTier {
+    step: step_of(small),
+    hazards: in_steps(small),
+    beyond: any_late(hazards[small.size..].map(hazard => hazard.chance)),
+  }
 }
 
 spec fn below(hazards: [Hazard], cut: Int) -> [Hazard] { hazards[..cut.clamp(0, hazards.size)] }
-
-spec fn beyond_of(hazards: [Hazard], cut: Int) -> Int {
-  any_late(hazards[cut.clamp(0, hazards.size)..].map(hazard => hazard.chance))
-}
 
 spec fn step_of(hazards: [Hazard]) -> Int {
   opaque
@@ -223,6 +210,6 @@ spec fn grain_of(hazards: [Hazard]) -> Int {
   max(common_divisor(hazards.map(hazard => hazard.overrun)), 1)
 }
 
-spec fn steps_of(hazards: [Hazard]) -> [Int] {
-  hazards.map(hazard => hazard.overrun.ceil_div(step_of(hazards)))
+spec fn in_steps(hazards: [Hazard]) -> [Hazard] {
+  hazards.map(hazard => Hazard { ..hazard, overrun: hazard.overrun.ceil_div(step_of(hazards)) })
 }

@@ -3,19 +3,9 @@
 part of floor
 
 // Each entry from `first` on is a lower bound, once the first `count` overruns have been taken in.
-spec fn is_floor(
-  steps: [Int],
-  chances: [Int],
-  beyond: Int,
-  count: Int,
-  stride: Int,
-  table: [Rough],
-  first: Int,
-) -> Bool {
+spec fn is_floor(tier: SpecTier, count: Int, stride: Int, table: [Rough], first: Int) -> Bool {
   every at, risk in table {
-    if at >= first {
-      risk * million <= fine_risk(steps, chances, beyond, count, at * stride - 1)
-    }
+    if at >= first { risk * million <= tier.fine_risk(count, at * stride - 1) }
   }
 }
 
@@ -63,88 +53,71 @@ proof fn blend_keeps_below(chance: Int, if_late: Int, if_not: Int, fine_late: In
 }
 
 proof fn one_more_overrun(
-  steps: [Int],
-  chances: [Int],
-  beyond: Int,
+  tier: SpecTier,
   done: Int,
   stride: Int,
   before: [Rough],
   after: [Rough],
   first: Int,
 ) {
-  spec lowest = beyond / million
+  spec lowest = tier.beyond / million
+  spec hazard = tier.hazards[done]
 
-  require are_overruns(steps, chances, beyond), 0 <= done < steps.size, stride >= 1
-  require 0 <= first < before.size, is_floor(steps, chances, beyond, done, stride, before, first)
-  require if steps[done] >= stride {
-    is_taken_in(before, first, steps[done] / stride, chances[done], lowest, after)
+  require 0 <= done < tier.hazards.size, stride >= 1
+  require 0 <= first < before.size, is_floor(tier, done, stride, before, first)
+  require if hazard.overrun >= stride {
+    is_taken_in(before, first, hazard.overrun / stride, hazard.chance, lowest, after)
   } else {
     after == before
   }
 
-  claim is_floor(steps, chances, beyond, done + 1, stride, after, first)
+  claim is_floor(tier, done + 1, stride, after, first)
 
   prove every at in first..after.size {
-    after[at] * million <= fine_risk(steps, chances, beyond, done + 1, at * stride - 1)
+    after[at] * million <= tier.fine_risk(done + 1, at * stride - 1)
   } by {
-    from = max(at - steps[done] / stride, first)
+    from = max(at - hazard.overrun / stride, first)
     (here, there) = (at * stride - 1, from * stride - 1)
-    tail.fine_risk_at_the_ends(steps, chances, beyond, done, here)
-    tail.fine_risk_falls(steps, chances, beyond, done, here - steps[done], there)
-    tail.fine_risk_falls(steps, chances, beyond, done, here - steps[done], here)
+    tail.fine_risk_at_the_ends(tier, done, here)
+    tail.fine_risk_falls(tier, done, here - hazard.overrun, there)
+    tail.fine_risk_falls(tier, done, here - hazard.overrun, here)
     blend_keeps_below(
-      chances[done],
+      hazard.chance,
       entry(before, lowest, from),
       entry(before, lowest, at),
-      fine_risk(steps, chances, beyond, done, here - steps[done]),
-      fine_risk(steps, chances, beyond, done, here),
+      tier.fine_risk(done, here - hazard.overrun),
+      tier.fine_risk(done, here),
     )
   }
 }
 
-proof fn floor_is_below(
-  steps: [Int],
-  chances: [Int],
-  beyond: Int,
-  stride: Int,
-  table: [Rough],
-  first: Int,
-) {
-  require are_overruns(steps, chances, beyond), stride >= 1, 0 <= first < table.size
-  require is_floor(steps, chances, beyond, steps.size, stride, table, first)
+proof fn floor_is_below(tier: SpecTier, stride: Int, table: [Rough], first: Int) {
+  require stride >= 1, 0 <= first < table.size
+  require is_floor(tier, tier.hazards.size, stride, table, first)
   claim every at in 0..table.size - 1 {
-    table[max(at + 1, first)].ceil_div(million)
-      <= table_risk(steps, chances, beyond, (at + 1) * stride - 1)
+    table[max(at + 1, first)].ceil_div(million) <= tier.risk((at + 1) * stride - 1)
   } by {
     from = max(at + 1, first)
-    tail.fine_risk_falls(
-      steps,
-      chances,
-      beyond,
-      steps.size,
-      (at + 1) * stride - 1,
-      from * stride - 1,
-    )
+    tail.fine_risk_falls(tier, tier.hazards.size, (at + 1) * stride - 1, from * stride - 1)
   }
 }
 
-proof fn risk_is_above_beyond(steps: [Int], chances: [Int], beyond: Int, stride: Int) {
-  require are_overruns(steps, chances, beyond), all_can_happen(steps, chances), stride >= 1
-  claim every at in 0..steps.sum() / stride {
-    min(beyond / fine + 1, million) <= table_risk(steps, chances, beyond, (at + 1) * stride - 1)
+proof fn risk_is_above_beyond(tier: SpecTier, stride: Int) {
+  require stride >= 1
+  claim every at in 0..total_of(tier.hazards) / stride {
+    min(tier.beyond / fine + 1, million) <= tier.risk((at + 1) * stride - 1)
   } by {
-    fine_risk_is_above_beyond(steps, chances, beyond, steps.size, (at + 1) * stride - 1)
+    fine_risk_is_above_beyond(tier, tier.hazards.size, (at + 1) * stride - 1)
   }
 }
 
-proof fn fine_risk_is_above_beyond(steps: [Int], chances: [Int], beyond: Int, count: Int, at: Int) {
-  require are_overruns(steps, chances, beyond), all_can_happen(steps, chances)
-  require 0 <= count <= steps.size, at < steps[..count].sum()
-  claim fine_risk(steps, chances, beyond, count, at) >= min(beyond + 1, million * fine)
+proof fn fine_risk_is_above_beyond(tier: SpecTier, count: Int, at: Int) {
+  require 0 <= count <= tier.hazards.size, at < total_of(tier.hazards[..count])
+  claim tier.fine_risk(count, at) >= min(tier.beyond + 1, million * fine)
 
   if count > 0 {
     last = count - 1
-    fine_risk_is_above_beyond(steps, chances, beyond, last, at - steps[last])
-    tail.fine_risk_at_the_ends(steps, chances, beyond, last, at)
+    fine_risk_is_above_beyond(tier, last, at - tier.hazards[last].overrun)
+    tail.fine_risk_at_the_ends(tier, last, at)
   }
 }

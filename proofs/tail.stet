@@ -7,107 +7,77 @@ spec fn entry(table: [Fine], beyond: Int, at: Int) -> Int {
   if at < 0 { certain } else if at < table.size { table[at] } else { beyond }
 }
 
-spec fn is_taken_in(before: [Fine], steps: Int, chance: Int, beyond: Int, after: [Fine]) -> Bool {
-  after.size == before.size + steps and every at in 0..after.size {
-    after[at] == blended(chance, entry(before, beyond, at - steps), entry(before, beyond, at))
+spec fn is_taken_in(before: [Fine], hazard: Hazard, beyond: Int, after: [Fine]) -> Bool {
+  after.size == before.size + hazard.overrun and every at in 0..after.size {
+    after[at] == blended(
+      hazard.chance,
+      entry(before, beyond, at - hazard.overrun),
+      entry(before, beyond, at),
+    )
   }
 }
 
-pub proof fn fine_risk_at_the_ends(steps: [Int], chances: [Int], beyond: Int, count: Int, at: Int) {
-  require are_overruns(steps, chances, beyond), 0 <= count <= steps.size
-  claim beyond <= fine_risk(steps, chances, beyond, count, at) <= certain
-  claim if at < 0 { fine_risk(steps, chances, beyond, count, at) == certain }
-  claim if at >= steps[..count].sum() { fine_risk(steps, chances, beyond, count, at) == beyond }
+pub proof fn fine_risk_at_the_ends(tier: SpecTier, count: Int, at: Int) {
+  require 0 <= count <= tier.hazards.size
+  claim tier.beyond <= tier.fine_risk(count, at) <= certain
+  claim if at < 0 { tier.fine_risk(count, at) == certain }
+  claim if at >= total_of(tier.hazards[..count]) { tier.fine_risk(count, at) == tier.beyond }
 
   if count > 0 {
-    left = at - steps[count - 1]
-    fine_risk_at_the_ends(steps, chances, beyond, count - 1, left)
-    fine_risk_at_the_ends(steps, chances, beyond, count - 1, at)
+    left = at - tier.hazards[count - 1].overrun
+    fine_risk_at_the_ends(tier, count - 1, left)
+    fine_risk_at_the_ends(tier, count - 1, at)
   }
 }
 
-proof fn entry_is_fine_risk(
-  steps: [Int],
-  chances: [Int],
-  beyond: Int,
-  done: Int,
-  table: [Fine],
-  at: Int,
-) {
-  require are_overruns(steps, chances, beyond),
-    0 <= done <= steps.size,
-    table.size == steps[..done].sum()
-  require every i, risk in table { risk == fine_risk(steps, chances, beyond, done, i) }
-  claim entry(table, beyond, at) == fine_risk(steps, chances, beyond, done, at)
+proof fn entry_is_fine_risk(tier: SpecTier, done: Int, table: [Fine], at: Int) {
+  require 0 <= done <= tier.hazards.size, table.size == total_of(tier.hazards[..done])
+  require every i, risk in table { risk == tier.fine_risk(done, i) }
+  claim entry(table, tier.beyond, at) == tier.fine_risk(done, at)
 
-  fine_risk_at_the_ends(steps, chances, beyond, done, at)
+  fine_risk_at_the_ends(tier, done, at)
 }
 
-proof fn one_more_overrun(
-  steps: [Int],
-  chances: [Int],
-  beyond: Int,
-  done: Int,
-  before: [Fine],
-  after: [Fine],
-) {
-  require are_overruns(steps, chances, beyond),
-    0 <= done < steps.size,
-    before.size == steps[..done].sum()
-  require every at, risk in before { risk == fine_risk(steps, chances, beyond, done, at) }
-  require if steps[done] > 0 {
-    is_taken_in(before, steps[done], chances[done], beyond, after)
+proof fn one_more_overrun(tier: SpecTier, done: Int, before: [Fine], after: [Fine]) {
+  require 0 <= done < tier.hazards.size, before.size == total_of(tier.hazards[..done])
+  require every at, risk in before { risk == tier.fine_risk(done, at) }
+  require if tier.hazards[done].overrun > 0 {
+    is_taken_in(before, tier.hazards[done], tier.beyond, after)
   } else {
     after == before
   }
 
-  claim every at in 0..after.size {
-    after[at] == fine_risk(steps, chances, beyond, done + 1, at)
-  } by {
-    entry_is_fine_risk(steps, chances, beyond, done, before, at - steps[done])
-    entry_is_fine_risk(steps, chances, beyond, done, before, at)
+  claim every at in 0..after.size { after[at] == tier.fine_risk(done + 1, at) } by {
+    entry_is_fine_risk(tier, done, before, at - tier.hazards[done].overrun)
+    entry_is_fine_risk(tier, done, before, at)
   }
 }
 
-pub proof fn any_late_is_a_risk(chances: [Int]) {
-  require are_chances(chances.size, chances)
-  claim 0 <= any_late(chances) <= certain
-
-  if chances.size > 0 { any_late_is_a_risk(chances[..chances.size - 1]) }
+// The tier has the last of the overruns, each rounded up to a whole number of steps by at most
+// `loss`. Those before them count as above any number.
+pub spec fn is_rounded_up(odds: Odds, tier: SpecTier, loss: Int) -> Bool {
+  endless = odds.overruns.size - tier.hazards.size
+  odds.is_valid()
+    and loss >= 0
+    and endless >= 0
+    and tier.beyond == any_late(odds.chances[..endless])
+    and every at, hazard in tier.hazards {
+      hazard.chance == odds.chances[endless + at]
+        and odds.overruns[endless + at]
+          <= hazard.overrun * tier.step
+          <= odds.overruns[endless + at] + loss
+    }
 }
 
-// The last of the overruns have each been rounded up to a whole number of steps, by at most `loss`.
-// Those before them count as above any number.
-pub spec fn is_rounded_up(odds: Odds, step: Int, loss: Int, steps: [Int]) -> Bool {
-  endless = odds.overruns.size - steps.size
-  odds.is_valid() and step >= 1 and loss >= 0 and endless >= 0 and every at in 0..steps.size {
-    steps[at] >= 0
-      and odds.overruns[endless + at] <= steps[at] * step <= odds.overruns[endless + at] + loss
-  }
-}
+pub proof fn table_is_never_low(odds: Odds, tier: SpecTier, loss: Int, at: Int, amount: Int) {
+  require is_rounded_up(odds, tier, loss), odds.usual + at * tier.step <= amount
+  claim odds.true_risk(amount) <= tier.risk(at)
 
-// `fine_risk` for the steps of some odds that are rounded up.
-spec fn rounded_risk(odds: Odds, steps: [Int], count: Int, at: Int) -> Int {
-  endless = (odds.chances.size - steps.size).clamp(0, odds.chances.size)
-  fine_risk(steps, odds.chances[endless..], any_late(odds.chances[..endless]), count, at)
-}
-
-pub proof fn table_is_never_low(
-  odds: Odds,
-  step: Int,
-  loss: Int,
-  steps: [Int],
-  at: Int,
-  amount: Int,
-) {
-  require is_rounded_up(odds, step, loss, steps), odds.usual + at * step <= amount
-  claim odds.true_risk(amount) <= rounded_risk(odds, steps, steps.size, at).ceil_div(fine)
-
-  fine_risk_is_never_low(odds, step, loss, steps, steps.size, at, amount)
+  fine_risk_is_never_low(odds, tier, loss, tier.hazards.size, at, amount)
   rounding_keeps_above(
     odds.weight_above(odds.overruns.size, amount),
     million.power(odds.overruns.size),
-    rounded_risk(odds, steps, steps.size, at),
+    tier.fine_risk(tier.hazards.size, at),
   )
 }
 
@@ -141,33 +111,32 @@ proof fn any_late_is_never_low(odds: Odds, count: Int, amount: Int) {
 
 proof fn fine_risk_is_never_low(
   odds: Odds,
-  step: Int,
+  tier: SpecTier,
   loss: Int,
-  steps: [Int],
   count: Int,
   at: Int,
   amount: Int,
 ) {
-  spec taken = odds.overruns.size - steps.size + count
+  spec taken = odds.overruns.size - tier.hazards.size + count
 
-  require is_rounded_up(odds, step, loss, steps), 0 <= count <= steps.size
-  require odds.usual + at * step <= amount
+  require is_rounded_up(odds, tier, loss), 0 <= count <= tier.hazards.size
+  require odds.usual + at * tier.step <= amount
 
   claim odds.weight_above(taken, amount) * certain
-    <= rounded_risk(odds, steps, count, at) * million.power(taken)
+    <= tier.fine_risk(count, at) * million.power(taken)
 
   if count > 0 {
     (last, element) = (count - 1, taken - 1)
-    (fewer, left) = (at - steps[last], amount - odds.overruns[element])
-    fine_risk_is_never_low(odds, step, loss, steps, last, at, amount)
-    fine_risk_is_never_low(odds, step, loss, steps, last, fewer, left)
+    (fewer, left) = (at - tier.hazards[last].overrun, amount - odds.overruns[element])
+    fine_risk_is_never_low(odds, tier, loss, last, at, amount)
+    fine_risk_is_never_low(odds, tier, loss, last, fewer, left)
     blend_keeps_above(
       odds.chances[element],
       million.power(element),
       odds.weight_above(element, left),
       odds.weight_above(element, amount),
-      rounded_risk(odds, steps, last, fewer),
-      rounded_risk(odds, steps, last, at),
+      tier.fine_risk(last, fewer),
+      tier.fine_risk(last, at),
     )
   } else if at >= 0 {
     any_late_is_never_low(odds, taken, amount)
@@ -199,17 +168,17 @@ proof fn blend_keeps_above(
 
 // The amount is lower than the entry's by all that rounding can have added to the overruns, and
 // each overrun that counts as above any number would break it alone.
-pub proof fn table_is_close(odds: Odds, step: Int, loss: Int, steps: [Int], at: Int, amount: Int) {
-  require is_rounded_up(odds, step, loss, steps), odds.overruns.size <= million * million
-  require amount + steps.size * loss < odds.usual + (at + 1) * step
-  require each_breaks(odds, odds.overruns.size - steps.size, amount)
-  claim rounded_risk(odds, steps, steps.size, at).ceil_div(fine) <= odds.true_risk(amount) + 1
+pub proof fn table_is_close(odds: Odds, tier: SpecTier, loss: Int, at: Int, amount: Int) {
+  require is_rounded_up(odds, tier, loss), odds.overruns.size <= million * million
+  require amount + tier.hazards.size * loss < odds.usual + (at + 1) * tier.step
+  require each_breaks(odds, odds.overruns.size - tier.hazards.size, amount)
+  claim tier.risk(at) <= odds.true_risk(amount) + 1
 
-  fine_risk_is_close(odds, step, loss, steps, steps.size, at, amount)
+  fine_risk_is_close(odds, tier, loss, tier.hazards.size, at, amount)
   rounding_keeps_close(
     odds.weight_above(odds.overruns.size, amount),
     million.power(odds.overruns.size),
-    rounded_risk(odds, steps, steps.size, at),
+    tier.fine_risk(tier.hazards.size, at),
     odds.overruns.size,
   )
 }
@@ -251,34 +220,33 @@ proof fn any_late_is_close(odds: Odds, count: Int, amount: Int) {
 // Each overrun adds at most one fine unit.
 proof fn fine_risk_is_close(
   odds: Odds,
-  step: Int,
+  tier: SpecTier,
   loss: Int,
-  steps: [Int],
   count: Int,
   at: Int,
   amount: Int,
 ) {
-  spec taken = odds.overruns.size - steps.size + count
+  spec taken = odds.overruns.size - tier.hazards.size + count
 
-  require is_rounded_up(odds, step, loss, steps), 0 <= count <= steps.size
-  require amount + count * loss < odds.usual + (at + 1) * step
-  require each_breaks(odds, odds.overruns.size - steps.size, amount)
+  require is_rounded_up(odds, tier, loss), 0 <= count <= tier.hazards.size
+  require amount + count * loss < odds.usual + (at + 1) * tier.step
+  require each_breaks(odds, odds.overruns.size - tier.hazards.size, amount)
 
-  claim (rounded_risk(odds, steps, count, at) - taken) * million.power(taken)
+  claim (tier.fine_risk(count, at) - taken) * million.power(taken)
     <= odds.weight_above(taken, amount) * certain
 
   if count > 0 {
     (last, element) = (count - 1, taken - 1)
-    (fewer, left) = (at - steps[last], amount - odds.overruns[element])
-    fine_risk_is_close(odds, step, loss, steps, last, at, amount)
-    fine_risk_is_close(odds, step, loss, steps, last, fewer, left)
+    (fewer, left) = (at - tier.hazards[last].overrun, amount - odds.overruns[element])
+    fine_risk_is_close(odds, tier, loss, last, at, amount)
+    fine_risk_is_close(odds, tier, loss, last, fewer, left)
     blend_keeps_close(
       odds.chances[element],
       million.power(element),
       odds.weight_above(element, left),
       odds.weight_above(element, amount),
-      rounded_risk(odds, steps, last, fewer),
-      rounded_risk(odds, steps, last, at),
+      tier.fine_risk(last, fewer),
+      tier.fine_risk(last, at),
       element,
     )
   } else if at >= 0 {
@@ -309,33 +277,38 @@ proof fn blend_keeps_close(
   )
 }
 
-pub proof fn table_falls(steps: [Int], chances: [Int], beyond: Int, lower: Int, higher: Int) {
-  require are_overruns(steps, chances, beyond), lower <= higher
-  claim 0
-    <= table_risk(steps, chances, beyond, higher)
-    <= table_risk(steps, chances, beyond, lower)
-    <= million
+pub proof fn table_falls(tier: SpecTier, lower: Int, higher: Int) {
+  require lower <= higher
+  claim 0 <= tier.risk(higher) <= tier.risk(lower) <= million
 
-  fine_risk_falls(steps, chances, beyond, steps.size, lower, higher)
-  fine_risk_at_the_ends(steps, chances, beyond, steps.size, lower)
-  fine_risk_at_the_ends(steps, chances, beyond, steps.size, higher)
+  fine_risk_falls(tier, tier.hazards.size, lower, higher)
+  fine_risk_at_the_ends(tier, tier.hazards.size, lower)
+  fine_risk_at_the_ends(tier, tier.hazards.size, higher)
 }
 
-pub proof fn fine_risk_falls(
-  steps: [Int],
-  chances: [Int],
-  beyond: Int,
-  count: Int,
-  lower: Int,
-  higher: Int,
-) {
-  require are_overruns(steps, chances, beyond), 0 <= count <= steps.size, lower <= higher
-  claim fine_risk(steps, chances, beyond, count, higher)
-    <= fine_risk(steps, chances, beyond, count, lower)
+pub proof fn fine_risk_falls(tier: SpecTier, count: Int, lower: Int, higher: Int) {
+  require 0 <= count <= tier.hazards.size, lower <= higher
+  claim tier.fine_risk(count, higher) <= tier.fine_risk(count, lower)
 
   if count > 0 {
     last = count - 1
-    fine_risk_falls(steps, chances, beyond, last, lower, higher)
-    fine_risk_falls(steps, chances, beyond, last, lower - steps[last], higher - steps[last])
+    fine_risk_falls(tier, last, lower, higher)
+    fine_risk_falls(
+      tier,
+      last,
+      lower - tier.hazards[last].overrun,
+      higher - tier.hazards[last].overrun,
+    )
+  }
+}
+
+// A table is the same whatever a step stands for.
+pub proof fn steps_change_no_risk(a: SpecTier, b: SpecTier, count: Int, at: Int) {
+  require a.hazards == b.hazards, a.beyond == b.beyond, 0 <= count <= a.hazards.size
+  claim a.fine_risk(count, at) == b.fine_risk(count, at)
+
+  if count > 0 {
+    steps_change_no_risk(a, b, count - 1, at)
+    steps_change_no_risk(a, b, count - 1, at - a.hazards[count - 1].overrun)
   }
 }

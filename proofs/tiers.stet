@@ -23,33 +23,11 @@ proof fn no_tier_is_lower(hazards: [Hazard], cut: Int, excess: Int) {
   prove cuts_of(hazards).has(cut)
 }
 
-proof fn tier_is_sound(hazards: [Hazard], cut: Int) {
-  require 0 <= cut <= hazards.size
+proof fn table_gives_the_tier(tier: SpecTier, table: Table, excess: Int) {
+  require table.is_for(tier), excess >= 0
+  claim table.risk_at(excess) == tier.risk(excess / tier.step)
 
-  spec small = below(hazards, cut)
-  claim tail.are_overruns(
-    steps_of(small),
-    small.map(hazard => hazard.chance),
-    beyond_of(hazards, cut),
-  )
-  claim 0 <= total_of(small) <= total_of(hazards)
-
-  tail.any_late_is_a_risk(hazards[cut..].map(hazard => hazard.chance))
-}
-
-proof fn table_gives_the_tier(hazards: [Hazard], cut: Int, table: Table, excess: Int) {
-  require 0 <= cut <= hazards.size, table.is_for(hazards, cut), excess >= 0
-  claim table.risk_at(excess) == tier_risk(hazards, cut, excess)
-
-  small = below(hazards, cut)
-  tier_is_sound(hazards, cut)
-  tail.fine_risk_at_the_ends(
-    steps_of(small),
-    small.map(hazard => hazard.chance),
-    beyond_of(hazards, cut),
-    cut,
-    excess / table.step,
-  )
+  tail.fine_risk_at_the_ends(tier, tier.hazards.size, excess / tier.step)
 }
 
 pub proof fn tables_give_the_risk(hazards: [Hazard], tables: [Table], excess: Int) {
@@ -61,27 +39,16 @@ pub proof fn tables_give_the_risk(hazards: [Hazard], tables: [Table], excess: In
   prove every at, table in tables {
     table.risk_at(excess) == tier_risk(hazards, cuts[at], excess)
   } by {
-    table_gives_the_tier(hazards, cuts[at], table, excess)
+    table_gives_the_tier(tier_at(hazards, cuts[at]), table, excess)
   }
 }
 
-proof fn floor_is_below_the_tier(
-  hazards: [Hazard],
-  cut: Int,
-  stride: Int,
-  table: Table,
-  excess: Int,
-) {
-  require 0 <= cut <= hazards.size, stride >= 1, excess >= 0
-  require table.is_floor_for(hazards, cut, stride)
-  claim table.risk_at(excess) <= tier_risk(hazards, cut, excess)
+proof fn floor_is_below_the_tier(tier: SpecTier, stride: Int, table: Table, excess: Int) {
+  require table.is_floor_for(tier, stride), stride >= 1, excess >= 0
+  claim table.risk_at(excess) <= tier.risk(excess / tier.step)
 
-  small = below(hazards, cut)
-  (steps, chances) = (steps_of(small), small.map(hazard => hazard.chance))
-  (step, at) = (excess / step_of(small), excess / table.step)
-  tier_is_sound(hazards, cut)
-  tail.table_falls(steps, chances, beyond_of(hazards, cut), step, (at + 1) * stride - 1)
-  tail.fine_risk_at_the_ends(steps, chances, beyond_of(hazards, cut), cut, step)
+  tail.table_falls(tier, excess / tier.step, (excess / table.step + 1) * stride - 1)
+  tail.fine_risk_at_the_ends(tier, tier.hazards.size, excess / tier.step)
 }
 
 pub proof fn floors_are_below(hazards: [Hazard], stride: Int, tables: [Table], excess: Int) {
@@ -91,7 +58,7 @@ pub proof fn floors_are_below(hazards: [Hazard], stride: Int, tables: [Table], e
   some_tier_gives_the_risk(hazards, excess)
   cut = best_cut(hazards, excess)
   at = cuts_of(hazards).find_where(other => other == cut) else 0
-  floor_is_below_the_tier(hazards, cut, stride, tables[at], excess)
+  floor_is_below_the_tier(tier_at(hazards, cut), stride, tables[at], excess)
 }
 
 // The most that rounding adds to an overrun.
@@ -104,7 +71,9 @@ proof fn step_is_close(hazards: [Hazard]) {
 
 proof fn rounding_is_within_the_loss(hazards: [Hazard]) {
   claim every at, hazard in hazards {
-    hazard.overrun <= steps_of(hazards)[at] * step_of(hazards) <= hazard.overrun + loss_of(hazards)
+    hazard.overrun
+      <= in_steps(hazards)[at].overrun * step_of(hazards)
+      <= hazard.overrun + loss_of(hazards)
   } by {
     divisor.it_divides_each(hazards.map(other => other.overrun), at)
     grain = grain_of(hazards)
@@ -136,13 +105,12 @@ proof fn tier_has_the_same_risk(odds: Odds, cut: Int, amount: Int) {
   require is_of_a_plan(odds), 0 <= cut <= all.size
 
   claim tier_odds(odds, cut).true_risk(amount) == odds.true_risk(amount)
-  claim is_rounded_up(tier_odds(odds, cut), step_of(small), loss_of(small), steps_of(small))
-  claim tier_odds(odds, cut).chances[all.size - cut..] == small.map(hazard => hazard.chance)
-  claim tier_odds(odds, cut).chances[..all.size - cut] == all[cut..].map(hazard => hazard.chance)
+  claim is_rounded_up(tier_odds(odds, cut), tier_at(all, cut), loss_of(small))
 
   hazards.hazards_are_sound(odds)
   step_is_close(small)
   rounding_is_within_the_loss(small)
+  prove tier_odds(odds, cut).chances[..all.size - cut] == all[cut..].map(hazard => hazard.chance)
   prove all == small + all[cut..]
   prove is_permutation(all[cut..] + small, small + all[cut..])
   hazards.any_order_has_the_same_risk(odds, all[cut..] + small, amount)
@@ -155,14 +123,13 @@ pub proof fn tiered_risk_is_never_low(odds: Odds, amount: Int) {
   (all, excess) = (hazards_of(odds), amount - odds.usual)
   some_tier_gives_the_risk(all, excess)
   cut = best_cut(all, excess)
-  step = step_of(below(all, cut))
+  tier = tier_at(all, cut)
   tier_has_the_same_risk(odds, cut, amount)
   tail.table_is_never_low(
     tier_odds(odds, cut),
-    step,
+    tier,
     loss_of(below(all, cut)),
-    steps_of(below(all, cut)),
-    excess / step,
+    excess / tier.step,
     amount,
   )
 }
@@ -178,7 +145,7 @@ proof fn tier_is_close(odds: Odds, cut: Int, total: Int, amount: Int) {
   claim tiered_risk(all, amount - odds.usual) <= odds.true_risk(amount - odds.slack_for(total)) + 1
 
   excess = amount - odds.usual
-  step = step_of(below(all, cut))
+  tier = tier_at(all, cut)
   lower = amount - odds.slack_for(total)
   hazards.hazards_are_sound(odds)
   no_tier_is_lower(all, cut, excess)
@@ -187,10 +154,9 @@ proof fn tier_is_close(odds: Odds, cut: Int, total: Int, amount: Int) {
   prove 0 <= cut * loss_of(below(all, cut)) <= odds.slack_for(total)
   tail.table_is_close(
     tier_odds(odds, cut),
-    step,
+    tier,
     loss_of(below(all, cut)),
-    steps_of(below(all, cut)),
-    excess / step,
+    excess / tier.step,
     lower,
   )
 }
@@ -234,15 +200,8 @@ proof fn tier_falls(hazards: [Hazard], cut: Int, lower: Int, higher: Int) {
   require 0 <= cut <= hazards.size, 0 <= lower <= higher
   claim 0 <= tier_risk(hazards, cut, higher) <= tier_risk(hazards, cut, lower) <= million
 
-  small = below(hazards, cut)
-  tier_is_sound(hazards, cut)
-  tail.table_falls(
-    steps_of(small),
-    small.map(hazard => hazard.chance),
-    beyond_of(hazards, cut),
-    lower / step_of(small),
-    higher / step_of(small),
-  )
+  tier = tier_at(hazards, cut)
+  tail.table_falls(tier, lower / tier.step, higher / tier.step)
 }
 
 // Counting in a smaller unit changes no tier's risk.
@@ -265,8 +224,13 @@ proof fn tier_scales(larger: [Hazard], hazards: [Hazard], factor: Int, cut: Int,
   total_scales(below(larger, cut), small, factor)
   steps_scale(below(larger, cut), small, factor)
   prove larger[cut..].map(hazard => hazard.chance) == hazards[cut..].map(hazard => hazard.chance)
-  prove below(larger, cut).map(hazard => hazard.chance) == small.map(hazard => hazard.chance)
   if total_of(small) > 0 {
+    tail.steps_change_no_risk(
+      tier_at(larger, cut),
+      tier_at(hazards, cut),
+      cut,
+      excess / factor / step,
+    )
     prove excess / (factor * step) == excess / factor / step
   } else {
     tier_is_flat(hazards, cut, excess / factor)
@@ -277,24 +241,17 @@ proof fn tier_scales(larger: [Hazard], hazards: [Hazard], factor: Int, cut: Int,
 proof fn tier_is_flat(hazards: [Hazard], cut: Int, excess: Int) {
   require 0 <= cut <= hazards.size, excess >= 0
   require total_of(below(hazards, cut)) <= 0
-  claim tier_risk(hazards, cut, excess) == beyond_of(hazards, cut).ceil_div(fine)
+  claim tier_risk(hazards, cut, excess) == tier_at(hazards, cut).beyond.ceil_div(fine)
 
-  small = below(hazards, cut)
-  prove every hazard in small { hazard.overrun == 0 }
-  tier_is_sound(hazards, cut)
-  tail.fine_risk_at_the_ends(
-    steps_of(small),
-    small.map(hazard => hazard.chance),
-    beyond_of(hazards, cut),
-    cut,
-    excess / step_of(small),
-  )
+  tier = tier_at(hazards, cut)
+  prove every hazard in below(hazards, cut) { hazard.overrun == 0 }
+  tail.fine_risk_at_the_ends(tier, cut, excess / tier.step)
 }
 
 proof fn steps_scale(larger: [Hazard], hazards: [Hazard], factor: Int) {
   require are_scaled(larger, hazards, factor), factor >= 1
   claim if total_of(hazards) > 0 { step_of(larger) == factor * step_of(hazards) }
-  claim steps_of(larger) == steps_of(hazards)
+  claim in_steps(larger) == in_steps(hazards)
 
   overruns = hazards.map(hazard => hazard.overrun)
   if total_of(hazards) > 0 {
@@ -304,7 +261,7 @@ proof fn steps_scale(larger: [Hazard], hazards: [Hazard], factor: Int) {
     prove grain_of(larger) == factor * grain_of(hazards)
     quotients_scale(total_of(hazards), most_steps * grain_of(hazards), factor)
     prove step_of(larger) == factor * step_of(hazards)
-    prove every at, hazard in hazards { steps_of(larger)[at] == steps_of(hazards)[at] } by {
+    prove every at, hazard in hazards { in_steps(larger)[at] == in_steps(hazards)[at] } by {
       quotients_scale(hazard.overrun, step_of(hazards), factor)
     }
   }
