@@ -170,7 +170,7 @@ Bounds can't help where the best plans at most thresholds tie or nearly tie. Tha
 
 With large plans, `choose_up_to` can take a call or two for each level. Picking 10,000 of 20,000 took about 17,000 calls for every level, and 24 for the last alone.
 
-Risks come from a table of up to about 100,000 equal steps, to which each overrun is rounded up (tail.stet). The steps are a multiple of the overruns' common divisor, and the overruns below each huge one get a finer table of their own (tiers.stet). Choosing by risk first tries each candidate with a table that rounds down, and skips the entries where the risk has all but stopped changing (floor.stet).
+Risks come from a table of up to about 100,000 equal steps, to which each overrun is rounded up (tail.stet). The steps are a multiple of the overruns' common divisor, and the overruns below each huge one get a finer table of their own (tiers.stet). Choosing by risk first tries each candidate with a table that rounds down, and skips the entries where the risk has all but stopped changing (floor_table.stet).
 
 ## What's proved
 These hold for any solver that doesn't itself call this package, including one that keeps state or uses ports. Those about a result are for calls that return one.

@@ -209,7 +209,7 @@ test "choosing by risk follows the levels' calls, and keeps the first of the bes
 }
 
 // Risky elements tend to be cheaper, and one in eight has an overrun that may be huge.
-test "ruling plans out by their bounds changes no choice" (seed: u64, accepted: Millionths) {
+test "ruling plans out by their floors changes no choice" (seed: u64, accepted: Millionths) {
   var rng = random.new(seed)
   estimates = List.filled_by(12, _ => {
     overrun = rng.below(1_000)

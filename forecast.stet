@@ -4,7 +4,7 @@ must only panic explicitly
 
 import ./chance { BadChance, Millionths, are_chances, check_chances, checked_risk, million }
 import ./curve { Curve }
-import ./floor { Stride }
+import ./floor_table { Stride }
 import ./hazards { Hazard, hazards_of, is_of_a_plan, total_of }
 import ./largest { largest_total }
 import ./odds { Odds, odds_of_plan }

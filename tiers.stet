@@ -9,7 +9,7 @@ must only panic explicitly
 
 import ./chance { Millionths, million }
 import ./divisor { common_divisor }
-import ./floor { Stride }
+import ./floor_table { Stride }
 import ./hazards { Hazard, are_scaled, hazards_of, is_of_a_plan, odds_with, total_of, total_scales }
 import ./odds { Odds }
 import ./tail { SpecTier, Step, Tier, any_late, fine, is_rounded_up }
@@ -42,7 +42,7 @@ pub fn tables_of(hazards: [Hazard]) -> List<Table> {
   find_cuts(hazards).map(cut => table_of(tier_of(hazards, cut)))
 }
 
-// Quick stand-ins for those tables, whose risks are never higher.
+// A floor under each of those tables.
 pub fn floors_of(hazards: [Hazard], stride: Stride) -> List<Table> {
   proved require total_of(hazards) < 1 << 64
   claim are_floors_of(hazards, stride, result)
@@ -76,7 +76,7 @@ fn table_of(tier: Tier) -> Table {
 fn floor_of(tier: Tier, stride: Stride) -> Table {
   claim result.is_floor_for(tier.as_spec(), stride)
 
-  risks = floor.risks_of(tier, stride)
+  risks = floor_table.floors_of(tier, stride)
   Table { step: i128(tier.step) * stride, risks, beyond: tier.beyond.ceil_div(fine) }
 }
 

@@ -1,15 +1,15 @@
-// The lemmas that keep the bound below the table.
+// The lemmas that keep the floor below the table.
 
-part of floor
+part of floor_table
 
-// Each entry from `first` on is a lower bound, once the first `count` overruns have been taken in.
+// Each entry from `first` on is a floor, once the first `count` overruns have been absorbed.
 spec fn is_floor(tier: SpecTier, count: Int, stride: Int, table: [Rough], first: Int) -> Bool {
   every at, risk in table {
     if at >= first { risk * million <= tier.fine_risk(count, at * stride - 1) }
   }
 }
 
-spec fn entry(table: [Rough], lowest: Int, at: Int) -> Int {
+spec fn rough_entry(table: [Rough], lowest: Int, at: Int) -> Int {
   if 0 <= at < table.size { table[at] } else { lowest }
 }
 
@@ -21,7 +21,7 @@ spec fn blended_down(chance: Int, if_late: Int, if_not: Int) -> Int {
   if_not + ((if_late - if_not) * chance).floor_div(whole_chance)
 }
 
-spec fn is_taken_in(
+spec fn is_absorbed(
   before: [Rough],
   first: Int,
   strides: Int,
@@ -32,8 +32,8 @@ spec fn is_taken_in(
   after.size == before.size + strides and every at in max(first, 0)..after.size {
     after[at] == blended_down(
       binary_chance(chance),
-      entry(before, lowest, max(at - strides, first)),
-      entry(before, lowest, at),
+      rough_entry(before, lowest, max(at - strides, first)),
+      rough_entry(before, lowest, at),
     )
   }
 }
@@ -52,7 +52,7 @@ proof fn blend_keeps_below(chance: Int, if_late: Int, if_not: Int, fine_late: In
   }
 }
 
-proof fn one_more_overrun(
+proof fn absorbing_keeps_the_floor(
   tier: SpecTier,
   done: Int,
   stride: Int,
@@ -66,7 +66,7 @@ proof fn one_more_overrun(
   require 0 <= done < tier.hazards.size, stride >= 1
   require 0 <= first < before.size, is_floor(tier, done, stride, before, first)
   require if hazard.overrun >= stride {
-    is_taken_in(before, first, hazard.overrun / stride, hazard.chance, lowest, after)
+    is_absorbed(before, first, hazard.overrun / stride, hazard.chance, lowest, after)
   } else {
     after == before
   }
@@ -83,8 +83,8 @@ proof fn one_more_overrun(
     tail.fine_risk_falls(tier, done, here - hazard.overrun, here)
     blend_keeps_below(
       hazard.chance,
-      entry(before, lowest, from),
-      entry(before, lowest, at),
+      rough_entry(before, lowest, from),
+      rough_entry(before, lowest, at),
       tier.fine_risk(done, here - hazard.overrun),
       tier.fine_risk(done, here),
     )
