@@ -9,7 +9,7 @@ must only panic explicitly
 
 import ./chance { Millionths, million }
 import ./hazards { total_of }
-import ./tail { SpecTier, Tier, blended, fine }
+import ./tail { Excess, SpecTier, Tier, blended, fine }
 
 part proofs/floor_table
 
@@ -18,22 +18,46 @@ const rough_certainty = million * million
 
 type Rough = Int where 0 <= it <= rough_certainty
 
-// A chance is rounded down to a binary fraction, which saves a division for each rough_entry.
+// A chance is rounded down to a binary fraction, which saves a division for each entry.
 const chance_bits = 40
 const whole_chance = 1 << chance_bits
 
 type BinaryChance = Int where 0 <= it <= whole_chance
 
-// An rough_entry that's this close to the risk at either end of the table is left out from then on.
-// That lowers the floor by so little that it's nearly always right to the millionth.
+// An entry that's this close to the risk at either end of the table is left out from then on. That
+// lowers the floor by so little that it's nearly always right to the millionth.
 const tolerance = 64
 
 // How many steps are counted as one.
 pub type Stride = Int where 1 <= it <= million
 
+pub type FloorTable {
+  // The width of a stride, which may not fit in an Int.
+  width: i128,
+  floors: List<Millionths>,
+  beyond: Millionths,
+} where width >= 1
+
+pub fn FloorTable.new(tier: Tier, stride: Stride) -> FloorTable {
+  claim result.is_below(tier.as_spec())
+
+  FloorTable {
+    width: i128(tier.step) * stride,
+    floors: floors_of(tier, stride),
+    beyond: tier.beyond.ceil_div(fine),
+  }
+}
+
+pub fn FloorTable.floor(self, excess: Excess) -> Millionths {
+  claim result == @floor_at(excess)
+
+  at = excess / @width
+  if at < @floors.size { @floors[Int(at)] } else { @beyond }
+}
+
 // Returns a floor for each stride, which is no higher than the risk of any step in that stride.
 // Past its end, the floor is `beyond`.
-pub fn floors_of(tier: Tier, stride: Stride) -> List<Millionths> {
+fn floors_of(tier: Tier, stride: Stride) -> List<Millionths> {
   spec exact = tier.as_spec()
 
   claim every at, floor in result { floor <= exact.risk((at + 1) * stride - 1) }
@@ -103,4 +127,15 @@ fn trim(edit table: List<Rough>, first: Size, highest: Rough, lowest: Rough) -> 
   last = table[first..].find_last_where(entry => entry > lowest + tolerance) else 0
   table.truncate(first + last + 1)
   first + (table[first + 1..].find_where(entry => entry < highest - tolerance) else last)
+}
+
+pub spec fn FloorTable.floor_at(self, excess: Int) -> Int {
+  @floors.get(excess / @width) else @beyond
+}
+
+pub spec fn FloorTable.is_below(self, tier: SpecTier) -> Bool {
+  stride = @width / tier.step
+  @width == tier.step * stride
+    and @beyond == tier.beyond.ceil_div(fine)
+    and every at, floor in @floors { floor <= tier.risk((at + 1) * stride - 1) }
 }

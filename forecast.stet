@@ -2,23 +2,27 @@
 
 must only panic explicitly
 
+import ./bisect { first_passing }
 import ./chance { BadChance, Millionths, are_chances, check_chances, checked_risk, million }
-import ./curve { Curve }
-import ./floor_table { Stride }
-import ./hazards { Hazard, hazards_of, is_of_a_plan, total_of }
+import ./hazards { hazards_of, highest_bill, is_of_a_plan }
 import ./largest { largest_total }
 import ./odds { Odds, odds_of_plan }
 import ./plan { Plan }
-import ./tiers { Table, are_floors_of, are_tables_of, tiered_risk }
+import ./tiers { Table, are_tables_of, tiered_risk }
 import ./unit { BadUnit, Unit, checked_unit, round_to, rounded_to }
 
 part proofs/forecast
 
 // A plan's risks. Making one takes the time, and asking it about an amount takes almost none.
-pub type Forecast { plan: Plan, pub readonly odds: ProofOnly<Odds>, curve: Curve }
+pub type Forecast {
+  plan: Plan,
+  pub readonly odds: ProofOnly<Odds>,
+  highest_bill: Int,
+  tables: List<Table>,
+}
   claim is_of_a_plan(@odds) and @odds.usual == @plan.usual_cost and @odds.overruns == @plan.overruns
-  claim @curve.usual == @odds.usual and @curve.highest_bill == @odds.highest_bill()
-  claim are_tables_of(hazards_of(@odds), @curve.tables)
+  claim @highest_bill == @odds.highest_bill()
+  claim are_tables_of(hazards_of(@odds), @tables)
 
 // An amount to quote, the risk that the bill is above it, and the lowest level of caution at which
 // the plan's worst cost is at least that amount, or is the cost with every overrun.
@@ -45,18 +49,9 @@ pub fn of_checked(plan: Plan, chances: [Int]) -> Forecast {
   Forecast {
     plan,
     odds: proof_only(exact),
-    curve: curve_of(plan, ascending, tiers.tables_of(ascending)),
+    highest_bill: highest_bill(plan.usual_cost, ascending),
+    tables: tiers.tables_of(ascending),
   }
-}
-
-fn curve_of(plan: Plan, ascending: [Hazard], take tables: List<Table>) -> Curve {
-  proved require 0 <= total_of(ascending) <= Int.max_value() - plan.usual_cost
-  claim result.usual == plan.usual_cost
-    and result.highest_bill == plan.usual_cost + total_of(ascending)
-  claim result.tables == old tables
-
-  total = ascending.sum(hazard => i128(hazard.overrun))
-  Curve { usual: plan.usual_cost, highest_bill: Int(plan.usual_cost + total), tables }
 }
 
 // The chance that the bill is above `amount`, in millionths. It's never understated.
@@ -82,8 +77,12 @@ pub fn Forecast.risk(self, amount: Int) -> Millionths {
   proof stated_risk_is_never_low(@odds, amount)
   proof stated_risk_is_within_the_slack(@odds, amount)
   proof huge_overruns_add_no_slack(@odds, amount)
-  proof curve_gives_the_risk(self, amount)
-  @curve.risk(amount)
+  proof @odds.true_risk_at_the_ends(amount)
+  if amount < @plan.usual_cost { return million }
+  if amount >= @highest_bill { return 0 }
+  excess = i128(amount) - @plan.usual_cost
+  proof tiers.tables_give_the_risk(hazards_of(@odds), @tables, excess)
+  tiers.lowest_risk(@tables, excess)
 }
 
 // The lowest amount, from the usual cost up, whose risk is at most `accepted` millionths.
@@ -106,8 +105,8 @@ pub fn promise_of(forecast: Forecast, accepted: Millionths) -> Promise {
 
   plan = forecast.plan
   proof highest_bill_is_a_cost(plan, forecast.odds)
-  amount = forecast.curve.first_accepted(accepted)
-  proof curve_gives_the_risk(forecast, amount)
+  amount =
+    first_passing(plan.usual_cost, forecast.highest_bill, bill => forecast.risk(bill) <= accepted)
   proof first_accepted_is_lowest(forecast.odds, accepted, amount)
   proof lowest_is_unique(forecast.odds, accepted, amount)
   Promise { amount, risk: forecast.risk(amount), level: level_covering(plan, amount) }
@@ -146,43 +145,6 @@ pub fn rounded_promise_of(forecast: Forecast, accepted: Millionths, unit: Unit) 
   // No level covers a figure that's above the cost with every overrun.
   covered = min(amount, plan.worst_cost(plan.elements.size))
   Promise { amount, risk: forecast.risk(amount), level: level_covering(plan, covered) }
-}
-
-// Each bound is closer than the one before, and slower. The last is nearly always exact.
-const strides: List<Stride> = [256, 16, 4, 1]
-
-// Whether the plan's figure is sure to be above `amount`, or the same with more than `risk`. For a
-// large plan this takes a small part of a forecast's time. If it's false, only a forecast can tell.
-pub fn is_sure_to_exceed(
-  plan: Plan,
-  chances: [Int],
-  accepted: Millionths,
-  unit: Unit,
-  amount: Int,
-  risk: Int,
-) -> Bool {
-  spec exact = odds_of_plan(plan, chances)
-  spec figure = rounded_amount(exact, accepted, unit)
-
-  proved require are_chances(chances.size, chances)
-  proved require every element in plan.elements { 0 <= element < chances.size }
-  claim if result {
-    figure > amount or (figure == amount and stated_risk(exact, figure) > risk)
-  }
-
-  ascending = hazards.ascending(plan, chances)
-  proof hazards.hazards_are_sound(exact)
-  proof highest_bill_is_a_cost(plan, exact)
-  for stride in strides {
-    bound = curve_of(plan, ascending, tiers.floors_of(ascending, stride))
-    unrounded = bound.first_accepted(accepted)
-    least = round_to(unit, unrounded, may_go_down: accepted == million)
-    proof bound_promises_no_more(exact, bound, stride, accepted, unit, unrounded)
-    proof bound_is_below(exact, bound, stride, least)
-    if (least, Int(bound.risk(least))) > (amount, risk) { return true }
-  }
-
-  false
 }
 
 fn level_covering(plan: Plan, amount: Int) -> Size {

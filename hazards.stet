@@ -30,6 +30,14 @@ pub fn ascending(plan: Plan, chances: [Int]) -> List<Hazard> {
   found
 }
 
+// The highest bill that can occur, which leaves out the overruns that have no chance.
+pub fn highest_bill(usual_cost: Int, hazards: [Hazard]) -> Int {
+  proved require usual_cost + total_of(hazards) <= Int.max_value()
+  claim result == usual_cost + total_of(hazards)
+
+  Int(usual_cost + hazards.sum(hazard => i128(hazard.overrun)))
+}
+
 pub spec fn hazards_of(odds: Odds) -> [Hazard] { in_order(as_given(odds)) }
 
 // The hazards in the plan's order.

@@ -4,9 +4,11 @@ must only panic explicitly
 
 import ./candidates { Candidate, Candidates, are_average }
 import ./chance { Millionths, are_chances, million }
+import ./floor { Floor }
+import ./floor_table { Stride }
 import ./forecast { Promise, rounded_amount, stated_risk }
 import ./hazards
-import ./odds { Odds, odds_of }
+import ./odds { Odds, odds_of, odds_of_plan }
 import ./plan { BadPlan, Estimate, Plan }
 import ./search { levels_up_to, usual_costs }
 import ./solver { answers, ask, can_return, has_answered }
@@ -68,9 +70,7 @@ fn best_of(
     // A plan that was returned later has to have a lower risk to win with the same figure.
     candidate = order[at]
     risk = best.promise.risk - Int(candidate.call > call)
-    if forecast.is_sure_to_exceed(
-      candidate.plan, chances, accepted, unit, best.promise.amount, risk,
-    ) {
+    if is_sure_to_exceed(candidate.plan, chances, accepted, unit, best.promise.amount, risk) {
       continue
     }
 
@@ -95,6 +95,39 @@ fn scattered(returned: Candidates) -> List<Candidate> {
     candidate => Int(u32.wrap(returned.calls - 1 - candidate.call) *% 2_654_435_769)
   )
   order
+}
+
+// Each of these gives a floor that's closer than the one before, and slower. The last is nearly
+// always exact.
+const strides: List<Stride> = [256, 16, 4, 1]
+
+// Whether the plan's figure is sure to be above `amount`, or the same with more than `risk`. For a
+// large plan this takes a small part of a forecast's time. If it's false, only a forecast can tell.
+fn is_sure_to_exceed(
+  plan: Plan,
+  chances: [Int],
+  accepted: Millionths,
+  unit: Unit,
+  amount: Int,
+  risk: Int,
+) -> Bool {
+  spec exact = odds_of_plan(plan, chances)
+  spec figure = rounded_amount(exact, accepted, unit)
+
+  proved require are_chances(chances.size, chances)
+  proved require every element in plan.elements { 0 <= element < chances.size }
+  claim if result {
+    figure > amount or (figure == amount and stated_risk(exact, figure) > risk)
+  }
+
+  ascending = hazards.ascending(plan, chances)
+  for stride in strides {
+    floor = Floor(proof_only(exact), plan, ascending, stride)
+    least = floor.least_figure(accepted, unit)
+    if (least, Int(floor.least_risk(least))) > (amount, risk) { return true }
+  }
+
+  false
 }
 
 fn quote_for(

@@ -19,6 +19,9 @@ const certain = million * fine
 
 pub type Fine = Int where 0 <= it <= certain
 
+// How far an amount is above the usual cost. This may not fit in an Int, if that cost is negative.
+pub type Excess = i128 where 0 <= it < 1 << 64
+
 pub type Step = Int where it >= 1
 
 // What one table is made from. The hazards' overruns are counted in whole steps. There may also be

@@ -9,10 +9,9 @@ must only panic explicitly
 
 import ./chance { Millionths, million }
 import ./divisor { common_divisor }
-import ./floor_table { Stride }
 import ./hazards { Hazard, are_scaled, hazards_of, is_of_a_plan, odds_with, total_of, total_scales }
 import ./odds { Odds }
-import ./tail { SpecTier, Step, Tier, any_late, fine, is_rounded_up }
+import ./tail { Excess, SpecTier, Step, Tier, any_late, fine, is_rounded_up }
 
 part proofs/tiers
 
@@ -23,17 +22,14 @@ const most_steps = 100_000
 // An overrun is huge if it's over this many times the total of the smaller ones.
 const huge_ratio = 10
 
-// How far an amount is above the usual cost. This may not fit in an Int, if that cost is negative.
-pub type Excess = i128 where 0 <= it < 1 << 64
-
+// A tier's stated risks, which are never too low.
 pub data Table {
-  // A stride of several steps may not fit in an Int.
-  step: i128,
+  step: Step,
   // The risk of the usual cost, of one step more, of two, and so on.
   risks: List<Millionths>,
   // The risk of any amount past those, which only an overrun past the cut can break.
   beyond: Millionths,
-} where step >= 1
+}
 
 pub fn tables_of(hazards: [Hazard]) -> List<Table> {
   proved require total_of(hazards) < 1 << 64
@@ -42,16 +38,8 @@ pub fn tables_of(hazards: [Hazard]) -> List<Table> {
   find_cuts(hazards).map(cut => table_of(tier_of(hazards, cut)))
 }
 
-// A floor under each of those tables.
-pub fn floors_of(hazards: [Hazard], stride: Stride) -> List<Table> {
-  proved require total_of(hazards) < 1 << 64
-  claim are_floors_of(hazards, stride, result)
-
-  find_cuts(hazards).map(cut => floor_of(tier_of(hazards, cut), stride))
-}
-
 // The position of each huge overrun, and then the end. The hazards are in ascending order.
-fn find_cuts(hazards: [Hazard]) -> List<Size> {
+pub fn find_cuts(hazards: [Hazard]) -> List<Size> {
   claim result == cuts_of(hazards)
 
   var cuts = List<Size>(), total: i128 = 0
@@ -73,14 +61,7 @@ fn table_of(tier: Tier) -> Table {
   Table { step: tier.step, risks: tail.risks_of(tier), beyond: tier.beyond.ceil_div(fine) }
 }
 
-fn floor_of(tier: Tier, stride: Stride) -> Table {
-  claim result.is_floor_for(tier.as_spec(), stride)
-
-  risks = floor_table.floors_of(tier, stride)
-  Table { step: i128(tier.step) * stride, risks, beyond: tier.beyond.ceil_div(fine) }
-}
-
-fn tier_of(hazards: [Hazard], cut: Size) -> Tier {
+pub fn tier_of(hazards: [Hazard], cut: Size) -> Tier {
   proved require total_of(hazards) < 1 << 64, cut <= hazards.size
   claim result.as_spec() == tier_at(hazards, cut)
 
@@ -139,20 +120,6 @@ spec fn Table.is_for(self, tier: SpecTier) -> Bool {
     and every at, risk in @risks { risk == tier.risk(at) }
 }
 
-pub spec fn are_floors_of(hazards: [Hazard], stride: Int, tables: [Table]) -> Bool {
-  opaque
-
-  cuts = cuts_of(hazards)
-  tables.size == cuts.size
-    and every at, table in tables { table.is_floor_for(tier_at(hazards, cuts[at]), stride) }
-}
-
-spec fn Table.is_floor_for(self, tier: SpecTier, stride: Int) -> Bool {
-  @step == tier.step * stride
-    and @beyond == tier.beyond.ceil_div(fine)
-    and every at, risk in @risks { risk <= tier.risk((at + 1) * stride - 1) }
-}
-
 // The lowest risk that any tier gives for an amount that's this far above the usual cost.
 pub spec fn tiered_risk(hazards: [Hazard], excess: Int) -> Int {
   opaque
@@ -171,7 +138,7 @@ spec fn lowest_of(risks: [Int]) -> Int {
   if risks.size == 1 { last } else { min(lowest_of(risks[..risks.size - 1]), last) }
 }
 
-spec fn cuts_of(hazards: [Hazard]) -> [Int] {
+pub spec fn cuts_of(hazards: [Hazard]) -> [Int] {
   range_list(0, hazards.size + 1).filter(cut => is_cut(hazards, cut))
 }
 
@@ -187,7 +154,7 @@ spec fn tier_risk(hazards: [Hazard], cut: Int, excess: Int) -> Int {
   tier.risk(excess / tier.step)
 }
 
-spec fn tier_at(hazards: [Hazard], cut: Int) -> SpecTier {
+pub spec fn tier_at(hazards: [Hazard], cut: Int) -> SpecTier {
   small = below(hazards, cut)
   SpecTier {
     step: step_of(small),

@@ -121,3 +121,12 @@ proof fn fine_risk_is_above_beyond(tier: SpecTier, count: Int, at: Int) {
     tail.fine_risk_at_the_ends(tier, last, at)
   }
 }
+
+pub proof fn floor_is_below_the_tier(tier: SpecTier, table: FloorTable, excess: Int) {
+  require table.is_below(tier), excess >= 0
+  claim table.floor_at(excess) <= tier.risk(excess / tier.step)
+
+  stride = table.width / tier.step
+  tail.table_falls(tier, excess / tier.step, (excess / table.width + 1) * stride - 1)
+  tail.fine_risk_at_the_ends(tier, tier.hazards.size, excess / tier.step)
+}

@@ -11,7 +11,7 @@ proof fn all_overruns_are_the_largest(overruns: [Int]) {
   claim largest_total(overruns, overruns.size) == overruns.sum()
 }
 
-proof fn highest_bill_is_a_cost(plan: Plan, odds: Odds) {
+pub proof fn highest_bill_is_a_cost(plan: Plan, odds: Odds) {
   require odds.is_valid(), odds.usual == plan.usual_cost, odds.overruns == plan.overruns
   claim plan.usual_cost <= odds.highest_bill() <= plan.worst_cost(plan.overruns.size)
 
@@ -19,18 +19,7 @@ proof fn highest_bill_is_a_cost(plan: Plan, odds: Odds) {
   possible_is_within(odds)
 }
 
-proof fn curve_gives_the_risk(forecast: Forecast, amount: Int) {
-  claim forecast.curve.risk_at(amount) == stated_risk(forecast.odds, amount)
-
-  odds = forecast.odds
-  stated_risk_is_never_low(odds, amount)
-  odds.true_risk_at_the_ends(amount)
-  if amount >= odds.usual {
-    tiers.tables_give_the_risk(hazards_of(odds), forecast.curve.tables, amount - odds.usual)
-  }
-}
-
-proof fn stated_risk_is_never_low(odds: Odds, amount: Int) {
+pub proof fn stated_risk_is_never_low(odds: Odds, amount: Int) {
   require is_of_a_plan(odds)
   claim odds.true_risk(amount) <= stated_risk(odds, amount)
 
@@ -170,25 +159,6 @@ pub proof fn rounded_is_closest(odds: Odds, accepted: Int, unit: Int, other: Int
   if other <= down { stated_risk_falls(odds, other, down) }
 }
 
-spec fn is_bound(odds: Odds, bound: Curve, stride: Int) -> Bool {
-  is_of_a_plan(odds)
-    and bound.usual == odds.usual
-    and bound.highest_bill == odds.highest_bill()
-    and stride >= 1
-    and are_floors_of(hazards_of(odds), stride, bound.tables)
-}
-
-proof fn bound_is_below(odds: Odds, bound: Curve, stride: Int, amount: Int) {
-  require is_bound(odds, bound, stride)
-  claim bound.risk_at(amount) <= stated_risk(odds, amount)
-
-  stated_risk_is_never_low(odds, amount)
-  odds.true_risk_at_the_ends(amount)
-  if amount >= odds.usual {
-    tiers.floors_are_below(hazards_of(odds), stride, bound.tables, amount - odds.usual)
-  }
-}
-
 proof fn there_is_a_lowest(odds: Odds, accepted: Int) {
   require is_of_a_plan(odds), accepted >= 0
   claim is_lowest_amount(odds, accepted, lowest_amount(odds, accepted))
@@ -201,25 +171,16 @@ proof fn there_is_a_lowest(odds: Odds, accepted: Int) {
   }
 }
 
-proof fn bound_promises_no_more(
-  odds: Odds,
-  bound: Curve,
-  stride: Int,
-  accepted: Int,
-  unit: Int,
-  unrounded: Int,
-) {
-  require is_bound(odds, bound, stride),
-    0 <= accepted <= million,
-    unit >= 1,
-    odds.usual <= unrounded
-  require unrounded == odds.usual or bound.risk_at(unrounded - 1) > accepted
-  claim rounded_to(unit, unrounded, accepted == million) <= rounded_amount(odds, accepted, unit)
+// If the amount just below this one is too risky, the figure is no lower than this one rounded.
+pub proof fn figure_is_no_lower(odds: Odds, accepted: Int, unit: Int, amount: Int) {
+  require is_of_a_plan(odds), 0 <= accepted <= million, unit >= 1
+  require Int.min_value() <= odds.usual <= amount, odds.highest_bill() <= Int.max_value()
+  require amount == odds.usual or stated_risk(odds, amount - 1) > accepted
+  claim rounded_to(unit, amount, accepted == million) <= rounded_amount(odds, accepted, unit)
 
   lowest = lowest_amount(odds, accepted)
   there_is_a_lowest(odds, accepted)
-  bound_is_below(odds, bound, stride, unrounded - 1)
-  if lowest < unrounded { stated_risk_falls(odds, lowest, unrounded - 1) }
+  if lowest < amount { stated_risk_falls(odds, lowest, amount - 1) }
   rounding_needs_no_risks(odds, accepted, unit)
 }
 

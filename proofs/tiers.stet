@@ -3,13 +3,13 @@
 part of tiers
 
 // Returns the cut of a tier that gives the lowest risk.
-spec fn best_cut(hazards: [Hazard], excess: Int) -> Int {
+pub spec fn best_cut(hazards: [Hazard], excess: Int) -> Int {
   cuts_of(hazards).first_where(cut => {
     tier_risk(hazards, cut, excess) == tiered_risk(hazards, excess)
   }) else hazards.size
 }
 
-proof fn some_tier_gives_the_risk(hazards: [Hazard], excess: Int) {
+pub proof fn some_tier_gives_the_risk(hazards: [Hazard], excess: Int) {
   spec cut = best_cut(hazards, excess)
   claim is_cut(hazards, cut) and tier_risk(hazards, cut, excess) == tiered_risk(hazards, excess)
 
@@ -41,24 +41,6 @@ pub proof fn tables_give_the_risk(hazards: [Hazard], tables: [Table], excess: In
   } by {
     table_gives_the_tier(tier_at(hazards, cuts[at]), table, excess)
   }
-}
-
-proof fn floor_is_below_the_tier(tier: SpecTier, stride: Int, table: Table, excess: Int) {
-  require table.is_floor_for(tier, stride), stride >= 1, excess >= 0
-  claim table.risk_at(excess) <= tier.risk(excess / tier.step)
-
-  tail.table_falls(tier, excess / tier.step, (excess / table.step + 1) * stride - 1)
-  tail.fine_risk_at_the_ends(tier, tier.hazards.size, excess / tier.step)
-}
-
-pub proof fn floors_are_below(hazards: [Hazard], stride: Int, tables: [Table], excess: Int) {
-  require stride >= 1, are_floors_of(hazards, stride, tables), excess >= 0
-  claim lowest_in(tables, excess) <= tiered_risk(hazards, excess)
-
-  some_tier_gives_the_risk(hazards, excess)
-  cut = best_cut(hazards, excess)
-  at = cuts_of(hazards).find_where(other => other == cut) else 0
-  floor_is_below_the_tier(tier_at(hazards, cut), stride, tables[at], excess)
 }
 
 // The most that rounding adds to an overrun.
