@@ -19,6 +19,12 @@ part proofs/quote
 // A plan, and what it can promise.
 pub data Quote { plan: Frozen<Plan>, promise: Promise }
 
+// The lowest rank wins. That's the lowest figure, then the lower risk, and then the plan that was
+// returned first.
+data Rank { figure: Int, risk: Millionths, call: Size }
+
+Rank is Ordered
+
 // This isn't a Size, so that `Int.max_value()` can stand for every level.
 pub type HighestLevel = Int where it >= 0
 
@@ -39,8 +45,7 @@ pub fn best_quote<E>(
   best_of(proof_only(estimates), returned, chances, accepted, unit)
 }
 
-// Each promise is rounded to the unit. The lowest wins, then the lower risk, and then the plan that
-// was returned first.
+// The candidate with the lowest rank, once each promise is rounded to the unit.
 fn best_of(
   estimates: ProofOnly<List<Estimate>>,
   returned: Candidates,
@@ -67,21 +72,18 @@ fn best_of(
       best.is_ahead_of(call, candidate, estimates, chances, accepted, unit)
     }
 
-    // A plan that was returned later has to have a lower risk to win with the same figure.
     candidate = order[at]
-    risk = best.promise.risk - Int(candidate.call > call)
-    if is_sure_to_exceed(candidate.plan, chances, accepted, unit, best.promise.amount, risk) {
-      continue
-    }
-
+    if is_sure_to_lose(candidate, best.rank(call), chances, accepted, unit) { continue }
     next = quote_for(estimates, candidate.plan, chances, accepted, unit)
-    if (next.promise.amount, Int(next.promise.risk)) <= (best.promise.amount, risk) {
-      (best, call) = (next, candidate.call)
-    }
+    if next.rank(candidate.call) < best.rank(call) { (best, call) = (next, candidate.call) }
   }
 
   proof the_best_kept_is_the_first_best(estimates, returned, chances, accepted, unit, best, call)
   best
+}
+
+fn Quote.rank(self, call: Size) -> Rank {
+  Rank { figure: @promise.amount, risk: @promise.risk, call }
 }
 
 // Each plan that beats the best so far takes a forecast, and a search's answers often get better a
@@ -101,30 +103,31 @@ fn scattered(returned: Candidates) -> List<Candidate> {
 // always exact.
 const strides: List<Stride> = [256, 16, 4, 1]
 
-// Whether the plan's figure is sure to be above `amount`, or the same with more than `risk`. For a
-// large plan this takes a small part of a forecast's time. If it's false, only a forecast can tell.
-fn is_sure_to_exceed(
-  plan: Plan,
+// Whether a floor shows that the candidate ranks behind the best so far. For a large plan this
+// takes a small part of a forecast's time. If it's false, only a forecast can tell.
+fn is_sure_to_lose(
+  candidate: Candidate,
+  best: Rank,
   chances: [Int],
   accepted: Millionths,
   unit: Unit,
-  amount: Int,
-  risk: Int,
 ) -> Bool {
-  spec exact = odds_of_plan(plan, chances)
+  spec exact = odds_of_plan(candidate.plan, chances)
   spec figure = rounded_amount(exact, accepted, unit)
 
   proved require are_chances(chances.size, chances)
-  proved require every element in plan.elements { 0 <= element < chances.size }
+  proved require every element in candidate.plan.elements { 0 <= element < chances.size }
   claim if result {
-    figure > amount or (figure == amount and stated_risk(exact, figure) > risk)
+    (figure, stated_risk(exact, figure), candidate.call) > (best.figure, best.risk, best.call)
   }
 
-  ascending = hazards.ascending(plan, chances)
+  ascending = hazards.ascending(candidate.plan, chances)
   for stride in strides {
-    floor = Floor(proof_only(exact), plan, ascending, stride)
+    floor = Floor(proof_only(exact), candidate.plan, ascending, stride)
     least = floor.least_figure(accepted, unit)
-    if (least, Int(floor.least_risk(least))) > (amount, risk) { return true }
+    if Rank { figure: least, risk: floor.least_risk(least), call: candidate.call } > best {
+      return true
+    }
   }
 
   false
