@@ -87,7 +87,7 @@ fn floors_of(tier: Tier, stride: Stride) -> List<Millionths> {
     floors.grow_by(hazard.overrun / stride, least)
   }
 
-  proof floor_is_below(exact, stride, table, first)
+  proof entries_are_floors(exact, stride, table, first)
   proof risk_is_above_beyond(exact, stride)
   for at in 0..table.size - 1 {
     floors[at] = max(table[max(at + 1, first)].ceil_div(million), least)

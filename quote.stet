@@ -3,7 +3,7 @@
 must only panic explicitly
 
 import ./candidates { Candidate, Candidates, are_average }
-import ./chance { Millionths, are_chances, million }
+import ./chance { Millionths, are_chances }
 import ./floor { Floor }
 import ./floor_table { Stride }
 import ./forecast { Promise, rounded_amount, stated_risk }

@@ -11,8 +11,8 @@ must only panic explicitly
 import ./largest { excess, largest_total, next_largest }
 import ./plan { BadPlan, Estimate, Plan, overruns_of, total_at, usual_total, worst_case }
 import ./solver {
-  answers, are_possible, ask, ask_for_plan, can_return, gives_only_plans, has_answered,
-  has_given_only_plans, has_never_missed, may_ask, never_misses,
+  answers, ask, ask_for_plan, can_return, gives_only_plans, has_answered, has_given_only_plans,
+  has_never_missed, may_ask, never_misses,
 }
 import ./thresholds { Range, are_thresholds, different_overruns, is_overrun }
 
@@ -25,6 +25,7 @@ pub data Choice { allowed: Size, plan: Frozen<Plan>, worst_cost: Int }
 // A range that's waiting its turn, with the solver's answer for a wider range around it.
 data Pending { range: Range, plan: Frozen<Plan> }
 
+// A search that's under way. Its claims hold between any two calls of the solver.
 pub type Search {
   pub readonly estimates: [Estimate],
   // The best so far for each level.

@@ -91,7 +91,7 @@ proof fn absorbing_keeps_the_floor(
   }
 }
 
-proof fn floor_is_below(tier: SpecTier, stride: Int, table: [Rough], first: Int) {
+proof fn entries_are_floors(tier: SpecTier, stride: Int, table: [Rough], first: Int) {
   require stride >= 1, 0 <= first < table.size
   require is_floor(tier, tier.hazards.size, stride, table, first)
   claim every at in 0..table.size - 1 {

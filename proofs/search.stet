@@ -31,6 +31,7 @@ spec fn low_of(thresholds: [Int], pending: [Pending]) -> Int {
 
 spec fn Search.low(self) -> Int { low_of(@thresholds, @pending) }
 
+// What holds of the ranges that are left, after this many calls of the solver.
 spec fn are_pending(
   estimates: [Estimate],
   thresholds: [Int],
