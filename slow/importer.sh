@@ -62,7 +62,7 @@ promising 21
 or 15" ] || { echo "$printed"; exit 1; }
 
 cat > src/main.stet <<'END'
-import local/overruns { Estimate, Forecast, Plan }
+import local/overruns { Choice, Estimate, Forecast, Plan, Quote }
 
 // This solver only computes, so a program's own claims can rest on the package's.
 fn cheapest_one(costs: [Int]) -> List<Int> {
@@ -119,6 +119,25 @@ fn rounded_against_usual(estimates: [Estimate], chances: [Int], unit: Int) -> (I
   (quote.promise.risk, quote.promise.amount, usual_promise.amount)
 }
 
+// A claim may name the terms that the package's types have as methods.
+fn named_choice(estimates: [Estimate]) -> Choice {
+  claim if succeeds { result.is_priced_by(estimates) }
+  claim if succeeds { result.is_no_worse_than_any_answer(estimates) }
+
+  overruns.choose(estimates, 1, cheapest_one)
+}
+
+fn named_quote(estimates: [Estimate], chances: [Int]) -> (Quote, Forecast) {
+  claim if succeeds { result.0.is_right_for(estimates, chances, 50_000) }
+  claim if succeeds { result.0.promise.is_right_for(result.1.odds, 50_000) }
+  claim if succeeds { result.0.plan.elements.size <= 1 }
+  claim if succeeds { not result.0.beats(result.1.odds, 50_000) }
+  claim if succeeds { not result.0.loses_to(result.1.odds, 50_000) }
+
+  quote = overruns.choose_by_risk(estimates, chances, 50_000, 1, cheapest_one)
+  (quote, Forecast(quote.plan, chances))
+}
+
 // A program that gives no unit doesn't have to handle a BadUnit.
 fn unrounded(estimates: [Estimate], chances: [Int]) -> Int
     fails overruns.BadChance | overruns.BadPlan {
@@ -132,6 +151,7 @@ fn main() {
   Console.print("{against_rival(estimates, 1, 0)} {listed_against_rival(estimates, 1, 0)}")
   Console.print("{promise_against_usual(estimates, [100_000, 100_000], 50_000)}")
   Console.print("{rounded_against_usual(estimates, [0, 0], 5)} {unrounded(estimates, [0, 0])}")
+  Console.print("{named_choice(estimates).worst_cost} {named_quote(estimates, [0, 0]).0.promise}")
 }
 END
 
