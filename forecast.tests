@@ -194,6 +194,7 @@ test "a figure may be above the cost with every overrun, and has that cost's lev
   expect rounded(forecast, 50_000, 100) == (100, 0, 2)
   expect rounded(forecast, 50_000, Int.max_value()) == (Int.max_value(), 0, 2)
   expect rounded(forecast, 0, 10) == (70, 0, 2)
+  expect rounded(Forecast(whole_plan([(19, 5)]), [10_000]), 50_000, 25) == (25, 0, 1)
 }
 
 test "a short, steady plan gets a round figure" {

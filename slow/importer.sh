@@ -1,7 +1,7 @@
 #!/bin/sh
 # Adds the package to a new project, as a user would. An importer checks the generic code again for
 # its own solver, and can be refused or warned where this project's own proofs pass.
-# Run it from the project's top. With nothing cached, it takes about two minutes.
+# Run it from the project's top. With nothing cached, it takes a minute or two.
 set -eu
 
 package=$PWD
@@ -15,16 +15,14 @@ case $added in
   *"may not terminate"*) echo "$added"; exit 1 ;;
 esac
 
-# Each of README.md's examples prints the block that follows it.
+# README.md's example prints the block that follows it.
 readme_block() {
   awk -v wanted="$1" '/^```/ { fences++; next } fences == 2 * wanted - 1' "$package/README.md"
 }
 
-for block in 1 3 5; do
-  readme_block $block > src/main.stet
-  printed=$(stet run)
-  [ "$printed" = "$(readme_block $((block + 1)))" ] || { echo "$printed"; exit 1; }
-done
+readme_block 1 > src/main.stet
+printed=$(stet run)
+[ "$printed" = "$(readme_block 2)" ] || { echo "$printed"; exit 1; }
 
 cat > src/main.stet <<'END'
 import local/overruns { Estimate }
