@@ -14,6 +14,8 @@ pub fn first_passing(low: Int, high: Int, passes: pure fn(Int) -> Bool) -> Int {
   while from < to {
     decreases to - from
     invariant low <= from <= to <= high
+
+    // The top of the range passes, and the amount just below the range doesn't.
     invariant (to == high or passes(to)) and (from == low or not passes(from - 1))
 
     middle = Int((i128(from) + to) >> 1)

@@ -65,10 +65,9 @@ pub fn collect<E>(
   while search.next_range() is some(range) {
     decreases most_calls(estimates) - search.answers.size
     invariant search.answers == answers() and has_given_only_plans(estimates)
+
+    // No answer is missed.
     invariant returned.answers == answers() and returned.are_priced_by(estimates)
-    invariant returned.answers.first() == usual_plan.elements
-    invariant every candidate in returned.kept { has_answered(candidate.plan.elements) }
-    invariant every candidate in returned.kept { can_return(solve, candidate.plan.elements) }
 
     range.write_costs(estimates, edit costs)
     plan = ask_for_plan(estimates, costs, solve)

@@ -71,6 +71,7 @@ fn floors_of(tier: Tier, stride: Stride) -> List<Millionths> {
   var table: List<Rough> = [rough_certainty], first: Size = 0
   lowest = tier.beyond / million
   for done, hazard in tier.hazards {
+    // The table is a floor for the overruns so far.
     invariant first < table.size and is_floor(exact, done, stride, table, first)
     invariant table.size - 1 <= floors.size
       and floors.size * stride <= total_of(tier.hazards[..done])

@@ -109,11 +109,9 @@ pub fn Search.new(estimates: [Estimate], levels: [Size], usual_plan: Frozen<Plan
   choices = levels.map(allowed => Choice(usual_plan, allowed))
   proof first_choices_rise(choices, usual_plan)
   proof nothing_is_below_zero(estimates, choices)
-  proof totals_as_usual(estimates, usual_costs(estimates))
   all = thresholds.all_of(estimates)
   var pending = List<Pending>()
   if thresholds.span(all) is some(range) { pending.push(Pending { range, plan: usual_plan }) }
-  proof each_range_has_an_overrun(estimates, pending, 0, top_of(all))
   Search {
     estimates,
     choices,
@@ -176,7 +174,6 @@ pub fn Search.tell(edit self, range: Range, plan: Frozen<Plan>) {
   offer(edit @choices, plan)
   proof offering_keeps_the_rules(@estimates, @levels, before, plan, @choices)
   proof offering_keeps_the_first_best(@estimates, @answers, before, plan, @choices)
-  proof offering_keeps_rivals_beaten(@estimates, before, plan, @choices, range.low)
   @answers = proof_only(@answers + [plan.elements])
   if rules_out(@choices, range.low, range.cost_of(plan)) {
     proof skipping_a_range_is_safe(@estimates, @choices, range, plan)

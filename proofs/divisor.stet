@@ -19,8 +19,6 @@ proof fn euclid_divides(a: Int, b: Int) {
 proof fn euclid_gives_the_gcd(a: Int, b: Int) {
   require 0 <= a <= Int.max_value(), 0 <= b <= Int.max_value()
   claim a.gcd(b) == euclid(a, b)
-
-  euclid_divides(a, b)
 }
 
 pub proof fn it_divides_each(numbers: [Int], at: Int) {

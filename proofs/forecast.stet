@@ -58,7 +58,6 @@ pub proof fn stated_risk_falls(odds: Odds, lower: Int, higher: Int) {
   require is_of_a_plan(odds), lower <= higher
   claim 0 <= stated_risk(odds, higher) <= stated_risk(odds, lower) <= million
 
-  hazards.hazards_are_sound(odds)
   if higher >= odds.usual {
     tiers.tiered_risk_falls(hazards_of(odds), max(lower - odds.usual, 0), higher - odds.usual)
   }

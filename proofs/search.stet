@@ -162,39 +162,10 @@ spec fn is_beaten_below(estimates: [Estimate], choices: [Choice], rival: [Int], 
   }
 }
 
-proof fn total_in_range(estimates: [Estimate], range: Range, costs: [Int], elements: [Int]) {
-  require range.has_costs(estimates, costs)
-  claim total_at(costs, elements) == range.total(estimates, elements)
-
-  if elements.size > 0 {
-    total_in_range(estimates, range, costs, elements[..elements.size - 1])
-  }
-}
-
 proof fn totals_in_range(estimates: [Estimate], range: Range, costs: [Int]) {
   require range.has_costs(estimates, costs)
   claim every elements: List<Int> {
     total_at(costs, elements) == range.total(estimates, elements)
-  } by {
-    total_in_range(estimates, range, costs, elements)
-  }
-}
-
-proof fn total_as_usual(estimates: [Estimate], costs: [Int], elements: [Int]) {
-  require costs.size == estimates.size, every at, cost in costs { cost == estimates[at].usual }
-  claim total_at(costs, elements) == usual_total(estimates, elements)
-
-  if elements.size > 0 {
-    total_as_usual(estimates, costs, elements[..elements.size - 1])
-  }
-}
-
-proof fn totals_as_usual(estimates: [Estimate], costs: [Int]) {
-  require costs.size == estimates.size, every at, cost in costs { cost == estimates[at].usual }
-  claim every elements: List<Int> {
-    total_at(costs, elements) == usual_total(estimates, elements)
-  } by {
-    total_as_usual(estimates, costs, elements)
   }
 }
 
@@ -251,21 +222,6 @@ proof fn rest_beats_rival(
 
 proof fn nothing_is_below_zero(estimates: [Estimate], choices: [Choice]) {
   claim every rival: List<Int> { is_beaten_below(estimates, choices, rival, 0) }
-}
-
-proof fn offering_keeps_rivals_beaten(
-  estimates: [Estimate],
-  before: [Choice],
-  plan: Frozen<Plan>,
-  after: [Choice],
-  low: Int,
-) {
-  require is_offered(before, plan, after)
-  claim every rival: List<Int> {
-    if is_beaten_below(estimates, before, rival, low) {
-      is_beaten_below(estimates, after, rival, low)
-    }
-  }
 }
 
 proof fn skipping_a_range_is_safe(

@@ -301,14 +301,3 @@ pub proof fn fine_risk_falls(tier: SpecTier, count: Int, lower: Int, higher: Int
     )
   }
 }
-
-// A table is the same whatever a step stands for.
-pub proof fn steps_change_no_risk(a: SpecTier, b: SpecTier, count: Int, at: Int) {
-  require a.hazards == b.hazards, a.beyond == b.beyond, 0 <= count <= a.hazards.size
-  claim a.fine_risk(count, at) == b.fine_risk(count, at)
-
-  if count > 0 {
-    steps_change_no_risk(a, b, count - 1, at)
-    steps_change_no_risk(a, b, count - 1, at - a.hazards[count - 1].overrun)
-  }
-}

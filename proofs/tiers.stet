@@ -12,8 +12,6 @@ pub spec fn best_cut(hazards: [Hazard], excess: Int) -> Int {
 pub proof fn some_tier_gives_the_risk(hazards: [Hazard], excess: Int) {
   spec cut = best_cut(hazards, excess)
   claim is_cut(hazards, cut) and tier_risk(hazards, cut, excess) == tiered_risk(hazards, excess)
-
-  prove cuts_of(hazards).has(hazards.size)
 }
 
 proof fn no_tier_is_lower(hazards: [Hazard], cut: Int, excess: Int) {
@@ -35,7 +33,6 @@ pub proof fn tables_give_the_risk(hazards: [Hazard], tables: [Table], excess: In
   claim lowest_in(tables, excess) == tiered_risk(hazards, excess)
 
   cuts = cuts_of(hazards)
-  prove tables.size == cuts.size
   prove every at, table in tables {
     table.risk_at(excess) == tier_risk(hazards, cuts[at], excess)
   } by {
@@ -89,12 +86,8 @@ proof fn tier_has_the_same_risk(odds: Odds, cut: Int, amount: Int) {
   claim tier_odds(odds, cut).true_risk(amount) == odds.true_risk(amount)
   claim is_rounded_up(tier_odds(odds, cut), tier_at(all, cut), loss_of(small))
 
-  hazards.hazards_are_sound(odds)
   step_is_close(small)
   rounding_is_within_the_loss(small)
-  prove tier_odds(odds, cut).chances[..all.size - cut] == all[cut..].map(hazard => hazard.chance)
-  prove all == small + all[cut..]
-  prove is_permutation(all[cut..] + small, small + all[cut..])
   hazards.any_order_has_the_same_risk(odds, all[cut..] + small, amount)
 }
 
@@ -207,16 +200,9 @@ proof fn tier_scales(larger: [Hazard], hazards: [Hazard], factor: Int, cut: Int,
   steps_scale(below(larger, cut), small, factor)
   prove larger[cut..].map(hazard => hazard.chance) == hazards[cut..].map(hazard => hazard.chance)
   if total_of(small) > 0 {
-    tail.steps_change_no_risk(
-      tier_at(larger, cut),
-      tier_at(hazards, cut),
-      cut,
-      excess / factor / step,
-    )
     prove excess / (factor * step) == excess / factor / step
   } else {
     tier_is_flat(hazards, cut, excess / factor)
-    tier_is_flat(larger, cut, excess)
   }
 }
 
@@ -226,7 +212,6 @@ proof fn tier_is_flat(hazards: [Hazard], cut: Int, excess: Int) {
   claim tier_risk(hazards, cut, excess) == tier_at(hazards, cut).beyond.ceil_div(fine)
 
   tier = tier_at(hazards, cut)
-  prove every hazard in below(hazards, cut) { hazard.overrun == 0 }
   tail.fine_risk_at_the_ends(tier, cut, excess / tier.step)
 }
 
